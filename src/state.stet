@@ -1,0 +1,47 @@
+// The stored data, and the rules that every change to it has to pass.
+import server/saved_state { Tx }
+import server/store
+import ./access
+
+// Names appear in paths, so they have only characters that need no escaping.
+pub type Name = Text
+  where is_name(it), "must be 1 to 64 letters, digits, '-', '_' or '.', and not begin with '.'"
+
+const name_characters =
+  ascii_set_where(c => c is 'a'..='z' | 'A'..='Z' | '0'..='9' | '-' | '_' | '.')
+
+fn is_name(text: Str) -> Bool {
+  1 <= text.size <= 64 and not text.starts_with(".") and text.skip(0, name_characters) == text.size
+}
+
+// How many bits one repetition yields.
+pub type Width = Int where 1 <= it <= 12
+
+pub data Detector { bits: Width }
+
+pub type State { pub detectors: store.Table<Text, Detector> = store.Table() }
+pub State is store.Tables
+
+pub const database = saved_state.Database<State>.new()
+
+pub State is saved_state.Stored {
+  fn rules(before: State, after: State, edit tx: Tx) {
+    // A new table won't compile until it's listed here.
+    State { detectors } = after
+
+    tx.guard_rule(
+      "a detector is never changed",
+      detectors.all_old_rows(before.detectors, _ => false),
+    )
+
+    is_manager = tx.role >= access.manager_role
+    by_manager = detectors.all_changes(before.detectors, (_, _, _) => is_manager)
+    tx.guard_rule("only the manager adds detectors", by_manager)
+
+    tx.guard_rule(
+      "there are at most 1,000 detectors",
+      detectors.size() <= 1_000,
+      message: "The lab has too many detectors.",
+    )
+  }
+}
