@@ -1,10 +1,36 @@
-// Who is calling. A handler's first parameter says which callers it accepts.
+// Who is calling. A handler's first parameter says which callers it accepts: `Staff` is the
+// manager, and `Reader` is a researcher or the manager.
+import codec
 import server/auth
 import server/config
 import server/http
+import server/verbs
+import ./state { database, Holder }
 
+const instrument_role = 0
+const researcher_role = 1
 pub const manager_role = 2
 
+pub type Reader = verbs.HasRole<Text, researcher_role>
+
+fn role_of(holder: Holder) -> Int {
+  claim result < manager_role
+
+  match holder {
+    :researcher => researcher_role
+    :instrument(_) => instrument_role
+  }
+}
+
+// The manager's tokens come from a setting. Everyone else has a key that the manager issued, and
+// is known by that key's id.
 pub fn sign_in(managers: config.Tokens, request: http.SignInRequest) -> auth.SignIn<Text> {
-  auth.by_proof(auth.verify_token(request.bearer(), managers), manager_role)
+  if auth.verify_token(request.bearer(), managers) is some(proof) {
+    return auth.by_proof(proof, manager_role)
+  }
+
+  auth.by_hash(request.bearer(), hash => {
+    (id, key) = database.state().keys.find(it => it.hash, codec.hex(hash)) else return :unknown
+    :found(id, role_of(key.holder))
+  })
 }

@@ -1,4 +1,5 @@
 // The stored data, and the rules that every change to it has to pass.
+import error
 import server/saved_state { Tx }
 import server/store
 import ./access
@@ -19,15 +20,41 @@ pub type Width = Int where 1 <= it <= 12
 
 pub data Detector { bits: Width }
 
-pub type State { pub detectors: store.Table<Text, Detector> = store.Table() }
+pub type Label = Text where 1 <= it.size <= 200
+
+// An instrument's key is for one detector, which it names.
+pub type Holder = researcher | instrument(Text)
+pub data AccessKey { label: Label, holder: Holder, hash: Text }
+pub data KeyIndexes { hash: store.Index<Text> }
+
+pub KeyIndexes is store.Indexes<Text, AccessKey> {
+  fn add_keys(edit self, _id: Text, key: AccessKey) { @hash.add_unique(key.hash) }
+}
+
+pub type State {
+  pub detectors: store.Table<Text, Detector> = store.Table(),
+  pub keys: store.Table<Text, AccessKey, store.InMemory, KeyIndexes> = store.Table(),
+}
+
 pub State is store.Tables
 
 pub const database = saved_state.Database<State>.new()
 
+pub fn State.detector(self, name: Str) -> Detector {
+  @detectors.get(name) else fail error.not_found("There's no such detector.")
+}
+
 pub State is saved_state.Stored {
+  // A key can be revoked while a request that used it is still running.
+  fn check_caller(self, user: saved_state.AppUser, _now: Moment) {
+    if user.key_hash is not none and not @keys.has(user.id) {
+      fail error.new(401, code: "key_revoked")
+    }
+  }
+
   fn rules(before: State, after: State, edit tx: Tx) {
     // A new table won't compile until it's listed here.
-    State { detectors } = after
+    State { detectors, keys } = after
 
     tx.guard_rule(
       "a detector is never changed",
@@ -36,12 +63,19 @@ pub State is saved_state.Stored {
 
     is_manager = tx.role >= access.manager_role
     by_manager = detectors.all_changes(before.detectors, (_, _, _) => is_manager)
-    tx.guard_rule("only the manager adds detectors", by_manager)
+      and keys.all_changes(before.keys, (_, _, _) => is_manager)
+    tx.guard_rule("only the manager sets up the lab", by_manager)
 
     tx.guard_rule(
       "there are at most 1,000 detectors",
       detectors.size() <= 1_000,
       message: "The lab has too many detectors.",
+    )
+
+    tx.guard_rule(
+      "there are at most 10,000 keys",
+      keys.size() <= 10_000,
+      message: "The lab has too many keys.",
     )
   }
 }
