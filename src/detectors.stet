@@ -4,7 +4,8 @@ import json { Json }
 import server/http { Created, Reply, Request, Response, Staff }
 import server/verbs { Verbs }
 import ./access { Reader }
-import ./state { database, Detector, Name, Width }
+import ./counts { Width }
+import ./state { database, Detector, Name }
 
 pub fn add_routes(edit router: http.Router<Text>) {
   router.write("POST /detectors", create)

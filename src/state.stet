@@ -3,6 +3,7 @@ import error
 import server/saved_state { Tx }
 import server/store
 import ./access
+import ./counts { Width }
 
 // Names appear in paths, so they have only characters that need no escaping.
 pub type Name = Text
@@ -14,9 +15,6 @@ const name_characters =
 fn is_name(text: Str) -> Bool {
   1 <= text.size <= 64 and not text.starts_with(".") and text.skip(0, name_characters) == text.size
 }
-
-// How many bits one repetition yields.
-pub type Width = Int where 1 <= it <= 12
 
 pub data Detector { bits: Width }
 

@@ -1,0 +1,104 @@
+// Raw outcome counts, and their totals.
+//
+// An outcome is a string of bits such as "011", whose leftmost is bit 0. It's kept as the number
+// that the string spells in binary.
+import server/store
+
+// How many bits one repetition yields.
+pub type Width = Int where 1 <= it <= 12
+
+pub type Repetitions = Int where 1 <= it <= 1_000_000_000
+pub type Count = Int where 0 <= it <= 1_000_000_000
+
+pub fn outcome_count(bits: Width) -> Int { 1 << bits }
+
+// The part of an outcome's number that holds this bit.
+pub fn mask_of(bit: Int, bits: Width) -> Int {
+  require 0 <= bit < bits
+
+  1 << (bits - 1 - bit)
+}
+
+pub fn parse_outcome(text: Str, bits: Width) -> u16? {
+  claim if result is some(outcome) { outcome < outcome_count(bits) }
+
+  if text.size != bits { return none }
+  outcome = try u16.of(try text.parse_digits(2))
+  if outcome < outcome_count(bits) { outcome } else { none }
+}
+
+pub fn outcome_text(outcome: Int, bits: Width) -> Text { outcome.to_radix(2, bits) }
+
+pub data Tally { outcome: u16, count: u32 }
+
+// What one batch measured, in the order of its outcomes.
+pub type Counts {
+  pub readonly bits: Width,
+  pub readonly repetitions: Repetitions,
+  pub readonly tallies: List<Tally>,
+}
+  claim @tallies.sum(tally => tally.count) == @repetitions
+  claim every tally in @tallies { tally.outcome < 1 << @bits }
+
+pub Counts is store.Row
+
+pub type Mistake = bad_outcome | wrong_total
+
+pub fn Counts.parse(bits: Width, repetitions: Repetitions, sent: Map<Text, Count>) -> Counts {
+  claim if succeeds { result.bits == bits and result.repetitions == repetitions }
+
+  var tallies = List<Tally>()
+  for text, count in sent {
+    outcome = parse_outcome(text, bits) else fail Mistake.bad_outcome
+    tallies.push(Tally { outcome, count: u32(count) })
+  }
+
+  tallies.sort_by(tally => tally.outcome)
+  if tallies.sum(tally => Int(tally.count)) != repetitions { fail Mistake.wrong_total }
+  Counts { bits, repetitions, tallies }
+}
+
+// The counts as an instrument would send them.
+pub fn Counts.by_text(self) -> Map<Text, Int> {
+  Map.of(@tallies, tally => (outcome_text(tally.outcome, @bits), Int(tally.count)))
+}
+
+// The sum of several batches, with a count for every possible outcome.
+pub type Totals {
+  pub readonly bits: Width,
+  pub readonly repetitions: Int,
+  pub readonly counts: List<Int>,
+}
+  claim @counts.size == 1 << @bits
+  claim @counts.sum() == @repetitions
+
+pub fn Totals.new(bits: Width) -> Totals {
+  claim result.bits == bits and result.repetitions == 0
+
+  Totals { bits, repetitions: 0, counts: List.filled(outcome_count(bits), 0) }
+}
+
+pub fn Totals.add(edit self, batch: Counts) {
+  require batch.bits == @bits
+
+  claim @bits == old @bits and @repetitions == old @repetitions + batch.repetitions
+  claim every outcome in 0..@counts.size {
+    @counts[outcome] == (old @counts)[outcome] + count_of(batch.tallies, outcome)
+  }
+
+  for done, tally in batch.tallies {
+    invariant @counts.size == (old @counts).size
+    invariant @counts.sum() == old @repetitions + batch.tallies[..done].sum(each => each.count)
+    invariant every outcome in 0..@counts.size {
+      @counts[outcome] == (old @counts)[outcome] + count_of(batch.tallies[..done], outcome)
+    }
+
+    @counts[tally.outcome] += tally.count
+  }
+
+  @repetitions += batch.repetitions
+}
+
+spec fn count_of(tallies: [Tally], outcome: Int) -> Int {
+  tallies.sum(tally => if tally.outcome == outcome { Int(tally.count) } else { 0 })
+}
