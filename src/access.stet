@@ -1,11 +1,12 @@
 // Who is calling. A handler's first parameter says which callers it accepts: `Staff` is the
-// manager, and `Reader` is a researcher or the manager.
+// manager, `Reader` is a researcher or the manager, and `Instrument` is a detector's instrument.
 import codec
+import error
 import server/auth
 import server/config
 import server/http
 import server/verbs
-import ./state { database, Holder }
+import ./state { database, Holder, State }
 
 const instrument_role = 0
 const researcher_role = 1
@@ -33,4 +34,29 @@ pub fn sign_in(managers: config.Tokens, request: http.SignInRequest) -> auth.Sig
     (id, key) = database.state().keys.find(it => it.hash, codec.hex(hash)) else return :unknown
     :found(id, role_of(key.holder))
   })
+}
+
+pub fn is_instrument_of(state: State, key_id: Str, detector: Str) -> Bool {
+  state.keys.get(key_id)?.holder is some(:instrument(own)) and own == detector
+}
+
+// The instrument of the detector that the path names.
+pub check Instrument { pub readonly caller: http.SignedIn<Text>, pub readonly detector: Text }
+
+pub data DetectorPath { detector: Text }
+
+pub Instrument is verbs.Caller<Text> {
+  checks = ["instrument of this detector"]
+
+  fn admit(
+    take by: http.SignedIn<Text>,
+    given: DetectorPath,
+    edit _tx: verbs.NoDatabase,
+  ) -> Instrument {
+    if not is_instrument_of(database.state(), by.id, given.detector) {
+      fail error.forbidden("Only this detector's instrument can post its counts.")
+    }
+
+    Instrument { caller: by, detector: given.detector }
+  }
 }

@@ -8,13 +8,17 @@ import server/config
 import server/http
 import server/saved_state
 import ./access
+import ./batches
 import ./detectors
+import ./experiments
 import ./keys
 import ./state { database }
 
 fn add_routes(edit router: http.Router<Text>) {
   detectors.add_routes(edit router)
   keys.add_routes(edit router)
+  batches.add_routes(edit router)
+  experiments.add_routes(edit router)
   router.health("/healthz", () => true)
 }
 

@@ -1,6 +1,7 @@
 // These tests run the real server on a simulated network, disk and clock.
 import json
-import server/scenarios { Reply, TestClient, anonymous, as_user, kill, start }
+import tasks
+import server/scenarios { Reply, TestClient, anonymous, as_user, kill, power_loss, start }
 
 with scenarios
 
@@ -94,5 +95,93 @@ test "only the manager sets up the lab, and an instrument reads nothing" {
 
     expect instrument.get("/detectors").status() == 403
     expect ann.get("/detectors").json_at("detectors") == `[{"name":"fridge","bits":2}]`
+  })
+}
+
+// A researcher, and a detector called "fridge" whose batches go to the experiment "bell".
+data Lab { ann: TestClient, fridge: TestClient }
+
+fn new_lab(bits: Int) -> Lab {
+  ann = new_researcher("ann")
+  expect ann.post("/experiments", json.object().put("name", "bell").put("bits", bits).finish())
+      .status()
+    == 201
+  Lab { ann, fridge: new_instrument("fridge", bits) }
+}
+
+// Scenes begin at 09:00 on 1 March, so this is an hour of the day before.
+fn at(hour: Int) -> Text { "2027-02-28T{hour.zero_pad(2)}:00:00Z" }
+
+fn batch_body(id: Str, taken_at: Str, repetitions: Int, counts: Str) -> Text {
+  "\{\"id\":\"{id}\",\"experiment\":\"bell\",\"taken_at\":\"{taken_at}\",\"repetitions\":{repetitions},\"counts\":{counts}}"
+}
+
+// An instrument's client has its detector's name.
+fn post_batch(instrument: TestClient, id: Str, hour: Int, repetitions: Int, counts: Str) -> Reply {
+  instrument.post(
+    "/detectors/{instrument.name}/batches",
+    batch_body(id, at(hour), repetitions, counts),
+  )
+}
+
+test "a batch reads back as it was sent, and can't be replaced" {
+  with_server(() => {
+    Lab { ann, fridge } = new_lab(2)
+    expect post_batch(fridge, "a", 1, 10, `{"11":4,"00":6}`).status() == 201
+    expect post_batch(fridge, "a", 1, 10, `{"00":6,"11":4}`).status() == 200
+    expect post_batch(fridge, "a", 1, 10, `{"00":5,"11":5}`).status() == 409
+    expect post_batch(fridge, "a", 2, 10, `{"00":6,"11":4}`).status() == 409
+    power_loss()
+    start([])
+    expect ann.get("/detectors/fridge/batches/a").json_at("counts") == `{"00":6,"11":4}`
+    expect ann.get("/experiments").int_at("experiments.0.batches") == 1
+    expect ann.get("/detectors/fridge/batches/b").status() == 404
+  })
+}
+
+test "a batch with a mistake in it is refused" {
+  with_server(() => {
+    Lab { ann, fridge } = new_lab(2)
+    expect post_batch(fridge, "a", 1, 10, `{"00":9}`).text_at("error") == "wrong_total"
+    expect post_batch(fridge, "a", 1, 10, `{"000":10}`).text_at("error") == "bad_outcome"
+    for counts in [
+      `{"00":11,"01":-1}`,
+      `{"00":9.5,"01":0.5}`,
+      `{"00":3,"00":10}`,
+      `{"00":10,"00":3}`,
+    ] {
+      expect post_batch(fridge, "a", 1, 10, counts).status() == 400
+    }
+
+    expect post_batch(fridge, "a", 1, 0, `{}`).status() == 400
+    early = batch_body("a", "2027-03-01T09:30:00Z", 1, `{"00":1}`)
+    expect fridge.post("/detectors/fridge/batches", early).text_at("error") == "future_time"
+    stray = batch_body("a", at(1), 1, `{"00":1}`).replace("bell", "other")
+    expect fridge.post("/detectors/fridge/batches", stray).status() == 404
+    expect post_batch(new_instrument("wide", 3), "a", 1, 1, `{"000":1}`).text_at("error")
+      == "wrong_width"
+    expect ann.get("/experiments").int_at("experiments.0.batches") == 0
+  })
+}
+
+test "only a detector's own instrument can post its batches" {
+  with_server(() => {
+    lab = new_lab(1)
+    for client in [lab.ann, manager(), new_instrument("other", 1)] {
+      expect client.post("/detectors/fridge/batches", batch_body("a", at(1), 1, `{"0":1}`)).status()
+        == 403
+    }
+  })
+}
+
+test "when batches with one id arrive together, only one is recorded" {
+  with_server(() => {
+    Lab { ann, fridge } = new_lab(1)
+    statuses = simulate(
+      only: [],
+      () => tasks.map_index(3, i => post_batch(fridge, "a", 1, i + 1, "\{\"0\":{i + 1}}").status()),
+    )
+    expect statuses.sorted() == [201, 409, 409]
+    expect statuses[ann.get("/detectors/fridge/batches/a").int_at("repetitions") - 1] == 201
   })
 }

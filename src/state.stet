@@ -3,7 +3,7 @@ import error
 import server/saved_state { Tx }
 import server/store
 import ./access
-import ./counts { Width }
+import ./counts { Counts, Width }
 
 // Names appear in paths, so they have only characters that need no escaping.
 pub type Name = Text
@@ -17,6 +17,21 @@ fn is_name(text: Str) -> Bool {
 }
 
 pub data Detector { bits: Width }
+pub data Experiment { bits: Width }
+
+pub data Batch { experiment: Text, taken_at: Moment, counts: Counts }
+
+pub data BatchIndexes {
+  experiment: store.Index<Text>,
+  in_order: store.Index<(Text, Text, Moment)>,  // by experiment, detector and time
+}
+
+pub BatchIndexes is store.Indexes<(Text, Text), Batch> {
+  fn add_keys(edit self, key: (Text, Text), batch: Batch) {
+    @experiment.add(batch.experiment)
+    @in_order.add((batch.experiment, key.0, batch.taken_at))
+  }
+}
 
 pub type Label = Text where 1 <= it.size <= 200
 
@@ -32,6 +47,9 @@ pub KeyIndexes is store.Indexes<Text, AccessKey> {
 pub type State {
   pub detectors: store.Table<Text, Detector> = store.Table(),
   pub keys: store.Table<Text, AccessKey, store.InMemory, KeyIndexes> = store.Table(),
+  pub experiments: store.Table<Text, Experiment> = store.Table(),
+  // A batch's key is its detector and its id.
+  pub batches: store.Table<(Text, Text), Batch, store.InMemory, BatchIndexes> = store.Table(),
 }
 
 pub State is store.Tables
@@ -40,6 +58,14 @@ pub const database = saved_state.Database<State>.new()
 
 pub fn State.detector(self, name: Str) -> Detector {
   @detectors.get(name) else fail error.not_found("There's no such detector.")
+}
+
+pub fn State.experiment(self, name: Str) -> Experiment {
+  @experiments.get(name) else fail error.not_found("There's no such experiment.")
+}
+
+pub fn State.batch_count(self, experiment: Str) -> Int {
+  @batches.count_by(it => it.experiment, experiment)
 }
 
 pub State is saved_state.Stored {
@@ -52,28 +78,55 @@ pub State is saved_state.Stored {
 
   fn rules(before: State, after: State, edit tx: Tx) {
     // A new table won't compile until it's listed here.
-    State { detectors, keys } = after
+    State { detectors, keys, experiments, batches } = after
 
-    tx.guard_rule(
-      "a detector is never changed",
-      detectors.all_old_rows(before.detectors, _ => false),
-    )
+    is_unaltered = batches.all_old_rows(before.batches, _ => false)
+      and detectors.all_old_rows(before.detectors, _ => false)
+      and experiments.all_old_rows(before.experiments, _ => false)
+    kept_unaltered = tx.keeps_rule("what was recorded is never changed or removed", is_unaltered)
+    proved require kept_unaltered
+
+    by_instrument = batches.all_changes(before.batches, ((detector, _), _, _) => {
+      access.is_instrument_of(before, tx.user_id, detector)
+    })
+
+    tx.guard_rule("only a detector's own instrument records its counts", by_instrument)
+
+    widths_match = batches.all_changes(before.batches, ((detector, _), _, saved) => {
+      batch = saved else return true
+      detectors.get(detector)?.bits == batch.counts.bits
+        and experiments.get(batch.experiment)?.bits == batch.counts.bits
+    })
+
+    tx.guard_rule("a batch is as wide as its detector and its experiment", widths_match)
 
     is_manager = tx.role >= access.manager_role
     by_manager = detectors.all_changes(before.detectors, (_, _, _) => is_manager)
       and keys.all_changes(before.keys, (_, _, _) => is_manager)
     tx.guard_rule("only the manager sets up the lab", by_manager)
 
-    tx.guard_rule(
-      "there are at most 1,000 detectors",
-      detectors.size() <= 1_000,
-      message: "The lab has too many detectors.",
-    )
-
-    tx.guard_rule(
-      "there are at most 10,000 keys",
-      keys.size() <= 10_000,
-      message: "The lab has too many keys.",
-    )
+    check_quotas(before, after, edit tx)
   }
+}
+
+// A request can run into these, so each has a message for its 409.
+fn check_quotas(before: State, after: State, edit tx: Tx) {
+  tx.guard_rule(
+    "the lab's lists are within their quotas",
+    after.detectors.size() <= 1_000
+      and after.keys.size() <= 10_000
+      and after.experiments.size() <= 1_000_000,
+    message: "The lab can have 1,000 detectors, 10,000 keys and 1,000,000 experiments.",
+  )
+
+  // An experiment's results are worked out from all of its batches, in one request.
+  tx.guard_rule(
+    "an experiment is within its quota of batches",
+    after.batches.all_new_values(
+      before.batches,
+      batch => batch.experiment,
+      name => after.batch_count(name) <= 50_000,
+    ),
+    message: "An experiment can have 50,000 batches.",
+  )
 }

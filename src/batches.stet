@@ -1,0 +1,71 @@
+// The routes that record batches of outcome counts, and read them back.
+import error
+import json { Json }
+import server/http { Request, Response }
+import server/verbs { Verbs }
+import ./access { Instrument, Reader }
+import ./counts { Count, Repetitions }
+import ./state { Batch, database, Name }
+import ./uploads
+
+pub fn add_routes(edit router: http.Router<Text>) {
+  router.with(uploads.options, group => group.write("POST /detectors/:detector/batches", record))
+  router.read("GET /detectors/:detector/batches/:id", show)
+}
+
+data NewBatch is Json {
+  id: Name,
+  experiment: Name,
+  taken_at: Moment,
+  repetitions: Repetitions,
+  counts: Map<Text, Count>,
+}
+
+data Receipt is Json { detector: Text, id: Text, repetitions: Int }
+
+// The instrument chooses the id, so a batch that it sends again is recognized however much later.
+fn record(instrument: Instrument, request: Request, new: NewBatch) -> Response {
+  detector = instrument.detector
+  database.write(request, instrument.caller, (state, tx) => {
+    bits = state.detector(detector).bits
+    if state.experiment(new.experiment).bits != bits {
+      fail error.conflict(
+        "The experiment and the detector have different numbers of bits.",
+        code: "wrong_width",
+      )
+    }
+
+    uploads.check_time(new.taken_at, tx.now)
+    counts = uploads.read_counts(bits, new.repetitions, new.counts)
+    batch = Batch { experiment: new.experiment, taken_at: new.taken_at, counts }
+    receipt = Receipt { detector, id: new.id, repetitions: new.repetitions }
+    if state.batches.get((detector, new.id)) is some(recorded) {
+      if recorded == batch { return http.json_of(200, receipt) }
+      fail error.conflict("A different batch has that id.", code: "taken")
+    }
+
+    state.batches.insert((detector, new.id), batch)
+    http.json_of(201, receipt)
+  })
+}
+
+data BatchView is Json {
+  id: Text,
+  experiment: Text,
+  taken_at: Moment,
+  repetitions: Int,
+  counts: Map<Text, Int>,
+}
+
+fn show(_: Reader, request: Request, detector: Str, id: Str) -> BatchView {
+  database.read(request, state => {
+    batch = state.batches.get((detector, id)) else fail error.not_found("There's no such batch.")
+    BatchView {
+      id,
+      experiment: batch.experiment,
+      taken_at: batch.taken_at,
+      repetitions: batch.counts.repetitions,
+      counts: batch.counts.by_text(),
+    }
+  })
+}

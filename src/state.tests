@@ -1,0 +1,78 @@
+// These tests break each rule in `State.rules` on purpose, which the routes never do.
+
+const noon = Moment.from_seconds(1_800_000_000)
+
+fn zeros(bits: Width, repetitions: counts.Repetitions) -> Counts {
+  Counts.parse(bits, repetitions, Map.of_pairs([("0".repeat(bits), counts.Count(repetitions))]))
+}
+
+fn batch(bits: Width = 1, repetitions: counts.Repetitions = 5) -> Batch {
+  Batch { experiment: "bell", taken_at: noon, counts: zeros(bits, repetitions) }
+}
+
+// Each key's id is the name of its holder: the researcher Ann, or a detector.
+fn small_lab() -> State {
+  var state = State {}
+  for name in ["north", "south"] {
+    state.detectors.put(name, Detector { bits: 1 })
+    state.keys.put(name, AccessKey { label: "key", holder: :instrument(name), hash: name })
+  }
+
+  state.keys.put("ann", AccessKey { label: "key", holder: :researcher, hash: "ann" })
+  state.experiments.put("bell", Experiment { bits: 1 })
+  state.batches.put(("north", "first"), batch())
+  state
+}
+
+fn is_allowed(user: Str, make_edit: fn(edit State)) -> Bool {
+  role = match user {
+    "manager" => 2
+    "ann" => 1
+    else => 0
+  }
+
+  before = small_lab()
+  var after = copy before, tx = saved_state.fake_tx(user, noon, role)
+  make_edit(edit after)
+  saved_state.run_rules(before, after, edit tx)
+  tx.broken_rule is none
+}
+
+test "nobody can change or remove what was recorded" {
+  user = each("north", "manager")
+  expect not is_allowed(user, state => state.batches.remove(("north", "first")))
+  expect not is_allowed(user, state => state.batches.put(("north", "first"), batch(1, 6)))
+  expect not is_allowed(user, state => state.detectors.put("north", Detector { bits: 2 }))
+  expect not is_allowed(user, state => state.experiments.remove("bell"))
+}
+
+test "only a detector's own instrument records its counts" {
+  user = each("north", "south", "ann", "manager", "")
+  expect is_allowed(user, state => state.batches.put(("north", "next"), batch()))
+    == (user == "north")
+}
+
+test "a batch is as wide as its detector and its experiment" {
+  expect not is_allowed("north", state => state.batches.put(("north", "next"), batch(2)))
+  expect not is_allowed("north", state => state.batches.put(("north", "next"), Batch {
+    ..batch(),
+    experiment: "other",
+  }))
+}
+
+test "only the manager sets up the lab" {
+  user = each("north", "ann", "manager")
+  expect is_allowed(user, state => state.detectors.put("east", Detector { bits: 1 }))
+    == (user == "manager")
+  expect is_allowed(user, state => state.keys.remove("south")) == (user == "manager")
+}
+
+test "an experiment has a quota of batches" {
+  set_time_limit(120s)
+  added = each(49_999, 50_000)
+  one = batch()
+  expect is_allowed(
+    "north",
+    state => for i in 0..added { state.batches.put(("north", "{i}"), one) },
+  ) == (added < 50_000)
+}

@@ -1,0 +1,30 @@
+// What batches and calibrations have in common as they come in.
+import error
+import server/http
+import ./counts { Count, Counts, Repetitions, Width }
+
+// Every outcome of the widest detector takes about 110 KB, and a calibration has several runs.
+pub const options = http.Options { max_body: 1 << 20 }
+
+// How far an instrument's clock may run ahead of the server's.
+const clock_allowance = 5m
+
+// A time in the future would put a batch between the wrong calibrations, for good.
+pub fn check_time(taken_at: Moment, now: Moment) {
+  if taken_at > now + clock_allowance {
+    fail error.bad_request("taken_at is in the future.", code: "future_time")
+  }
+}
+
+pub fn read_counts(bits: Width, repetitions: Repetitions, sent: Map<Text, Count>) -> Counts {
+  Counts.parse(bits, repetitions, sent) catch mistake {
+    fail match mistake {
+      :bad_outcome => error.bad_request(
+        "An outcome needs a 0 or a 1 for each of the detector's bits.",
+        code: "bad_outcome",
+      )
+      :wrong_total =>
+        error.bad_request("The counts don't add up to the repetitions.", code: "wrong_total")
+    }
+  }
+}
