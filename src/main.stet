@@ -12,6 +12,7 @@ import ./batches
 import ./detectors
 import ./experiments
 import ./keys
+import ./results
 import ./state { database }
 
 fn add_routes(edit router: http.Router<Text>) {
@@ -19,6 +20,7 @@ fn add_routes(edit router: http.Router<Text>) {
   keys.add_routes(edit router)
   batches.add_routes(edit router)
   experiments.add_routes(edit router)
+  results.add_routes(edit router)
   router.health("/healthz", () => true)
 }
 

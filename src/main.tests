@@ -185,3 +185,45 @@ test "when batches with one id arrive together, only one is recorded" {
     expect statuses[ann.get("/detectors/fridge/batches/a").int_at("repetitions") - 1] == 201
   })
 }
+
+fn float_at(reply: Reply, path: Str) -> F64 {
+  reply.json_at(path).to_float() else panic("that isn't a number")
+}
+
+test "raw results pool an experiment's batches from every detector" {
+  with_server(() => {
+    Lab { ann, fridge } = new_lab(2)
+    expect ann.get("/experiments/bell/raw").body == `{"batches":0,"repetitions":0,"outcomes":{}}`
+    expect ann.get("/experiments/other/raw").status() == 404
+
+    _ = post_batch(fridge, "a", 1, 10, `{"00":6,"11":4}`)
+    _ = post_batch(new_instrument("second", 2), "a", 1, 30, `{"00":4,"01":26}`)
+    _ = ann.post("/experiments", `{"name":"bell2","bits":2}`)
+    other = batch_body("b", at(1), 1, `{"10":1}`).replace("bell", "bell2")
+    expect fridge.post("/detectors/fridge/batches", other).status() == 201
+
+    raw = ann.get("/experiments/bell/raw")
+    expect raw.int_at("batches") == 2 and raw.int_at("repetitions") == 40
+    expect ["00", "01", "10", "11"].map(outcome => raw.int_at("outcomes.{outcome}.count"))
+      == [10, 26, 0, 4]
+    expect float_at(raw, "outcomes.00.frequency.value") == 0.25
+    expect float_at(raw, "outcomes.10.frequency.high") > 0.08
+  })
+}
+
+// This runs many times, with a crash, a power loss or a disk fault at each write and sync in turn.
+test "whatever fails, an acknowledged batch is kept and a retry counts once" {
+  with_server(() => {
+    Lab { ann, fridge } = new_lab(1)
+    replies = simulate(() => tasks.map_index(3, i => post_batch(fridge, "{i}", i, 10, `{"1":10}`)))
+    for i, reply in replies {
+      if reply.end is :status(201) {
+        expect ann.get("/detectors/fridge/batches/{i}").status() == 200
+      }
+    }
+
+    for i in 0..3 { _ = post_batch(fridge, "{i}", i, 10, `{"1":10}`) }
+    raw = ann.get("/experiments/bell/raw")
+    expect raw.int_at("repetitions") == 30 and raw.int_at("outcomes.1.count") == 30
+  })
+}

@@ -1,0 +1,45 @@
+// Probabilities with their uncertainty. Every one that the service shows is an Estimate.
+import json { Json }
+
+// 95% of a normal distribution is within this many standard errors of its mean.
+pub const z = 1.959963984540054
+
+// `low` and `high` are the ends of a 95% interval.
+pub type Estimate {
+  pub readonly value: F64,
+  pub readonly standard_error: F64,
+  pub readonly low: F64,
+  pub readonly high: F64,
+}
+  claim 0.0 <= @low <= @value <= @high <= 1.0
+
+pub Estimate is Json
+
+// The interval is `z` standard errors on each side of `center`. It's stretched to include `value`,
+// and cut off where probabilities end.
+pub fn Estimate.new(value: F64, center: F64, standard_error: F64) -> Estimate {
+  require 0.0 <= value <= 1.0, center.is_finite(), standard_error.is_finite()
+
+  claim result.value == value
+
+  low = center - z * standard_error
+  high = center + z * standard_error
+  Estimate {
+    value,
+    standard_error,
+    low: if low >= value { value } else if low > 0.0 { low } else { 0.0 },
+    high: if high <= value { value } else if high < 1.0 { high } else { 1.0 },
+  }
+}
+
+// How often something happened, with Wilson's score interval, which doesn't shrink to nothing when
+// it happened never or always.
+pub fn frequency(count: Int, trials: Int) -> Estimate {
+  require 0 <= count <= trials, trials > 0
+
+  n = F64(trials)
+  share = F64(count) / n
+  padded = n + z * z
+  center = (F64(count) + z * z / 2.0) / padded
+  Estimate.new(share, center, (n * share * (1.0 - share) + z * z / 4.0).sqrt() / padded)
+}
