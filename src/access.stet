@@ -36,8 +36,10 @@ pub fn sign_in(managers: config.Tokens, request: http.SignInRequest) -> auth.Sig
   })
 }
 
-pub fn is_instrument_of(state: State, key_id: Str, detector: Str) -> Bool {
-  state.keys.get(key_id)?.holder is some(:instrument(own)) and own == detector
+// Returns none unless this is an instrument's key.
+pub fn detector_of(state: State, key_id: Str) -> Text? {
+  :instrument(detector) = (try state.keys.get(key_id)).holder else return none
+  detector
 }
 
 // The instrument of the detector that the path names.
@@ -53,7 +55,7 @@ pub Instrument is verbs.Caller<Text> {
     given: DetectorPath,
     edit _tx: verbs.NoDatabase,
   ) -> Instrument {
-    if not is_instrument_of(database.state(), by.id, given.detector) {
+    if detector_of(database.state(), by.id) != given.detector {
       fail error.forbidden("Only this detector's instrument can post its counts.")
     }
 

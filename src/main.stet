@@ -9,6 +9,7 @@ import server/http
 import server/saved_state
 import ./access
 import ./batches
+import ./calibrations
 import ./detectors
 import ./experiments
 import ./keys
@@ -21,6 +22,7 @@ fn add_routes(edit router: http.Router<Text>) {
   batches.add_routes(edit router)
   experiments.add_routes(edit router)
   results.add_routes(edit router)
+  calibrations.add_routes(edit router)
   router.health("/healthz", () => true)
 }
 

@@ -227,3 +227,68 @@ test "whatever fails, an acknowledged batch is kept and a retry counts once" {
     expect raw.int_at("repetitions") == 30 and raw.int_at("outcomes.1.count") == 30
   })
 }
+
+// A calibration of one bit, which misread these many of 10,000 zeros and of 10,000 ones.
+fn calibration_body(taken_at: Str, zero_as_one: Int, one_as_zero: Int) -> Text {
+  """
+    \{"taken_at":"{taken_at}","runs":[
+    \{"prepared":"0","repetitions":10000,"counts":\{"0":{10_000 - zero_as_one},"1":{zero_as_one}}},
+    \{"prepared":"1","repetitions":10000,"counts":\{"0":{one_as_zero},"1":{10_000 - one_as_zero}}}]}
+    """
+}
+
+fn calibrate(instrument: TestClient, hour: Int, zero_as_one: Int, one_as_zero: Int) -> Reply {
+  instrument.post(
+    "/detectors/{instrument.name}/calibrations",
+    calibration_body(at(hour), zero_as_one, one_as_zero),
+  )
+}
+
+test "a detector's error rates are listed by time, whatever order they arrive in" {
+  with_server(() => {
+    Lab { ann, fridge } = new_lab(1)
+    expect calibrate(fridge, 2, 200, 600).status() == 201
+    expect calibrate(fridge, 1, 100, 500).status() == 201
+    expect calibrate(fridge, 1, 100, 500).status() == 200
+    expect calibrate(fridge, 1, 101, 500).status() == 409
+    power_loss()
+    start([])
+
+    newest = ann.get("/detectors/fridge/calibrations?limit=1")
+    expect float_at(newest, "calibrations.0.bits.0.zero_as_one.value") == 0.02
+    older = ann.get("/detectors/fridge/calibrations?cursor={newest.text_at("next")}")
+    expect older.int_at("calibrations.size") == 1
+    expect float_at(older, "calibrations.0.bits.0.one_as_zero.value") == 0.05
+    expect ann.get("/detectors/other/calibrations").status() == 404
+  })
+}
+
+test "a calibration's counts read back under the time that's listed for it" {
+  with_server(() => {
+    Lab { ann, fridge } = new_lab(1)
+    sent = calibration_body("2027-02-28T13:00:00.123456789+01:00", 100, 500)
+    taken_at = fridge.post("/detectors/fridge/calibrations", sent).text_at("taken_at")
+    expect taken_at == "2027-02-28T12:00:00.123456Z"
+    expect ann.get("/detectors/fridge/calibrations/{taken_at}").json_at("runs.1")
+      == `{"prepared":"1","repetitions":10000,"counts":{"0":500,"1":9500}}`
+    expect ann.get("/detectors/fridge/calibrations/{at(1)}").status() == 404
+  })
+}
+
+test "a calibration with a mistake in it is refused" {
+  with_server(() => {
+    Lab { ann, fridge } = new_lab(1)
+    good = calibration_body(at(1), 100, 500)
+    for (body, code) in [
+      (good.replace(`"prepared":"1"`, `"prepared":"0"`), "incomplete"),
+      (good.replace(`"prepared":"1"`, `"prepared":"11"`), "bad_outcome"),
+      (good.replace("9500", "9501"), "wrong_total"),
+      (good.replace("2027", "2028"), "future_time"),
+    ] {
+      expect fridge.post("/detectors/fridge/calibrations", body).text_at("error") == code
+    }
+
+    expect new_instrument("other", 1).post("/detectors/fridge/calibrations", good).status() == 403
+    expect ann.get("/detectors/fridge/calibrations").int_at("calibrations.size") == 0
+  })
+}

@@ -4,6 +4,7 @@ import server/saved_state { Tx }
 import server/store
 import ./access
 import ./counts { Counts, Width }
+import ./rates { BitErrors, Run }
 
 // Names appear in paths, so they have only characters that need no escaping.
 pub type Name = Text
@@ -50,6 +51,10 @@ pub type State {
   pub experiments: store.Table<Text, Experiment> = store.Table(),
   // A batch's key is its detector and its id.
   pub batches: store.Table<(Text, Text), Batch, store.InMemory, BatchIndexes> = store.Table(),
+  // A calibration's key is its detector and its time. Its error rates are kept under the same key,
+  // so that looking them up doesn't copy its counts.
+  pub calibrations: store.Table<(Text, Moment), List<Run>> = store.Table(),
+  pub error_rates: store.Table<(Text, Moment), List<BitErrors>> = store.Table(),
 }
 
 pub State is store.Tables
@@ -78,18 +83,19 @@ pub State is saved_state.Stored {
 
   fn rules(before: State, after: State, edit tx: Tx) {
     // A new table won't compile until it's listed here.
-    State { detectors, keys, experiments, batches } = after
+    State { detectors, keys, experiments, batches, calibrations, error_rates } = after
 
     is_unaltered = batches.all_old_rows(before.batches, _ => false)
+      and calibrations.all_old_rows(before.calibrations, _ => false)
+      and error_rates.all_old_rows(before.error_rates, _ => false)
       and detectors.all_old_rows(before.detectors, _ => false)
       and experiments.all_old_rows(before.experiments, _ => false)
     kept_unaltered = tx.keeps_rule("what was recorded is never changed or removed", is_unaltered)
     proved require kept_unaltered
 
-    by_instrument = batches.all_changes(before.batches, ((detector, _), _, _) => {
-      access.is_instrument_of(before, tx.user_id, detector)
-    })
-
+    own = access.detector_of(before, tx.user_id)
+    by_instrument = batches.all_changes(before.batches, ((detector, _), _, _) => own == detector)
+      and calibrations.all_changes(before.calibrations, ((detector, _), _, _) => own == detector)
     tx.guard_rule("only a detector's own instrument records its counts", by_instrument)
 
     widths_match = batches.all_changes(before.batches, ((detector, _), _, saved) => {
@@ -100,6 +106,12 @@ pub State is saved_state.Stored {
 
     tx.guard_rule("a batch is as wide as its detector and its experiment", widths_match)
 
+    rates_match = calibrations.all_changes(
+      before.calibrations,
+      (key, _, _) => after.has_true_rates(key),
+    ) and error_rates.all_changes(before.error_rates, (key, _, _) => after.has_true_rates(key))
+    tx.guard_rule("error rates are those that their calibration measured", rates_match)
+
     is_manager = tx.role >= access.manager_role
     by_manager = detectors.all_changes(before.detectors, (_, _, _) => is_manager)
       and keys.all_changes(before.keys, (_, _, _) => is_manager)
@@ -107,6 +119,12 @@ pub State is saved_state.Stored {
 
     check_quotas(before, after, edit tx)
   }
+}
+
+fn State.has_true_rates(self, key: (Text, Moment)) -> Bool {
+  detector = @detectors.get(key.0) else return false
+  runs = @calibrations.get(key) else return false
+  @error_rates.get(key) is some(saved) and rates.measure(detector.bits, runs) == saved
 }
 
 // A request can run into these, so each has a message for its 409.

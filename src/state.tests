@@ -10,6 +10,15 @@ fn batch(bits: Width = 1, repetitions: counts.Repetitions = 5) -> Batch {
   Batch { experiment: "bell", taken_at: noon, counts: zeros(bits, repetitions) }
 }
 
+fn calibrate(edit state: State, taken_at: Moment) {
+  runs: List<Run> = [
+    Run { prepared: 0, counts: zeros(1, 5) },
+    Run { prepared: 1, counts: zeros(1, 5) },
+  ]
+  state.error_rates.put(("north", taken_at), rates.measure(1, runs) else panic("it has both runs"))
+  state.calibrations.put(("north", taken_at), runs)
+}
+
 // Each key's id is the name of its holder: the researcher Ann, or a detector.
 fn small_lab() -> State {
   var state = State {}
@@ -21,6 +30,7 @@ fn small_lab() -> State {
   state.keys.put("ann", AccessKey { label: "key", holder: :researcher, hash: "ann" })
   state.experiments.put("bell", Experiment { bits: 1 })
   state.batches.put(("north", "first"), batch())
+  calibrate(edit state, noon)
   state
 }
 
@@ -44,12 +54,14 @@ test "nobody can change or remove what was recorded" {
   expect not is_allowed(user, state => state.batches.put(("north", "first"), batch(1, 6)))
   expect not is_allowed(user, state => state.detectors.put("north", Detector { bits: 2 }))
   expect not is_allowed(user, state => state.experiments.remove("bell"))
+  expect not is_allowed(user, state => state.calibrations.remove(("north", noon)))
 }
 
 test "only a detector's own instrument records its counts" {
   user = each("north", "south", "ann", "manager", "")
   expect is_allowed(user, state => state.batches.put(("north", "next"), batch()))
     == (user == "north")
+  expect is_allowed(user, state => calibrate(edit state, noon + 1h)) == (user == "north")
 }
 
 test "a batch is as wide as its detector and its experiment" {
@@ -58,6 +70,14 @@ test "a batch is as wide as its detector and its experiment" {
     ..batch(),
     experiment: "other",
   }))
+}
+
+test "error rates are those that their calibration measured" {
+  expect not is_allowed("north", state => state.error_rates.put(("north", noon + 1h), []))
+  expect not is_allowed("north", state => {
+    calibrate(edit state, noon + 1h)
+    state.error_rates.put(("north", noon + 1h), [])
+  })
 }
 
 test "only the manager sets up the lab" {

@@ -19,12 +19,16 @@ pub fn check_time(taken_at: Moment, now: Moment) {
 pub fn read_counts(bits: Width, repetitions: Repetitions, sent: Map<Text, Count>) -> Counts {
   Counts.parse(bits, repetitions, sent) catch mistake {
     fail match mistake {
-      :bad_outcome => error.bad_request(
-        "An outcome needs a 0 or a 1 for each of the detector's bits.",
-        code: "bad_outcome",
-      )
+      :bad_outcome => bad_outcome()
       :wrong_total =>
         error.bad_request("The counts don't add up to the repetitions.", code: "wrong_total")
     }
   }
+}
+
+pub fn bad_outcome() -> error.Error {
+  error.bad_request(
+    "An outcome needs a 0 or a 1 for each of the detector's bits.",
+    code: "bad_outcome",
+  )
 }

@@ -1,0 +1,97 @@
+// The routes that record calibrations, and show a detector's error rates over time.
+import error
+import json { Json }
+import server/http { Request, Response }
+import server/verbs { Verbs }
+import ./access { Instrument, Reader }
+import ./counts { Count, Repetitions, Width }
+import ./estimate { Estimate }
+import ./experiments { Paging }
+import ./rates { BitErrors, Run }
+import ./state { database }
+import ./uploads
+
+pub fn add_routes(edit router: http.Router<Text>) {
+  router.with(
+    uploads.options,
+    group => group.write("POST /detectors/:detector/calibrations", record),
+  )
+  router.read("GET /detectors/:detector/calibrations", list)
+  router.read("GET /detectors/:detector/calibrations/:taken_at", show)
+}
+
+data NewRun { prepared: Text, repetitions: Repetitions, counts: Map<Text, Count> }
+type NewRuns = List<NewRun> where it.size <= rates.max_runs
+data NewCalibration is Json { taken_at: Moment, runs: NewRuns }
+
+data BitView { zero_as_one: Estimate, one_as_zero: Estimate }
+data RatesView is Json { taken_at: Moment, bits: List<BitView> }
+data RatesPage is Json { calibrations: List<RatesView>, next: Text? }
+
+fn rates_view(taken_at: Moment, measured: [BitErrors]) -> RatesView {
+  bits = measured.map(bit => BitView {
+    zero_as_one: estimate.frequency(bit.zero_as_one.misread, bit.zero_as_one.trials),
+    one_as_zero: estimate.frequency(bit.one_as_zero.misread, bit.one_as_zero.trials),
+  })
+
+  RatesView { taken_at, bits }
+}
+
+fn read_run(bits: Width, sent: NewRun) -> Run {
+  prepared = counts.parse_outcome(sent.prepared, bits) else fail uploads.bad_outcome()
+  Run { prepared, counts: uploads.read_counts(bits, sent.repetitions, sent.counts) }
+}
+
+// A detector has one calibration for each moment, which is how one that's sent again is recognized.
+fn record(instrument: Instrument, request: Request, new: NewCalibration) -> Response {
+  database.write(request, instrument.caller, (state, tx) => {
+    bits = state.detector(instrument.detector).bits
+    uploads.check_time(new.taken_at, tx.now)
+    runs = new.runs.map(sent => read_run(bits, sent))
+    measured = rates.measure(bits, runs) else fail error.bad_request(
+      "Each bit has to be prepared as 0 in one run and as 1 in another.",
+      code: "incomplete",
+    )
+
+    key = (copy instrument.detector, new.taken_at)
+    view = rates_view(new.taken_at, measured)
+    if state.calibrations.get(key) is some(recorded) {
+      if recorded == runs { return http.json_of(200, view) }
+      fail error.conflict("A different calibration was taken at that time.", code: "taken")
+    }
+
+    state.calibrations.insert(key, runs)
+    state.error_rates.insert(key, measured)
+    http.json_of(201, view)
+  })
+}
+
+fn list(_: Reader, request: Request, detector: Str, paging: Paging) -> RatesPage {
+  database.read(request, state => {
+    _ = state.detector(detector)
+    newest_first = state.error_rates.all().under(detector).reversed()
+    page = newest_first.page(
+      paging.cursor,
+      paging.limit,
+      ((_, taken_at), measured) => rates_view(taken_at, measured),
+    )
+    RatesPage { calibrations: page.items, next: page.next }
+  })
+}
+
+data RunView { prepared: Text, repetitions: Int, counts: Map<Text, Int> }
+data CalibrationView is Json { taken_at: Moment, runs: List<RunView> }
+
+fn show(_: Reader, request: Request, detector: Str, taken_at: Moment) -> CalibrationView {
+  database.read(request, state => {
+    recorded = state.calibrations.get((detector, taken_at))
+      else fail error.not_found("There's no such calibration.")
+    runs = recorded.map(run => RunView {
+      prepared: counts.outcome_text(run.prepared, run.counts.bits),
+      repetitions: run.counts.repetitions,
+      counts: run.counts.by_text(),
+    })
+
+    CalibrationView { taken_at, runs }
+  })
+}
