@@ -1,0 +1,110 @@
+// Whether the calibrations around a batch let it into corrected totals.
+import ./rates { BitErrors, Rate }
+
+// The most that an error rate may differ between two calibrations.
+pub type Limit = Decimal(6) where 0 <= it <= 1
+
+// One calibration's error rates.
+pub data Snapshot { taken_at: Moment, bits: List<BitErrors> }
+
+// Two calibrations that agree, around the time of a batch. Correcting a batch takes one of these,
+// and only `judge` makes them.
+pub type Bracket {
+  pub readonly before: Snapshot,
+  pub readonly after: Snapshot,
+  pub readonly batch_time: Moment,
+  pub readonly limit: Limit,
+}
+  claim @before.taken_at <= @batch_time < @after.taken_at
+  claim agree(@before, @after, @limit)
+  claim can_undo(@before) and can_undo(@after)
+
+pub type Exclusion = no_earlier_calibration | awaiting_calibration | drifted | unreadable
+pub type Verdict = included(Bracket) | left_out(Exclusion)
+
+pub fn judge(
+  take before: Snapshot?,
+  take after: Snapshot?,
+  batch_time: Moment,
+  limit: Limit,
+) -> Verdict {
+  require if before is some(earlier) { earlier.taken_at <= batch_time }
+  require if after is some(later) { batch_time < later.taken_at }
+  require if (before, after) is (some(earlier), some(later)) {
+    earlier.bits.size == later.bits.size
+  }
+
+  claim match result {
+    :included(bracket) => bracket.before == old before
+      and bracket.after == old after
+      and bracket.limit == limit
+      and bracket.batch_time == batch_time
+    :left_out(:no_earlier_calibration) => old before is none
+    :left_out(:awaiting_calibration) => old after is none
+    :left_out(:drifted) =>
+      old before is some(earlier) and old after is some(later) and not agree(earlier, later, limit)
+    :left_out(:unreadable) => old before is some(earlier)
+      and old after is some(later)
+      and not (can_undo(earlier) and can_undo(later))
+  }
+
+  earlier = before else return :left_out(:no_earlier_calibration)
+  later = after else return :left_out(:awaiting_calibration)
+  if has_drifted(earlier, later, limit) { return :left_out(:drifted) }
+  if not (earlier.is_readable() and later.is_readable()) { return :left_out(:unreadable) }
+  :included(Bracket { before: earlier, after: later, batch_time, limit })
+}
+
+fn has_drifted(earlier: Snapshot, later: Snapshot, limit: Limit) -> Bool {
+  require earlier.bits.size == later.bits.size
+
+  claim result == not agree(earlier, later, limit)
+
+  for bit, errors in earlier.bits {
+    if differ_beyond(errors.zero_as_one, later.bits[bit].zero_as_one, limit) { return true }
+    if differ_beyond(errors.one_as_zero, later.bits[bit].one_as_zero, limit) { return true }
+  }
+
+  false
+}
+
+pub fn differ_beyond(a: Rate, b: Rate, limit: Limit) -> Bool {
+  claim result == not (rises_at_most(a, b, limit) and rises_at_most(b, a, limit))
+
+  gap = i128(a.misread) * b.trials - i128(b.misread) * a.trials
+  max(gap, -gap) * 1_000_000 > i128(limit.units) * a.trials * b.trials
+}
+
+// Undoing a bit's errors divides by 1 less the sum of its two rates, so that sum can be at most
+// 0.9.
+pub fn Snapshot.is_readable(self) -> Bool {
+  claim result == can_undo(self)
+
+  @bits.all(errors => {
+    (a, b) = (errors.zero_as_one, errors.one_as_zero)
+    (i128(a.misread) * b.trials + i128(b.misread) * a.trials) * 10 <= i128(a.trials) * b.trials * 9
+  })
+}
+
+spec fn agree(a: Snapshot, b: Snapshot, limit: Limit) -> Bool {
+  a.bits.size == b.bits.size and every bit in 0..a.bits.size {
+    rises_at_most(a.bits[bit].zero_as_one, b.bits[bit].zero_as_one, limit)
+      and rises_at_most(b.bits[bit].zero_as_one, a.bits[bit].zero_as_one, limit)
+      and rises_at_most(a.bits[bit].one_as_zero, b.bits[bit].one_as_zero, limit)
+      and rises_at_most(b.bits[bit].one_as_zero, a.bits[bit].one_as_zero, limit)
+  }
+}
+
+// This is `to <= from + limit`, with the fractions multiplied out.
+spec fn rises_at_most(from: Rate, to: Rate, limit: Limit) -> Bool {
+  to.misread * from.trials * 1_000_000
+    <= (from.misread * 1_000_000 + limit.units * from.trials) * to.trials
+}
+
+// For each bit, a true 0 reads as 0 more often than a true 1 does, by at least a tenth.
+spec fn can_undo(snapshot: Snapshot) -> Bool {
+  every errors in snapshot.bits {
+    10 * (errors.zero_as_one.trials - errors.zero_as_one.misread) * errors.one_as_zero.trials
+      >= (10 * errors.one_as_zero.misread + errors.one_as_zero.trials) * errors.zero_as_one.trials
+  }
+}

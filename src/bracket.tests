@@ -1,0 +1,40 @@
+const noon = Moment.from_seconds(1_800_000_000)
+
+// Two bits, of which the first is perfect and the second has these rates in thousandths.
+fn snapshot(taken_at: Moment, zero_as_one: Int, one_as_zero: Int, scale: Int = 1) -> Snapshot {
+  perfect = Rate { misread: 0, trials: 10 }
+  second = BitErrors {
+    zero_as_one: Rate { misread: zero_as_one * scale, trials: 1_000 * scale },
+    one_as_zero: Rate { misread: one_as_zero * scale, trials: 1_000 * scale },
+  }
+
+  Snapshot { taken_at, bits: [BitErrors { zero_as_one: perfect, one_as_zero: perfect }, second] }
+}
+
+test "a difference of exactly the limit is allowed, in either rate and either direction" {
+  scale = each(1, 7, 4_096_000_000)
+  (step, other) = (each(-21, -20, 0, 20, 21), each(-21, -20, 0, 20, 21))
+  verdict = judge(
+    snapshot(noon, 50, 70, scale),
+    snapshot(noon + 2h, 50 + step, 70 + other, scale),
+    noon + 1h,
+    0.02,
+  )
+  if max(step.abs(), other.abs()) > 20 {
+    expect verdict is :left_out(:drifted)
+  } else {
+    expect verdict is :included(_)
+  }
+}
+
+test "a batch needs a calibration on each side" {
+  expect judge(none, snapshot(noon + 1h, 0, 0), noon, 1) is :left_out(:no_earlier_calibration)
+  expect judge(snapshot(noon, 0, 0), none, noon, 1) is :left_out(:awaiting_calibration)
+}
+
+test "a bit that's nearly a coin toss, or inverted, can't be corrected" {
+  good = snapshot(noon + 1h, 400, 500)
+  expect judge(snapshot(noon, 400, 500), good, noon, 1) is :included(_)
+  expect judge(snapshot(noon, each(401, 500, 1_000), 500), good, noon, 1) is :left_out(:unreadable)
+  expect judge(good, snapshot(noon + 2h, 0, 1_000), noon + 1h, 1) is :left_out(:unreadable)
+}
