@@ -5,12 +5,15 @@ import server/http { Request, Response }
 import server/verbs { Verbs }
 import ./access { Instrument, Reader }
 import ./counts { Count, Repetitions }
+import ./experiments { Paging }
 import ./state { Batch, database, Name }
+import ./timeline
 import ./uploads
 
 pub fn add_routes(edit router: http.Router<Text>) {
   router.with(uploads.options, group => group.write("POST /detectors/:detector/batches", record))
   router.read("GET /detectors/:detector/batches/:id", show)
+  router.read("GET /experiments/:experiment/batches", list)
 }
 
 data NewBatch is Json {
@@ -67,5 +70,32 @@ fn show(_: Reader, request: Request, detector: Str, id: Str) -> BatchView {
       repetitions: batch.counts.repetitions,
       counts: batch.counts.by_text(),
     }
+  })
+}
+
+// `status` is "included", or else why the batch is left out of corrected totals.
+data BatchSummary { detector: Text, id: Text, taken_at: Moment, repetitions: Int, status: Text }
+data BatchPage is Json { batches: List<BatchSummary>, next: Text? }
+
+fn list(_: Reader, request: Request, experiment: Str, paging: Paging) -> BatchPage {
+  database.read(request, state => {
+    _ = state.experiment(experiment)
+    rows = state.batches.all_by(it => it.in_order).under(experiment)
+    page = rows.page(paging.cursor, paging.limit, ((detector, id), batch) => {
+      status = match timeline.verdict_at(state, detector, batch.taken_at) {
+        :included(_) => "included"
+        :left_out(reason) => reason.name
+      }
+
+      BatchSummary {
+        detector,
+        id,
+        taken_at: batch.taken_at,
+        repetitions: batch.counts.repetitions,
+        status,
+      }
+    })
+
+    BatchPage { batches: page.items, next: page.next }
   })
 }

@@ -11,6 +11,7 @@ import ./access
 import ./batches
 import ./calibrations
 import ./detectors
+import ./drift
 import ./experiments
 import ./keys
 import ./results
@@ -23,6 +24,7 @@ fn add_routes(edit router: http.Router<Text>) {
   experiments.add_routes(edit router)
   results.add_routes(edit router)
   calibrations.add_routes(edit router)
+  drift.add_routes(edit router)
   router.health("/healthz", () => true)
 }
 

@@ -292,3 +292,35 @@ test "a calibration with a mistake in it is refused" {
     expect ann.get("/detectors/fridge/calibrations").int_at("calibrations.size") == 0
   })
 }
+
+fn batch_statuses(reader: TestClient) -> List<Text> {
+  listed = reader.get("/experiments/bell/batches")
+  List.filled_by(listed.int_at("batches.size"), i => listed.text_at("batches.{i}.status"))
+}
+
+test "a batch's status follows its calibrations and the lab's limit" {
+  with_server(() => {
+    Lab { ann, fridge } = new_lab(1)
+    for (id, hour) in [("d", 1), ("c", 2), ("b", 5), ("a", 9)] {
+      _ = post_batch(fridge, id, hour, 1, `{"0":1}`)
+    }
+
+    _ = calibrate(fridge, 2, 100, 500)
+    _ = calibrate(fridge, 4, 100, 700)
+    _ = calibrate(fridge, 8, 100, 901)
+    expect batch_statuses(ann)
+      == ["no_earlier_calibration", "included", "drifted", "awaiting_calibration"]
+
+    // A calibration that arrives late can still come between two others.
+    _ = calibrate(fridge, 6, 100, 800)
+    expect batch_statuses(ann)[2] == "included"
+
+    expect ann.put("/limit", `{"limit":0.5}`).status() == 403
+    expect manager().put("/limit", `{"limit":-0.1}`).status() == 400
+    expect manager().put("/limit", `{"limit":1e-2}`).status() == 200
+    kill()
+    start([])
+    expect float_at(ann.get("/limit"), "limit") == 0.01
+    expect batch_statuses(ann)[1..3] == ["drifted", "included"]
+  })
+}

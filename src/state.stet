@@ -3,6 +3,7 @@ import error
 import server/saved_state { Tx }
 import server/store
 import ./access
+import ./bracket { Limit }
 import ./counts { Counts, Width }
 import ./rates { BitErrors, Run }
 
@@ -46,6 +47,7 @@ pub KeyIndexes is store.Indexes<Text, AccessKey> {
 }
 
 pub type State {
+  pub drift_limit: Limit = 0.02,
   pub detectors: store.Table<Text, Detector> = store.Table(),
   pub keys: store.Table<Text, AccessKey, store.InMemory, KeyIndexes> = store.Table(),
   pub experiments: store.Table<Text, Experiment> = store.Table(),
@@ -83,7 +85,7 @@ pub State is saved_state.Stored {
 
   fn rules(before: State, after: State, edit tx: Tx) {
     // A new table won't compile until it's listed here.
-    State { detectors, keys, experiments, batches, calibrations, error_rates } = after
+    State { drift_limit, detectors, keys, experiments, batches, calibrations, error_rates } = after
 
     is_unaltered = batches.all_old_rows(before.batches, _ => false)
       and calibrations.all_old_rows(before.calibrations, _ => false)
@@ -115,6 +117,7 @@ pub State is saved_state.Stored {
     is_manager = tx.role >= access.manager_role
     by_manager = detectors.all_changes(before.detectors, (_, _, _) => is_manager)
       and keys.all_changes(before.keys, (_, _, _) => is_manager)
+      and (is_manager or drift_limit == before.drift_limit)
     tx.guard_rule("only the manager sets up the lab", by_manager)
 
     check_quotas(before, after, edit tx)

@@ -1,0 +1,21 @@
+// Finding a detector's calibrations by time.
+import ./bracket { Snapshot, Verdict }
+import ./rates { BitErrors }
+import ./state { State }
+
+// A calibration that was taken at the batch's own moment counts as before it.
+pub fn verdict_at(state: State, detector: Str, batch_time: Moment) -> Verdict {
+  before = state.error_rates.all()
+    .under(detector)
+    .through((detector, batch_time))
+    .reversed()
+    .limit(1)
+    .to_list()
+  after = state.error_rates.all().under(detector).after((detector, batch_time)).limit(1).to_list()
+  bracket.judge(first_of(before), first_of(after), batch_time, state.drift_limit)
+}
+
+fn first_of(rows: [((Text, Moment), List<BitErrors>)]) -> Snapshot? {
+  ((_, taken_at), bits) = try rows.first()
+  Snapshot { taken_at, bits }
+}
