@@ -324,3 +324,80 @@ test "a batch's status follows its calibrations and the lab's limit" {
     expect batch_statuses(ann)[1..3] == ["drifted", "included"]
   })
 }
+
+fn corrected_ones(reader: TestClient) -> Text {
+  float_at(reader.get("/experiments/bell/corrected"), "outcomes.1.value").to_fixed(9)
+}
+
+test "each batch is corrected by its own detector's rates, and then they're pooled" {
+  with_server(() => {
+    Lab { ann, fridge } = new_lab(1)
+
+    // Halfway, the rates are 0.02 and 0.10, so a true 50% of ones reads as 46%.
+    _ = calibrate(fridge, 0, 100, 900)
+    _ = post_batch(fridge, "a", 1, 1_000, `{"0":540,"1":460}`)
+    expect ann.get("/experiments/bell/corrected").json_at("outcomes") == `{}`
+    _ = calibrate(fridge, 2, 300, 1_100)
+    expect corrected_ones(ann) == "0.500000000"
+
+    // This one's 3,000 repetitions are all truly ones.
+    second = new_instrument("second", 1)
+    for hour in [0, 2] { _ = calibrate(second, hour, 0, 2_000) }
+    _ = post_batch(second, "a", 1, 3_000, `{"0":600,"1":2400}`)
+    expect corrected_ones(ann) == "0.875000000"
+    expect ann.get("/experiments/other/corrected").status() == 404
+  })
+}
+
+test "a drifted batch is in the raw totals, but changes nothing in the corrected ones" {
+  with_server(() => {
+    Lab { ann, fridge } = new_lab(1)
+    for (hour, misread) in [(0, 100), (2, 100), (4, 301)] {
+      _ = calibrate(fridge, hour, misread, 500)
+    }
+
+    _ = post_batch(fridge, "a", 1, 1_000, `{"0":540,"1":460}`)
+    without = ann.get("/experiments/bell/corrected").json_at("outcomes")
+    _ = post_batch(fridge, "b", 3, 500, `{"1":500}`)
+
+    corrected = ann.get("/experiments/bell/corrected")
+    expect corrected.json_at("outcomes") == without
+    expect corrected.json_at("included") == `{"batches":1,"repetitions":1000}`
+    expect corrected.json_at("left_out.drifted") == `{"batches":1,"repetitions":500}`
+    expect ann.get("/experiments/bell/raw").int_at("outcomes.1.count") == 960
+
+    _ = manager().put("/limit", `{"limit":0.0201}`)
+    expect ann.get("/experiments/bell/corrected").int_at("included.repetitions") == 1_500
+  })
+}
+
+test "fewer ones than the detector's mistakes explain give 0, and batches aren't clipped one by one" {
+  with_server(() => {
+    Lab { ann, fridge } = new_lab(1)
+    for hour in [0, 2] { _ = calibrate(fridge, hour, 500, 500) }
+    _ = post_batch(fridge, "a", 1, 1_000, `{"0":960,"1":40}`)
+    expect ann.get("/experiments/bell/corrected").json_at("outcomes.1.value") == "0"
+    _ = post_batch(fridge, "b", 1, 1_000, `{"0":940,"1":60}`)
+    expect corrected_ones(ann) == "0.000000000"
+  })
+}
+
+test "results that are read while counts arrive account for every repetition" {
+  with_server(() => {
+    Lab { ann, fridge } = new_lab(1)
+    _ = calibrate(fridge, 0, 100, 500)
+    _ = post_batch(fridge, "a", 1, 10, `{"0":10}`)
+    replies = simulate(only: [], () => tasks.map_index(3, i => match i {
+      0 => ann.get("/experiments/bell/corrected")
+      1 => calibrate(fridge, 2, 100, 500)
+      else => post_batch(fridge, "b", 1, 5, `{"1":5}`)
+    }))
+
+    amounts = (
+      replies[0].int_at("included.repetitions"),
+      replies[0].int_at("left_out.awaiting_calibration.repetitions"),
+    )
+    expect amounts is (0, 10) | (0, 15) | (10, 0) | (15, 0)
+    expect ann.get("/experiments/bell/corrected").int_at("included.repetitions") == 15
+  })
+}
