@@ -1,14 +1,22 @@
-// The routes for the lab's limit on drift.
+// The routes for the lab's limit on drift, and for the manager's view of which detectors exceed it.
 import json { Json }
 import server/http { Request, Response, Staff }
 import server/verbs { Verbs }
 import ./access { Reader }
 import ./bracket { Limit }
-import ./state { database }
+import ./estimate { Estimate }
+import ./rates { Misreading }
+import ./state { database, State }
+import ./swings { Reading }
+import ./timeline
 
 pub fn add_routes(edit router: http.Router<Text>) {
   router.read("GET /limit", show_limit)
   router.write("PUT /limit", set_limit)
+  router.with(
+    http.Options { cpu: 60s, time_limit: 90s },
+    group => group.read("GET /drift", show_drift),
+  )
 }
 
 data LimitBody is Json { limit: Limit }
@@ -20,4 +28,63 @@ fn set_limit(manager: Staff<Text>, request: Request, new: LimitBody) -> Response
     state.drift_limit = new.limit
     http.json_of(200, new)
   })
+}
+
+const usual_window = 24h
+
+data Window is http.Query { since: Moment? }
+
+type Status = drifting | unreadable | too_few_calibrations | steady
+data ReadingView { taken_at: Moment, rate: Estimate }
+data SwingView { bit: Int, error: Misreading, lowest: ReadingView, highest: ReadingView }
+
+data DetectorDrift {
+  name: Text,
+  status: Status,
+  last_calibrated_at: Moment?,
+  swings: List<SwingView>,
+}
+
+data DriftReport is Json { limit: Limit, since: Moment, detectors: List<DetectorDrift> }
+
+fn show_drift(_: Staff<Text>, request: Request, window: Window) -> DriftReport {
+  since = window.since else (Clock.now() - usual_window)
+  database.read(request, state => DriftReport {
+    limit: state.drift_limit,
+    since,
+    detectors: state.detectors.all().keys().map(name => drift_of(state, name, since)),
+  })
+}
+
+fn drift_of(state: State, name: Str, since: Moment) -> DetectorDrift {
+  calibrations = timeline.recent(state, name, since)
+  found = swings.beyond_limit(calibrations, state.drift_limit)
+  status: Status = if not found.is_empty() {
+    :drifting
+  } else if calibrations.any(calibration => not calibration.is_readable()) {
+    :unreadable
+  } else if calibrations.size < 2 {
+    :too_few_calibrations
+  } else {
+    :steady
+  }
+
+  DetectorDrift {
+    name,
+    status,
+    last_calibrated_at: calibrations.first()?.taken_at,
+    swings: found.map(swing => SwingView {
+      bit: swing.bit,
+      error: swing.kind,
+      lowest: view_of(swing.lowest),
+      highest: view_of(swing.highest),
+    }),
+  }
+}
+
+fn view_of(reading: Reading) -> ReadingView {
+  ReadingView {
+    taken_at: reading.taken_at,
+    rate: estimate.frequency(reading.rate.misread, reading.rate.trials),
+  }
 }

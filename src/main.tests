@@ -1,7 +1,9 @@
 // These tests run the real server on a simulated network, disk and clock.
 import json
 import tasks
-import server/scenarios { Reply, TestClient, anonymous, as_user, kill, power_loss, start }
+import server/scenarios {
+  Reply, TestClient, anonymous, as_user, day, kill, move_clock, power_loss, start,
+}
 
 with scenarios
 
@@ -399,5 +401,43 @@ test "results that are read while counts arrive account for every repetition" {
     )
     expect amounts is (0, 10) | (0, 15) | (10, 0) | (15, 0)
     expect ann.get("/experiments/bell/corrected").int_at("included.repetitions") == 15
+  })
+}
+
+fn drift_statuses(query: Str) -> List<Text> {
+  report = manager().get("/drift{query}")
+  List.filled_by(report.int_at("detectors.size"), i => report.text_at("detectors.{i}.status"))
+}
+
+test "the manager sees which detectors are drifting, even slowly" {
+  with_server(() => {
+    for (name, misreads) in [
+      ("a-creeping", "500 650 800"),
+      ("b-settled", "900 500 500"),
+      ("c-new", "500"),
+      ("d-stuck", "9900 9900"),
+    ] {
+      instrument = new_instrument(name, 1)
+      for step, misread in misreads.words().list() {
+        _ = calibrate(instrument, 10 + step, 100, misread.to_int() else panic("it's a number"))
+      }
+    }
+
+    expect drift_statuses("") == ["drifting", "drifting", "too_few_calibrations", "unreadable"]
+    report = manager().get("/drift")
+    expect report.int_at("detectors.0.swings.size") == 1
+    expect report.text_at("detectors.0.swings.0.error") == "one_as_zero"
+    expect float_at(report, "detectors.0.swings.0.lowest.rate.value") == 0.05
+    expect report.text_at("detectors.0.swings.0.highest.taken_at") == "2027-02-28T12:00:00.000Z"
+    expect report.text_at("detectors.0.last_calibrated_at") == "2027-02-28T12:00:00.000Z"
+
+    expect drift_statuses("?since=2027-02-28T10:59:59Z")[..2] == ["drifting", "drifting"]
+    expect drift_statuses("?since={at(11)}")[..2] == ["steady", "steady"]
+
+    // However old they are, the last two calibrations are compared.
+    _ = manager().put("/limit", `{"limit":0.01}`)
+    move_clock(day * 30)
+    expect drift_statuses("")[..2] == ["drifting", "steady"]
+    expect new_researcher("ann").get("/drift").status() == 403
   })
 }

@@ -19,3 +19,16 @@ fn first_of(rows: [((Text, Moment), List<BitErrors>)]) -> Snapshot? {
   ((_, taken_at), bits) = try rows.first()
   Snapshot { taken_at, bits }
 }
+
+// The calibrations that a batch taken at `since` or later could be judged by, newest first. It goes
+// further back if that's needed to have two.
+pub fn recent(state: State, detector: Str, since: Moment) -> List<Snapshot> {
+  var found = List<Snapshot>()
+  for row in state.error_rates.all().under(detector).reversed() {
+    (_, taken_at) = row.key()
+    found.push(Snapshot { taken_at, bits: row.value() })
+    if taken_at <= since and found.size >= 2 { break }
+  }
+
+  found
+}
