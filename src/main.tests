@@ -1,6 +1,8 @@
 // These tests run the real server on a simulated network, disk and clock.
 import json
 import tasks
+import server/access_test { Customer }
+import server/request_search
 import server/scenarios {
   Reply, TestClient, anonymous, as_user, day, kill, move_clock, power_loss, start,
 }
@@ -440,4 +442,40 @@ test "the manager sees which detectors are drifting, even slowly" {
     expect drift_statuses("")[..2] == ["drifting", "steady"]
     expect new_researcher("ann").get("/drift").status() == 403
   })
+}
+
+// The lab shares all of its data, so the next two tests are about roles. They find each route by
+// themselves, and start from the requests that work here.
+fn set_up_group(name: Str) -> Customer {
+  detector = "{name}-fridge"
+  (researcher, instrument) = (new_researcher(name), new_instrument(detector, 1))
+  _ = researcher.post("/experiments", json.object().put("name", name).put("bits", 1).finish())
+  for hour in [0, 2] { _ = calibrate(instrument, hour, 100, 500) }
+  _ = instrument.post(
+    "/detectors/{detector}/batches",
+    batch_body(name, at(1), 2, `{"0":1,"1":1}`).replace("bell", name),
+  )
+  _ = researcher.get("/detectors/{detector}/batches/{name}")
+  _ = researcher.get("/detectors/{detector}/calibrations/{at(0)}")
+  _ = manager().put("/limit", `{"limit":0.02}`)
+  Customer {
+    people: [researcher, instrument],
+    staff: [manager()],
+    staff_only: ["/keys/*", "/drift", "POST /detectors", "PUT /limit"],
+    refused: [
+      (instrument, "GET /* except /healthz"),
+      (instrument, "POST /experiments"),
+      (researcher, "POST /detectors/:detector/batches"),
+      (researcher, "POST /detectors/:detector/calibrations"),
+    ],
+  }
+}
+
+test "each route refuses those who may not use it" {
+  set_time_limit(5m)
+  access_test.run(with_server, set_up_group, [:shared("/*")])
+}
+
+test "no sequence of requests breaks a rule, panics or gets a 500" (seed: request_search.Seed) {
+  request_search.run(with_server, seed, set_up_group)
 }
