@@ -3,8 +3,8 @@ import error
 import server/http
 import ./counts { Count, Counts, Repetitions, Width }
 
-// Every outcome of the widest detector takes about 110 KB, and a calibration has several runs.
-pub const options = http.Options { max_body: 1 << 20 }
+// A calibration that prepares every outcome of the widest detector takes a few MB.
+pub const options = http.Options { max_body: 8 << 20, cpu: 1s }
 
 // How far an instrument's clock may run ahead of the server's.
 const clock_allowance = 5m
