@@ -59,6 +59,15 @@ fn show_corrected(_: Reader, request: Request, experiment: Str) -> CorrectedResu
 }
 
 fn corrected_results(state: State, experiment: Str) -> CorrectedResults {
+  // Whatever is pooled is a stored batch, with the calibrations that really were around it.
+  claim before Pool.add(_, detector, added, around) {
+    any id: Text {
+      state.batches.row((detector, id)) is some(stored)
+        and stored.counts == added
+        and timeline.is_bracket_of(state, detector, stored.taken_at, around)
+    }
+  }
+
   bits = state.experiment(experiment).bits
   var pooled = Pool.new(bits)
   var left_out = Map.of(Exclusion.all, reason => (Text(reason.name), Amount {}))

@@ -1,10 +1,12 @@
 // Finding a detector's calibrations by time.
-import ./bracket { Snapshot, Verdict }
+import ./bracket { Bracket, Snapshot, Verdict }
 import ./rates { BitErrors }
 import ./state { State }
 
 // A calibration that was taken at the batch's own moment counts as before it.
 pub fn verdict_at(state: State, detector: Str, batch_time: Moment) -> Verdict {
+  claim if result is :included(around) { is_bracket_of(state, detector, batch_time, around) }
+
   before = state.error_rates.all()
     .under(detector)
     .through((detector, batch_time))
@@ -13,6 +15,24 @@ pub fn verdict_at(state: State, detector: Str, batch_time: Moment) -> Verdict {
     .to_list()
   after = state.error_rates.all().under(detector).after((detector, batch_time)).limit(1).to_list()
   bracket.judge(first_of(before), first_of(after), batch_time, state.drift_limit)
+}
+
+// The bracket has the lab's limit, and two of this detector's calibrations with none between them.
+pub spec fn is_bracket_of(
+  state: State,
+  detector: Str,
+  batch_time: Moment,
+  around: Bracket,
+) -> Bool {
+  around.limit == state.drift_limit
+    and around.batch_time == batch_time
+    and state.error_rates.row((detector, around.before.taken_at)) == around.before.bits
+    and state.error_rates.row((detector, around.after.taken_at)) == around.after.bits
+    and every time: Moment {
+      if around.before.taken_at < time < around.after.taken_at {
+        state.error_rates.row((detector, time)) is none
+      }
+    }
 }
 
 fn first_of(rows: [((Text, Moment), List<BitErrors>)]) -> Snapshot? {

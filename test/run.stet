@@ -88,7 +88,7 @@ fn main() {
       experiment: "uniform",
       taken_at: morning + 1s * i,
       repetitions,
-      counts,
+      counts: copy counts,
     }
 
     _ = instrument.post_json<Ignored>("/detectors/wide/batches", json.encode(batch))
