@@ -21,3 +21,24 @@
 4. Corrected probabilities are never negative, and they add up to 1.
 5. A result never looks more certain than its batches and calibrations allow.
 6. Only a detector's own instrument can post its counts, and only the manager can change the limit.
+
+## Other rules
+- The lab shares its data: every researcher can read every experiment and calibration.
+- A batch is known by its detector and id, and a calibration by its detector and time. Sending the
+  same one again gets 200 and saves nothing. Sending a different one gets 409.
+- Batches and calibrations may arrive in any order. Results are worked out at each read, so a late
+  calibration can change them.
+- `taken_at` is kept to the microsecond, and can be at most 5 minutes ahead of the server's clock.
+- A calibration never gets too old to use.
+- A difference of exactly the limit is allowed. The limit is from 0 to 1, with up to six places.
+- `/drift` looks at the calibrations after `since`, which is 24 hours ago unless it's given, and the
+  last one at or before it. It always looks at the latest two. A detector is `drifting` if any two of
+  those disagree beyond the limit, so a slow creep shows even if no batch was left out. Otherwise it's
+  `unreadable` if any of them is, has `too_few_calibrations`, or is `steady`.
+- Results list no outcomes while there are no batches to work them out from.
+- Names and batch ids are 1 to 64 letters, digits, `-`, `_` or `.`, don't begin with `.`, and are
+  case-sensitive. Detectors and experiments can't be changed or removed.
+- A batch or a run has up to 1,000,000,000 repetitions, a calibration up to 4,096 runs, and an upload
+  up to 8 MB.
+- The lab can have 1,000 detectors, 10,000 keys and 1,000,000 experiments, and an experiment 50,000
+  batches. Past those, a write gets 409.

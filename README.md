@@ -1,4 +1,101 @@
 # Qubit Readout Ledger
 
 An HTTP service that totals a quantum lab's measurement outcomes, and corrects them for readout
-mistakes using the calibrations taken around each batch.
+mistakes using the calibrations taken around each batch. Instruments post counts, researchers read
+raw and corrected frequencies with uncertainty, and the lab manager sees which detectors are drifting.
+
+## Running it
+
+Build it with `stet build`, and give the manager a token:
+
+```sh
+export MANAGER=$(python3 -c 'import secrets; print(secrets.token_hex(24))')
+MANAGER_TOKENS=mia:$MANAGER tmp/main &
+```
+
+It listens on 127.0.0.1:8080 and saves its data in data/, unless you set `HOST`, `PORT` or `DATA`.
+`MANAGER_TOKENS` is a list of `name:token` pairs, with commas between them.
+
+```sh
+call() { curl -s "127.0.0.1:${PORT:-8080}$2" -H "Authorization: Bearer $1" ${3:+--json "$3"}; echo; }
+key() { call $MANAGER /keys "$1" | python3 -c 'import json, sys; print(json.load(sys.stdin)["key"])'; }
+
+call $MANAGER /detectors '{"name": "fridge", "bits": 1}'
+FRIDGE=$(key '{"label": "rack 3", "role": "instrument", "detector": "fridge"}')
+ANN=$(key '{"label": "Ann", "role": "researcher"}')
+call $ANN /experiments '{"name": "rabi", "bits": 1}'
+
+for hour in 09 11; do
+  call $FRIDGE /detectors/fridge/calibrations '{"taken_at": "2027-01-04T'$hour':00:00Z", "runs": [
+    {"prepared": "0", "repetitions": 10000, "counts": {"0": 9800, "1": 200}},
+    {"prepared": "1", "repetitions": 10000, "counts": {"0": 1000, "1": 9000}}]}'
+done
+call $FRIDGE /detectors/fridge/batches '{"id": "run-1", "experiment": "rabi",
+  "taken_at": "2027-01-04T10:00:00Z", "repetitions": 5000, "counts": {"0": 2700, "1": 2300}}'
+
+call $ANN /experiments/rabi/raw        # "1" has the frequency 0.46
+call $ANN /experiments/rabi/corrected  # and the probability 0.500, from 0.484 to 0.516
+call $MANAGER /drift                   # the detector is "steady"
+```
+
+## Routes
+
+| Who | Route | What it does |
+|-|-|-|
+| Manager | `POST /detectors` | Registers a detector of 1 to 12 bits |
+| | `POST /keys`, `GET /keys`, `DELETE /keys/:id` | Issues, lists and revokes keys. A key is shown only once |
+| | `PUT /limit` | Sets the lab's limit, as in `{"limit": 0.02}` |
+| | `GET /drift?since=TIME` | Gives each detector's status, and the rates that moved beyond the limit |
+| The detector's instrument | `POST /detectors/:detector/batches` | Records a batch |
+| | `POST /detectors/:detector/calibrations` | Records a calibration, whose runs prepare each bit as both 0 and 1 |
+| Researcher or manager | `POST /experiments` | Registers an experiment, which pools batches from any detectors of its width |
+| | `GET /detectors`, `GET /limit`, `GET /experiments`* | Shows those |
+| | `GET /experiments/:experiment/raw` | Gives each outcome's count and frequency, over all the batches |
+| | `GET /experiments/:experiment/corrected` | Gives each outcome's corrected probability, and how much was left out |
+| | `GET /experiments/:experiment/batches`* | Lists the batches, each `included` or with the reason why not |
+| | `GET /detectors/:detector/calibrations`* | Lists each bit's two error rates over time, newest first |
+| | `GET /detectors/:detector/batches/:id`, `…/calibrations/:taken_at` | Gives back the counts that were sent |
+| Anyone | `GET /healthz` | Says that the server is up |
+
+\* These come in pages. Pass `limit`, and a reply's `next` as `cursor`.
+
+An outcome's leftmost character is bit 0. Every frequency, probability and rate has a `value`, a
+`standard_error`, and a 95% interval from `low` to `high`. An error has an `error` code and a `message`.
+
+## How it corrects
+
+1. A batch is left out if the calibrations before and after it differ in any rate by more than the
+   limit (`drifted`), if one is missing (`no_earlier_calibration`, `awaiting_calibration`), or if a
+   bit is hardly better than a coin toss (`unreadable`).
+2. Otherwise its error rates are interpolated in time between the two, and their effect is inverted.
+3. The corrected counts are added up, so each batch weighs as much as its repetitions.
+4. The total becomes the nearest distribution that has no negative probability.
+
+A raw interval is Wilson's. A corrected one covers the counting noise of the batches and, to first
+order, of the calibrations, allowing for batches that share a calibration. It doesn't cover crosstalk
+between bits, mistakes in preparing a calibration's state, or rates that wander between calibrations.
+
+## What's proved, and what's tested
+
+Proved, taking the store's word for what its tables do:
+- No route changes or removes a recorded batch or calibration.
+- A batch's stored counts add up to its repetitions, and adding it to a total raises each outcome by
+  exactly its count. Reading the counts from JSON, and finding all of an experiment's batches, are
+  only tested.
+- A batch goes into corrected totals only if its own detector's nearest calibrations, before and
+  after it, agree within the lab's current limit. Measuring their rates is only tested, and so is
+  the converse, that no good batch is left out.
+- The correction's last step never gives a negative probability, and every interval lies within 0
+  and 1 and holds its value. That a value is at most 1 is checked on every call.
+
+Checked on every write, and tested: only a detector's own instrument records its counts, only the
+manager changes the limit, the detectors or the keys, and stored error rates match their calibration.
+
+Only tested:
+- Acknowledged batches survive crashes, power losses and disk faults, and a retry counts once.
+- Corrected probabilities add up to 1, and they and their errors match a slow model.
+- In a simulated lab, 95% intervals hold the truth about 95% of the time.
+- The manager's view of drift, and who may read what.
+
+All data is held in memory. The largest experiment that's allowed, 50,000 batches that each have all
+4,096 outcomes of 12 bits, took 1.4 GB, and 11 s to correct.
