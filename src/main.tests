@@ -479,3 +479,24 @@ test "each route refuses those who may not use it" {
 test "no sequence of requests breaks a rule, panics or gets a 500" (seed: request_search.Seed) {
   request_search.run(with_server, seed, set_up_group)
 }
+
+test "a batch whose key is revoked on the way is recorded only if it's acknowledged" {
+  with_server(() => {
+    Lab { ann, fridge } = new_lab(1)
+    id = manager().get("/keys").text_at("keys.1.id")
+    statuses = simulate(only: [], () => tasks.map_index(2, i => {
+      if i == 0 {
+        post_batch(fridge, "a", 1, 1, `{"0":1}`).status()
+      } else {
+        manager().delete("/keys/{id}").status()
+      }
+    }))
+
+    expect (statuses[0], statuses[1], ann.get("/experiments/bell/raw").int_at("batches")) is (
+      201,
+      204,
+      1,
+    ) | (401, 204, 0)
+    expect post_batch(fridge, "b", 1, 1, `{"0":1}`).status() == 401
+  })
+}

@@ -97,3 +97,11 @@ test "an experiment has a quota of batches" {
     state => for i in 0..added { state.batches.put(("north", "{i}"), one) },
   ) == (added < 50_000)
 }
+
+test "the lab has a quota of detectors" {
+  total = each(1_000, 1_001)
+  expect is_allowed(
+    "manager",
+    state => for i in 2..total { state.detectors.put("{i}", Detector { bits: 1 }) },
+  ) == (total == 1_000)
+}
