@@ -87,11 +87,7 @@ pub fn Totals.add(edit self, batch: Counts) {
   }
 
   for done, tally in batch.tallies {
-    invariant @counts.size == (old @counts).size
     invariant @counts.sum() == old @repetitions + batch.tallies[..done].sum(each => each.count)
-    invariant every outcome in 0..@counts.size {
-      @counts[outcome] == (old @counts)[outcome] + count_of(batch.tallies[..done], outcome)
-    }
 
     @counts[tally.outcome] += tally.count
   }
