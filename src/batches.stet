@@ -30,6 +30,7 @@ data Receipt is Json { detector: Text, id: Text, repetitions: Int }
 fn record(instrument: Instrument, request: Request, new: NewBatch) -> Response {
   detector = instrument.detector
   database.write(request, instrument.caller, (state, tx) => {
+    access.check_instrument(state, tx.user_id, detector)
     bits = state.detector(detector).bits
     if state.experiment(new.experiment).bits != bits {
       fail error.conflict(

@@ -45,6 +45,7 @@ fn read_run(bits: Width, sent: NewRun) -> Run {
 // A detector has one calibration for each moment, which is how one that's sent again is recognized.
 fn record(instrument: Instrument, request: Request, new: NewCalibration) -> Response {
   database.write(request, instrument.caller, (state, tx) => {
+    access.check_instrument(state, tx.user_id, instrument.detector)
     bits = state.detector(instrument.detector).bits
     uploads.check_time(new.taken_at, tx.now)
     runs = new.runs.map(sent => read_run(bits, sent))

@@ -17,7 +17,8 @@ data DetectorView is Json { name: Text, bits: Int }
 data DetectorList is Json { detectors: List<DetectorView> }
 
 fn create(manager: Staff<Text>, request: Request, new: DetectorBody) -> Response {
-  database.write(request, manager, (state, _) => {
+  database.write(request, manager, (state, tx) => {
+    access.check_manager(tx)
     if state.detectors.has(new.name) {
       fail error.conflict("A detector has that name.", code: "taken")
     }

@@ -24,7 +24,8 @@ data LimitBody is Json { limit: Limit }
 fn show_limit(_: Reader) -> LimitBody { LimitBody { limit: database.state().drift_limit } }
 
 fn set_limit(manager: Staff<Text>, request: Request, new: LimitBody) -> Response {
-  database.write(request, manager, (state, _) => {
+  database.write(request, manager, (state, tx) => {
+    access.check_manager(tx)
     state.drift_limit = new.limit
     http.json_of(200, new)
   })

@@ -5,6 +5,7 @@ import json { Json }
 import server/auth
 import server/http { Created, Reply, Request, Response, Staff }
 import server/verbs { Verbs }
+import ./access
 import ./state { database, AccessKey, Holder, Label, Name }
 
 pub fn add_routes(edit router: http.Router<Text>) {
@@ -35,6 +36,7 @@ fn issue(manager: Staff<Text>, request: Request, new: NewKey) -> Response {
 
   token = auth.new_token()
   database.write(request, manager, (state, tx) => {
+    access.check_manager(tx)
     if holder is :instrument(detector) { _ = state.detector(detector) }
     id = tx.new_id()
     key = AccessKey { label: new.label, holder, hash: codec.hex(token.hash) }
@@ -50,7 +52,8 @@ fn list(_: Staff<Text>, request: Request) -> KeyList {
 }
 
 fn revoke(manager: Staff<Text>, request: Request, id: Str) -> Response {
-  database.write(request, manager, (state, _) => {
+  database.write(request, manager, (state, tx) => {
+    access.check_manager(tx)
     if not state.keys.has(id) { fail error.not_found("There's no such key.") }
     state.keys.remove(id)
     http.empty(204)

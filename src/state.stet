@@ -98,7 +98,9 @@ pub State is saved_state.Stored {
     own = access.detector_of(before, tx.user_id)
     by_instrument = batches.all_changes(before.batches, ((detector, _), _, _) => own == detector)
       and calibrations.all_changes(before.calibrations, ((detector, _), _, _) => own == detector)
-    tx.guard_rule("only a detector's own instrument records its counts", by_instrument)
+    kept_by_instrument =
+      tx.keeps_rule("only a detector's own instrument records its counts", by_instrument)
+    proved require kept_by_instrument
 
     widths_match = batches.all_changes(before.batches, ((detector, _), _, saved) => {
       batch = saved else return true
@@ -106,19 +108,24 @@ pub State is saved_state.Stored {
         and experiments.get(batch.experiment)?.bits == batch.counts.bits
     })
 
-    tx.guard_rule("a batch is as wide as its detector and its experiment", widths_match)
+    kept_widths_match =
+      tx.keeps_rule("a batch is as wide as its detector and its experiment", widths_match)
+    proved require kept_widths_match
 
     rates_match = calibrations.all_changes(
       before.calibrations,
       (key, _, _) => after.has_true_rates(key),
     ) and error_rates.all_changes(before.error_rates, (key, _, _) => after.has_true_rates(key))
-    tx.guard_rule("error rates are those that their calibration measured", rates_match)
+    kept_rates_match =
+      tx.keeps_rule("error rates are those that their calibration measured", rates_match)
+    proved require kept_rates_match
 
     is_manager = tx.role >= access.manager_role
     by_manager = detectors.all_changes(before.detectors, (_, _, _) => is_manager)
       and keys.all_changes(before.keys, (_, _, _) => is_manager)
       and (is_manager or drift_limit == before.drift_limit)
-    tx.guard_rule("only the manager sets up the lab", by_manager)
+    kept_by_manager = tx.keeps_rule("only the manager sets up the lab", by_manager)
+    proved require kept_by_manager
 
     check_quotas(before, after, edit tx)
   }
