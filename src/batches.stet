@@ -4,11 +4,11 @@ import json { Json }
 import server/http { Request, Response }
 import server/verbs { Verbs }
 import ./access { Instrument, Reader }
-import ./counts { Count, Repetitions }
+import ./counts { Count, is_well_formed, Repetitions }
 import ./experiments { Paging }
-import ./state { Batch, database, Name }
+import ./state { Batch, database, Name, State }
 import ./timeline
-import ./uploads
+import ./uploads { Saved }
 
 pub fn add_routes(edit router: http.Router<Text>) {
   router.with(uploads.options, group => group.write("POST /detectors/:detector/batches", record))
@@ -26,31 +26,61 @@ data NewBatch is Json {
 
 data Receipt is Json { detector: Text, id: Text, repetitions: Int }
 
-// The instrument chooses the id, so a batch that it sends again is recognized however much later.
 fn record(instrument: Instrument, request: Request, new: NewBatch) -> Response {
   detector = instrument.detector
   database.write(request, instrument.caller, (state, tx) => {
     access.check_instrument(state, tx.user_id, detector)
-    bits = state.detector(detector).bits
-    if state.experiment(new.experiment).bits != bits {
-      fail error.conflict(
-        "The experiment and the detector have different numbers of bits.",
-        code: "wrong_width",
-      )
-    }
-
-    uploads.check_time(new.taken_at, tx.now)
-    counts = uploads.read_counts(bits, new.repetitions, new.counts)
-    batch = Batch { experiment: new.experiment, taken_at: new.taken_at, counts }
-    receipt = Receipt { detector, id: new.id, repetitions: new.repetitions }
-    if state.batches.get((detector, new.id)) is some(recorded) {
-      if recorded == batch { return http.json_of(200, receipt) }
-      fail error.conflict("A different batch has that id.", code: "taken")
-    }
-
-    state.batches.insert((detector, new.id), batch)
-    http.json_of(201, receipt)
+    saved = save(edit state, detector, new, tx.now)
+    http.json_of(saved.status, Receipt { detector, id: new.id, repetitions: new.repetitions })
   })
+}
+
+// The instrument chooses the id, so a batch that it sends again is recognized however much later.
+fn save(edit state: State, detector: Str, new: NewBatch, now: Moment) -> Saved {
+  // An accepted batch is in the ledger as it was sent, even if it was taken for a repeat.
+  claim if succeeds {
+    state.batches.row((detector, new.id)) is some(stored)
+      and stored.experiment == new.experiment
+      and stored.taken_at == new.taken_at
+      and stored.counts.repetitions == new.repetitions
+      and stored.counts.has_just(new.counts)
+  }
+
+  claim state.batches.differs_only_at(old state.batches, (detector, new.id))
+  claim if fails or result is :already { identical(state, old state) }
+  claim if succeeds {
+    (result is :now) == ((old state.batches).row((detector, new.id)) is none)
+  }
+
+  claim if (old state.batches).row((detector, new.id)) is none {
+    succeeds == is_valid(old state, detector, new, now)
+  }
+
+  bits = state.detector(detector).bits
+  if state.experiment(new.experiment).bits != bits {
+    fail error.conflict(
+      "The experiment and the detector have different numbers of bits.",
+      code: "wrong_width",
+    )
+  }
+
+  uploads.check_time(new.taken_at, now)
+  counts = uploads.read_counts(bits, new.repetitions, new.counts)
+  batch = Batch { experiment: new.experiment, taken_at: new.taken_at, counts }
+  if state.batches.get((detector, new.id)) is some(recorded) {
+    if recorded == batch { return :already }
+    fail error.conflict("A different batch has that id.", code: "taken")
+  }
+
+  state.batches.insert((detector, new.id), batch)
+  :now
+}
+
+spec fn is_valid(state: State, detector: Str, new: NewBatch, now: Moment) -> Bool {
+  state.detectors.row(detector)?.bits is some(bits)
+    and state.experiments.row(new.experiment)?.bits == bits
+    and new.taken_at <= now + 5m
+    and is_well_formed(bits, new.repetitions, new.counts)
 }
 
 data BatchView is Json {

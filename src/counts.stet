@@ -21,13 +21,35 @@ pub fn mask_of(bit: Int, bits: Width) -> Int {
 
 pub fn parse_outcome(text: Str, bits: Width) -> u16? {
   claim if result is some(outcome) { outcome < outcome_count(bits) }
+  claim (result is not none) == is_outcome(text, bits)
+  claim if result is some(outcome) { outcome == number_of(text) }
 
   if text.size != bits { return none }
   outcome = try u16.of(try text.parse_digits(2))
   if outcome < outcome_count(bits) { outcome } else { none }
 }
 
-pub fn outcome_text(outcome: Int, bits: Width) -> Text { outcome.to_radix(2, bits) }
+pub spec fn is_outcome(text: [u8], bits: Int) -> Bool {
+  text.size == bits and every character in text { character == '0' or character == '1' }
+}
+
+pub spec fn number_of(text: [u8]) -> Int { value_of_digits(text, 2) }
+
+pub fn outcome_text(outcome: Int, bits: Width) -> Text {
+  require 0 <= outcome < outcome_count(bits)
+
+  claim is_outcome(result, bits) and number_of(result) == outcome
+
+  // This is `to_radix`, whose digits a proof knows nothing about.
+  var text = ""
+  for place in reverse 0..bits {
+    invariant is_outcome(text, bits - place) and number_of(text) == outcome >> place
+
+    text.push(if (outcome >> place) % 2 == 0 { '0' } else { '1' })
+  }
+
+  text
+}
 
 pub data Tally { outcome: u16, count: u32 }
 
@@ -45,7 +67,9 @@ pub Counts is store.Row
 pub type Mistake = bad_outcome | wrong_total
 
 pub fn Counts.parse(bits: Width, repetitions: Repetitions, sent: Map<Text, Count>) -> Counts {
+  claim succeeds == is_well_formed(bits, repetitions, sent)
   claim if succeeds { result.bits == bits and result.repetitions == repetitions }
+  claim if succeeds { result.has_just(sent) }
 
   var tallies = List<Tally>()
   for text, count in sent {
@@ -56,6 +80,20 @@ pub fn Counts.parse(bits: Width, repetitions: Repetitions, sent: Map<Text, Count
   tallies.sort_by(tally => tally.outcome)
   if tallies.sum(tally => Int(tally.count)) != repetitions { fail Mistake.wrong_total }
   Counts { bits, repetitions, tallies }
+}
+
+pub spec fn is_well_formed(bits: Int, repetitions: Int, sent: Map<Text, Count>) -> Bool {
+  (every text, _ in sent { is_outcome(text, bits) })
+    and sent.entry_list().sum(entry => entry.value) == repetitions
+}
+
+// Each outcome has the count that was sent for it, or 0 if none was.
+pub spec fn Counts.has_just(self, sent: Map<Text, Count>) -> Bool {
+  every outcome: Int { count_of(@tallies, outcome) == sent_for(sent, outcome) }
+}
+
+pub spec fn sent_for(sent: Map<Text, Count>, outcome: Int) -> Int {
+  sent.entry_list().sum(entry => if number_of(entry.key) == outcome { Int(entry.value) } else { 0 })
 }
 
 // The counts as an instrument would send them.

@@ -6,6 +6,12 @@ import ./counts { Count, Counts, Repetitions, Width }
 // A calibration that prepares every outcome of the widest detector takes a few MB.
 pub const options = http.Options { max_body: 8 << 20, cpu: 1s }
 
+// When an accepted upload was saved, and the status of its reply.
+pub table Saved | status: http.Success {
+  now           | 201
+  already       | 200
+}
+
 // How far an instrument's clock may run ahead of the server's.
 const clock_allowance = 5m
 
