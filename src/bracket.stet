@@ -86,7 +86,7 @@ pub fn Snapshot.is_readable(self) -> Bool {
   })
 }
 
-spec fn agree(a: Snapshot, b: Snapshot, limit: Limit) -> Bool {
+pub spec fn agree(a: Snapshot, b: Snapshot, limit: Limit) -> Bool {
   a.bits.size == b.bits.size and every bit in 0..a.bits.size {
     rises_at_most(a.bits[bit].zero_as_one, b.bits[bit].zero_as_one, limit)
       and rises_at_most(b.bits[bit].zero_as_one, a.bits[bit].zero_as_one, limit)
@@ -102,7 +102,7 @@ spec fn rises_at_most(from: Rate, to: Rate, limit: Limit) -> Bool {
 }
 
 // For each bit, a true 0 reads as 0 more often than a true 1 does, by at least a tenth.
-spec fn can_undo(snapshot: Snapshot) -> Bool {
+pub spec fn can_undo(snapshot: Snapshot) -> Bool {
   every errors in snapshot.bits {
     10 * (errors.zero_as_one.trials - errors.zero_as_one.misread) * errors.one_as_zero.trials
       >= (10 * errors.one_as_zero.misread + errors.one_as_zero.trials) * errors.zero_as_one.trials

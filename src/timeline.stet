@@ -1,23 +1,67 @@
 // Finding a detector's calibrations by time.
-import ./bracket { Bracket, Snapshot, Verdict }
+import ./bracket { Bracket, Exclusion, Snapshot, Verdict }
 import ./rates { BitErrors }
 import ./state { State }
 
 // A calibration that was taken at the batch's own moment counts as before it.
 pub fn verdict_at(state: State, detector: Str, batch_time: Moment) -> Verdict {
   claim if result is :included(around) { is_bracket_of(state, detector, batch_time, around) }
+  claim if result is :left_out(reason) { is_true_reason(state, detector, batch_time, reason) }
 
-  before = state.error_rates.all()
-    .under(detector)
-    .through((detector, batch_time))
-    .reversed()
-    .limit(1)
-    .to_list()
-  after = state.error_rates.all().under(detector).after((detector, batch_time)).limit(1).to_list()
-  bracket.judge(first_of(before), first_of(after), batch_time, state.drift_limit)
+  // No good batch is left out.
+  claim every around: Bracket {
+    if is_bracket_of(state, detector, batch_time, around) { result is :included(_) }
+  }
+
+  before = last_through(state, detector, batch_time)
+  after = first_after(state, detector, batch_time)
+  prove if (before, after) is (some(earlier), some(later)) {
+    are_nearest(state, detector, batch_time, earlier, later)
+  }
+
+  bracket.judge(before, after, batch_time, state.drift_limit)
 }
 
-// The bracket has the lab's limit, and two of this detector's calibrations with none between them.
+fn last_through(state: State, detector: Str, end: Moment) -> Snapshot? {
+  claim if result is some(found) {
+    is_recorded(state, detector, found) and found.taken_at <= end
+  }
+
+  claim every time: Moment {
+    if time <= end and state.error_rates.row((detector, time)) is not none {
+      result is some(found) and time <= found.taken_at
+    }
+  }
+
+  first_of(
+    state.error_rates.all().under(detector).through((detector, end)).reversed().limit(1).to_list()
+  )
+}
+
+fn first_after(state: State, detector: Str, start: Moment) -> Snapshot? {
+  claim if result is some(found) {
+    is_recorded(state, detector, found) and found.taken_at > start
+  }
+
+  claim every time: Moment {
+    if time > start and state.error_rates.row((detector, time)) is not none {
+      result is some(found) and time >= found.taken_at
+    }
+  }
+
+  first_of(state.error_rates.all().under(detector).after((detector, start)).limit(1).to_list())
+}
+
+fn first_of(rows: [((Text, Moment), List<BitErrors>)]) -> Snapshot? {
+  ((_, taken_at), bits) = try rows.first()
+  Snapshot { taken_at, bits }
+}
+
+spec fn is_recorded(state: State, detector: Str, calibration: Snapshot) -> Bool {
+  state.error_rates.row((detector, calibration.taken_at)) == calibration.bits
+}
+
+// The bracket has the lab's limit, and this detector's nearest calibrations.
 pub spec fn is_bracket_of(
   state: State,
   detector: Str,
@@ -26,18 +70,51 @@ pub spec fn is_bracket_of(
 ) -> Bool {
   around.limit == state.drift_limit
     and around.batch_time == batch_time
-    and state.error_rates.row((detector, around.before.taken_at)) == around.before.bits
-    and state.error_rates.row((detector, around.after.taken_at)) == around.after.bits
+    and are_nearest(state, detector, batch_time, around.before, around.after)
+}
+
+// These are two of the detector's calibrations, on either side of the batch and with none between.
+spec fn are_nearest(
+  state: State,
+  detector: Str,
+  batch_time: Moment,
+  before: Snapshot,
+  after: Snapshot,
+) -> Bool {
+  before.taken_at <= batch_time < after.taken_at
+    and is_recorded(state, detector, before)
+    and is_recorded(state, detector, after)
     and every time: Moment {
-      if around.before.taken_at < time < around.after.taken_at {
-        state.error_rates.row((detector, time)) is none
-      }
+      if before.taken_at < time < after.taken_at { state.error_rates.row((detector, time)) is none }
     }
 }
 
-fn first_of(rows: [((Text, Moment), List<BitErrors>)]) -> Snapshot? {
-  ((_, taken_at), bits) = try rows.first()
-  Snapshot { taken_at, bits }
+pub spec fn is_true_reason(
+  state: State,
+  detector: Str,
+  batch_time: Moment,
+  reason: Exclusion,
+) -> Bool {
+  match reason {
+    :no_earlier_calibration => every time: Moment {
+      if time <= batch_time { state.error_rates.row((detector, time)) is none }
+    }
+    :awaiting_calibration => every time: Moment {
+      if time > batch_time { state.error_rates.row((detector, time)) is none }
+    }
+    :drifted => any before: Snapshot {
+      any after: Snapshot {
+        are_nearest(state, detector, batch_time, before, after)
+          and not bracket.agree(before, after, state.drift_limit)
+      }
+    }
+    :unreadable => any before: Snapshot {
+      any after: Snapshot {
+        are_nearest(state, detector, batch_time, before, after)
+          and not (bracket.can_undo(before) and bracket.can_undo(after))
+      }
+    }
+  }
 }
 
 // The calibrations that a batch taken at `since` or later could be judged by, newest first. It goes
