@@ -112,6 +112,7 @@ pub type Totals {
 
 pub fn Totals.new(bits: Width) -> Totals {
   claim result.bits == bits and result.repetitions == 0
+  claim every count in result.counts { count == 0 }
 
   Totals { bits, repetitions: 0, counts: List.filled(outcome_count(bits), 0) }
 }
@@ -133,6 +134,6 @@ pub fn Totals.add(edit self, batch: Counts) {
   @repetitions += batch.repetitions
 }
 
-spec fn count_of(tallies: [Tally], outcome: Int) -> Int {
+pub spec fn count_of(tallies: [Tally], outcome: Int) -> Int {
   tallies.sum(tally => if tally.outcome == outcome { Int(tally.count) } else { 0 })
 }

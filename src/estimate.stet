@@ -37,6 +37,8 @@ pub fn Estimate.new(value: F64, center: F64, standard_error: F64) -> Estimate {
 pub fn frequency(count: Int, trials: Int) -> Estimate {
   require 0 <= count <= trials, trials > 0
 
+  claim result.value == F64(count) / F64(trials)
+
   n = F64(trials)
   share = F64(count) / n
   padded = n + z * z

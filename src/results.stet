@@ -4,10 +4,10 @@ import server/http { Request }
 import server/verbs { Verbs }
 import ./access { Reader }
 import ./bracket { Exclusion, Limit }
-import ./counts { Totals }
+import ./counts { count_of, is_outcome, number_of, Totals, Width }
 import ./estimate { Estimate }
 import ./pool { Pool }
-import ./state { database, State }
+import ./state { BatchKey, database, State }
 import ./timeline
 
 pub fn add_routes(edit router: http.Router<Text>) {
@@ -28,20 +28,100 @@ fn show_raw(_: Reader, request: Request, experiment: Str) -> RawResults {
 }
 
 fn raw_results(state: State, experiment: Str) -> RawResults {
-  var totals = Totals.new(state.experiment(experiment).bits)
-  for row in state.batches.all_with_key(it => it.experiment, experiment) {
-    totals.add(row.value().counts)
+  spec own = state.batches_of(experiment)
+  claim succeeds == (state.experiments.row(experiment) is not none)
+  claim if succeeds {
+    result.batches == own.size and result.repetitions == repetitions_in(state, own)
   }
 
-  var outcomes = Map<Text, RawOutcome>()
-  if totals.repetitions > 0 {
-    for outcome, count in totals.counts {
-      frequency = estimate.frequency(count, totals.repetitions)
-      outcomes[counts.outcome_text(outcome, totals.bits)] = RawOutcome { count, frequency }
+  claim if succeeds and result.repetitions > 0 {
+    state.experiments.row(experiment)?.bits is some(bits)
+      and lists_every_outcome(result.outcomes, bits)
+  }
+
+  claim if succeeds {
+    every text, shown in result.outcomes {
+      shown.count == count_in(state, own, number_of(text))
+        and shown.frequency.value == F64(shown.count) / F64(result.repetitions)
     }
   }
 
-  RawResults { batches: state.batch_count(experiment), repetitions: totals.repetitions, outcomes }
+  claim if succeeds {
+    result.outcomes.entry_list().sum(entry => entry.value.count) == result.repetitions
+  }
+
+  keys = state.batch_keys(experiment)
+  totals = totals_of(state, keys, state.experiment(experiment).bits)
+  outcomes = if totals.repetitions == 0 {
+    Map<Text, RawOutcome>()
+  } else {
+    by_outcome(totals.bits, totals.counts.map(count => RawOutcome {
+      count,
+      frequency: estimate.frequency(count, totals.repetitions),
+    }))
+  }
+
+  RawResults { batches: keys.size, repetitions: totals.repetitions, outcomes }
+}
+
+fn totals_of(state: State, keys: [BatchKey], bits: Width) -> Totals {
+  claim result.bits == bits and result.repetitions == repetitions_in(state, keys)
+  claim every outcome, count in result.counts { count == count_in(state, keys, outcome) }
+
+  var totals = Totals.new(bits)
+  for done, key in keys {
+    invariant totals.bits == bits and totals.repetitions == repetitions_in(state, keys[..done])
+    invariant every outcome, count in totals.counts {
+      count == count_in(state, keys[..done], outcome)
+    }
+
+    batch = state.batches.get(key) else panic("the key is from the index")
+    totals.add(batch.counts)
+  }
+
+  totals
+}
+
+spec fn repetitions_in(state: State, keys: [BatchKey]) -> Int {
+  keys.sum(key => if state.batches.row(key) is some(batch) {
+    Int(batch.counts.repetitions)
+  } else {
+    0
+  })
+}
+
+spec fn count_in(state: State, keys: [BatchKey], outcome: Int) -> Int {
+  keys.sum(key => if state.batches.row(key) is some(batch) {
+    count_of(batch.counts.tallies, outcome)
+  } else {
+    0
+  })
+}
+
+// Puts each value under the text of its outcome.
+fn by_outcome<T: Copy + Owned>(bits: Width, values: [T]) -> Map<Text, T> {
+  require values.size == counts.outcome_count(bits)
+
+  claim lists_every_outcome(result, bits)
+  claim identical(result.entry_list().map(entry => entry.value), values)
+
+  var labeled = Map<Text, T>()
+  for outcome, value in values {
+    invariant identical(labeled.entry_list().map(entry => entry.value), values[..outcome])
+    invariant every at, entry in labeled.entry_list() {
+      is_outcome(entry.key, bits) and number_of(entry.key) == at
+    }
+
+    labeled[counts.outcome_text(outcome, bits)] = value
+  }
+
+  labeled
+}
+
+spec fn lists_every_outcome<T: Copy + Owned>(outcomes: Map<Text, T>, bits: Width) -> Bool {
+  outcomes.size == 1 << bits and every at, entry in outcomes.entry_list() {
+    is_outcome(entry.key, bits) and number_of(entry.key) == at
+  }
 }
 
 data Amount { batches: Int = 0, repetitions: Int = 0 }

@@ -75,6 +75,40 @@ pub fn State.batch_count(self, experiment: Str) -> Int {
   @batches.count_by(it => it.experiment, experiment)
 }
 
+pub type BatchKey = (Text, Text)
+
+// The keys of an experiment's batches, as a search of the whole table would find them.
+pub spec fn State.batches_of(self, experiment: Str) -> [BatchKey] {
+  @batches.entries().filter(((_, batch)) => batch.experiment == experiment).map(((key, _)) => key)
+}
+
+pub fn State.batch_keys(self, experiment: Str) -> List<BatchKey> {
+  claim is_permutation(result, @batches_of(experiment))
+
+  keys = @batches.all_with_key(it => it.experiment, experiment).keys()
+  proof same_keys_are_permutation(keys, @batches_of(experiment))
+  keys
+}
+
+proof fn same_keys_are_permutation(a: [BatchKey], b: [BatchKey]) {
+  require a.all_distinct(key => key), b.all_distinct(key => key)
+  require every key in a { b.has(key) }
+  require every key in b { a.has(key) }
+
+  claim is_permutation(a, b)
+
+  prove every key in a + b { a.count_of(key) == b.count_of(key) } by {
+    comes_once(a, key)
+    comes_once(b, key)
+  }
+}
+
+proof fn comes_once(keys: [BatchKey], key: BatchKey) {
+  require keys.all_distinct(each => each)
+
+  claim keys.count_of(key) <= 1
+}
+
 pub State is saved_state.Stored {
   // A key can be revoked while a request that used it is still running.
   fn check_caller(self, user: saved_state.AppUser, _now: Moment) {
