@@ -13,11 +13,15 @@ import ./counts { Counts, Width }
 import ./estimate { Estimate, z }
 import ./rates { Rate }
 
-// The lists have an entry for each outcome.
+// A batch that was pooled, as a proof remembers it.
+pub data Source { detector: Text, taken_at: Moment, counts: Counts }
+
+// The lists of numbers have an entry for each outcome.
 pub type Pool {
   pub readonly bits: Width,
   pub readonly batches: Int = 0,
   pub readonly repetitions: Int = 0,
+  pub readonly sources: ProofOnly<List<Source>> = proof_only([]),
   corrected: List<F64>,  // the sum of what each repetition adds to the outcome
   squares: List<F64>,  // the sum of the squares of the same
   gain: F64 = 0.0,  // the sum, over the repetitions, of the most that one could add to any outcome
@@ -34,6 +38,11 @@ pub type Pool {
 type Influence { detector: Text, calibration: Snapshot, slopes: List<List<F64>> }
 
 pub fn Pool.new(bits: Width) -> Pool {
+  claim result.bits == bits
+    and result.batches == 0
+    and result.repetitions == 0
+    and result.sources.is_empty()
+
   Pool { bits, corrected: zeros(bits), squares: zeros(bits), settled_variance: zeros(bits) }
 }
 
@@ -46,6 +55,11 @@ pub fn Pool.add(edit self, detector: Str, batch: Counts, around: Bracket) {
   require if @latest is some((name, time)) {
     name < detector or (name == detector and time <= around.batch_time)
   }
+
+  claim @bits == old @bits
+    and @batches == old @batches + 1
+    and @repetitions == old @repetitions + batch.repetitions
+  claim @sources == old @sources + [Source { detector, taken_at: around.batch_time, counts: batch }]
 
   var seen = zeros(@bits)
   for tally in batch.tallies { seen[tally.outcome] += F64(tally.count) }
@@ -65,10 +79,14 @@ pub fn Pool.add(edit self, detector: Str, batch: Counts, around: Bracket) {
   @batches += 1
   @repetitions += batch.repetitions
   @latest = (detector, around.batch_time)
+  @sources =
+    proof_only(@sources + [Source { detector, taken_at: around.batch_time, counts: batch }])
 }
 
 // An estimate for each outcome, or an empty list if there are no batches.
 pub fn Pool.finish(take self) -> List<Estimate> {
+  claim result.is_empty() == (old @repetitions == 0)
+
   if @repetitions == 0 { return [] }
   for influence in @in_use { influence.add_variance_to(edit @settled_variance) }
 

@@ -6,9 +6,11 @@ import ./access { Reader }
 import ./bracket { Exclusion, Limit }
 import ./counts { count_of, is_outcome, number_of, Totals, Width }
 import ./estimate { Estimate }
-import ./pool { Pool }
+import ./pool { Pool, Source }
 import ./state { BatchKey, database, State }
 import ./timeline
+
+part proofs/results
 
 pub fn add_routes(edit router: http.Router<Text>) {
   // These go through all of an experiment's batches.
@@ -148,12 +150,72 @@ fn corrected_results(state: State, experiment: Str) -> CorrectedResults {
     }
   }
 
+  // The batches that have no reason to be left out are each pooled once, and no others are.
+  spec own = state.batches_of(experiment)
+  claim before Pool.finish(pooled) { has_pooled(pooled, state, own) }
+  claim if succeeds {
+    any Pool.finish(_) returned estimates {
+      identical(result.outcomes.entry_list().map(entry => entry.value), estimates)
+    }
+  }
+
+  claim succeeds == (state.experiments.row(experiment) is not none)
+  claim if succeeds and result.included.repetitions > 0 {
+    state.experiments.row(experiment)?.bits is some(bits)
+      and lists_every_outcome(result.outcomes, bits)
+  }
+
+  claim if succeeds {
+    result.limit == state.drift_limit
+      and result.included.is_of(state, with_reason(state, own, none))
+      and has_left_out(result.left_out, state, own)
+  }
+
+  // Together, what's included and what's left out come to the totals that `raw_results` gives.
+  claim if succeeds {
+    result.included.batches + batches_left_out(result.left_out) == own.size
+      and result.included.repetitions + repetitions_left_out(result.left_out)
+        == repetitions_in(state, own)
+  }
+
   bits = state.experiment(experiment).bits
+  keys = in_pooling_order(state, state.batch_keys(experiment))
+  (pooled, left_out) = pool_batches(state, keys, bits)
+  proof order_is_ignored(state, keys, own, pooled, left_out)
+
+  included = Amount { batches: pooled.batches, repetitions: pooled.repetitions }
+  estimates = pooled.finish()
+  outcomes = if estimates.is_empty() { Map<Text, Estimate>() } else { by_outcome(bits, estimates) }
+  CorrectedResults { limit: state.drift_limit, included, left_out, outcomes }
+}
+
+// The index `in_order` has this order too, but a proof doesn't know that it gives each row once.
+fn in_pooling_order(state: State, keys: [BatchKey]) -> List<BatchKey> {
+  claim is_permutation(result, keys)
+
+  keys.sorted_by(key => {
+    taken_at =
+      state.batches.read(key, batch => batch.taken_at) else panic("the key is from the index")
+    (key.0, taken_at)
+  })
+}
+
+fn pool_batches(state: State, keys: [BatchKey], bits: Width) -> (Pool, Map<Text, Amount>) {
+  claim has_pooled(result.0, state, keys) and has_left_out(result.1, state, keys)
+  claim result.0.batches + batches_left_out(result.1) == keys.size
+  claim result.0.repetitions + repetitions_left_out(result.1) == repetitions_in(state, keys)
+
   var pooled = Pool.new(bits)
   var left_out = Map.of(Exclusion.all, reason => (Text(reason.name), Amount {}))
-  for row in state.batches.all_by(it => it.in_order).under(experiment) {
-    (detector, _) = row.key()
-    batch = row.value()
+  for done, key in keys {
+    invariant has_pooled(pooled, state, keys[..done])
+    invariant has_left_out(left_out, state, keys[..done])
+    invariant pooled.batches + batches_left_out(left_out) == done
+    invariant pooled.repetitions + repetitions_left_out(left_out)
+      == repetitions_in(state, keys[..done])
+
+    (detector, _) = key
+    batch = state.batches.get(key) else panic("the key is from the index")
     match timeline.verdict_at(state, detector, batch.taken_at) {
       :included(around) => pooled.add(detector, batch.counts, around)
       :left_out(reason) => {
@@ -164,8 +226,45 @@ fn corrected_results(state: State, experiment: Str) -> CorrectedResults {
     }
   }
 
-  included = Amount { batches: pooled.batches, repetitions: pooled.repetitions }
-  var outcomes = Map<Text, Estimate>()
-  for outcome, found in pooled.finish() { outcomes[counts.outcome_text(outcome, bits)] = found }
-  CorrectedResults { limit: state.drift_limit, included, left_out, outcomes }
+  (pooled, left_out)
+}
+
+// The batches that are left out for this reason. With none, it's those that are included.
+spec fn with_reason(state: State, keys: [BatchKey], reason: Exclusion?) -> [BatchKey] {
+  keys.filter(key => reason_for(state, key) == reason)
+}
+
+spec fn reason_for(state: State, key: BatchKey) -> Exclusion? {
+  timeline.reason_at(state, key.0, (try state.batches.row(key)).taken_at)
+}
+
+spec fn source_of(state: State, key: BatchKey) -> Source? {
+  batch = try state.batches.row(key)
+  Source { detector: key.0, taken_at: batch.taken_at, counts: batch.counts }
+}
+
+spec fn Amount.is_of(self, state: State, keys: [BatchKey]) -> Bool {
+  @batches == keys.size and @repetitions == repetitions_in(state, keys)
+}
+
+spec fn has_pooled(pooled: Pool, state: State, keys: [BatchKey]) -> Bool {
+  good = with_reason(state, keys, none)
+  is_permutation(pooled.sources.map(source => some(source)), good.map(key => source_of(state, key)))
+    and pooled.batches == good.size
+    and pooled.repetitions == repetitions_in(state, good)
+}
+
+spec fn has_left_out(left_out: Map<Text, Amount>, state: State, keys: [BatchKey]) -> Bool {
+  every reason: Exclusion {
+    left_out.get(reason.name) is some(amount)
+      and amount.is_of(state, with_reason(state, keys, reason))
+  }
+}
+
+spec fn batches_left_out(left_out: Map<Text, Amount>) -> Int {
+  left_out.entry_list().sum(entry => entry.value.batches)
+}
+
+spec fn repetitions_left_out(left_out: Map<Text, Amount>) -> Int {
+  left_out.entry_list().sum(entry => entry.value.repetitions)
 }

@@ -6,7 +6,10 @@ import ./state { State }
 // A calibration that was taken at the batch's own moment counts as before it.
 pub fn verdict_at(state: State, detector: Str, batch_time: Moment) -> Verdict {
   claim if result is :included(around) { is_bracket_of(state, detector, batch_time, around) }
-  claim if result is :left_out(reason) { is_true_reason(state, detector, batch_time, reason) }
+  claim match result {
+    :included(_) => reason_at(state, detector, batch_time) is none
+    :left_out(reason) => reason_at(state, detector, batch_time) == reason
+  }
 
   // No good batch is left out.
   claim every around: Bracket {
@@ -89,12 +92,23 @@ spec fn are_nearest(
     }
 }
 
-pub spec fn is_true_reason(
-  state: State,
-  detector: Str,
-  batch_time: Moment,
-  reason: Exclusion,
-) -> Bool {
+// The first reason for leaving a batch out that's true, if any is.
+pub spec fn reason_at(state: State, detector: Str, batch_time: Moment) -> Exclusion? {
+  opaque
+  if is_true_reason(state, detector, batch_time, :no_earlier_calibration) {
+    return :no_earlier_calibration
+  }
+
+  if is_true_reason(state, detector, batch_time, :awaiting_calibration) {
+    return :awaiting_calibration
+  }
+
+  if is_true_reason(state, detector, batch_time, :drifted) { return :drifted }
+  if is_true_reason(state, detector, batch_time, :unreadable) { return :unreadable }
+  none
+}
+
+spec fn is_true_reason(state: State, detector: Str, batch_time: Moment, reason: Exclusion) -> Bool {
   match reason {
     :no_earlier_calibration => every time: Moment {
       if time <= batch_time { state.error_rates.row((detector, time)) is none }

@@ -1,0 +1,39 @@
+// Lemmas which show that the order of an experiment's batches makes no difference to its claims.
+part of results
+
+proof fn order_is_ignored(
+  state: State,
+  a: [BatchKey],
+  b: [BatchKey],
+  pooled: Pool,
+  left_out: Map<Text, Amount>,
+) {
+  require is_permutation(a, b), has_pooled(pooled, state, a), has_left_out(left_out, state, a)
+
+  claim has_pooled(pooled, state, b) and has_left_out(left_out, state, b)
+
+  prove every reason: Exclusion {
+    are_same_batches(state, with_reason(state, a, reason), with_reason(state, b, reason))
+  } by {
+    same_with_reason(state, a, b, reason)
+  }
+
+  same_with_reason(state, a, b, none)
+  permutation_map(
+    with_reason(state, a, none),
+    with_reason(state, b, none),
+    key => source_of(state, key),
+  )
+}
+
+proof fn same_with_reason(state: State, a: [BatchKey], b: [BatchKey], reason: Exclusion?) {
+  require is_permutation(a, b)
+
+  claim are_same_batches(state, with_reason(state, a, reason), with_reason(state, b, reason))
+
+  permutation_filter(a, b, key => reason_for(state, key) == reason)
+}
+
+spec fn are_same_batches(state: State, a: [BatchKey], b: [BatchKey]) -> Bool {
+  is_permutation(a, b) and a.size == b.size and repetitions_in(state, a) == repetitions_in(state, b)
+}
