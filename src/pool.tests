@@ -1,4 +1,5 @@
 import random
+import ./model
 import ./rates { BitErrors }
 
 fn time(minute: Int) -> Moment { Moment.epoch() + 1m * minute }
@@ -42,118 +43,88 @@ test "the worst detector that's allowed still gives a distribution" {
   expect found.all(outcome => outcome.low == 0.0 and outcome.high == 1.0)
 }
 
-// A slow model, with whole matrices, and slopes that are found by nudging each rate.
+// Two detectors, which are calibrated at minutes 0, 10, 20 and 30, and up to 8 of their batches.
+fn drawn_lab(edit rng: random.Rng, bits: Int) -> (List<model.Calibration>, List<model.Batch>) {
+  calibrations = List.filled_by(8, at => model.Calibration {
+    detector: "{at / 4}",
+    taken_at: time(at % 4 * 10),
+    rates: List.filled_by(2 * bits, _ => model.Fraction {
+      misread: rng.below(30),
+      trials: 200 + rng.below(500),
+    }),
+  })
 
-data ModelBatch { detector: Int, minute: Int, seen: List<Int> }
+  batches = List.filled_by(1 + rng.below(8), _ => model.Batch {
+    detector: "{rng.below(2)}",
+    taken_at: time(rng.below(30)),
+    counts: Map.of(model.outcomes(bits), outcome => (copy outcome, 1 + rng.below(400))),
+  })
 
-// Two detectors of two bits are calibrated at minutes 0, 10, 20 and 30. This is where a rate is in
-// the list of all 32.
-fn place_of(detector: Int, calibration: Int, bit: Int, truth: Int) -> Int {
-  detector * 16 + calibration * 4 + bit * 2 + truth
+  (calibrations, batches.sorted_by(batch => (batch.detector, batch.taken_at)))
 }
 
-// Finds the true counts that would be read as `seen`, by elimination.
-fn model_correct(error_rates: [F64], batch: ModelBatch, seen: [F64]) -> List<F64> {
-  var rows = List.filled_by(4, read_as => List.filled(4, 1.0) + [seen[read_as]])
-  for read_as in 0..4 {
-    for truth in 0..4 {
-      for bit in 0..2 {
-        (true_bit, read_bit) = ((truth >> (1 - bit)) & 1, (read_as >> (1 - bit)) & 1)
-        at = place_of(batch.detector, batch.minute / 10, bit, true_bit)
-        late = F64(batch.minute % 10) / 10.0
-        wrong = error_rates[at] * (1.0 - late) + error_rates[at + 4] * late
-        rows[read_as][truth] *= if true_bit == read_bit { 1.0 - wrong } else { wrong }
-      }
-    }
+// A detector of `bits` bits, of which those in `places` are the model's. The others are always 0,
+// and never misread.
+data Layout { bits: Width, places: List<Int> }
+
+fn Layout.outcome(self, text: Str) -> Int {
+  var outcome = 0
+  for bit, place in @places {
+    if text[bit] == '1' { outcome += 1 << (@bits - 1 - place) }
   }
 
-  for pivot in 0..4 {
-    for row in 0..4 {
-      if row == pivot { continue }
-      factor = rows[row][pivot] / rows[pivot][pivot]
-      for column in 0..5 { rows[row][column] -= factor * rows[pivot][column] }
-    }
+  outcome
+}
+
+fn Layout.snapshot(self, calibration: model.Calibration) -> Snapshot {
+  var bits = uniform(0, @bits, 0, 1 << 40).bits
+  measured = calibration.rates.map(rate => Rate { misread: rate.misread, trials: rate.trials })
+  for bit, place in @places {
+    bits[place] = BitErrors { zero_as_one: measured[2 * bit], one_as_zero: measured[2 * bit + 1] }
   }
 
-  List.filled_by(4, row => rows[row][4] / rows[row][row])
+  Snapshot { taken_at: calibration.taken_at, bits }
 }
 
-fn model_count(error_rates: [F64], batches: [ModelBatch], outcome: Int) -> F64 {
-  batches.sum(
-    batch => model_correct(error_rates, batch, batch.seen.map(count => F64(count)))[outcome]
-  )
-}
-
-fn model_standard_error(measured: [Rate], batches: [ModelBatch], outcome: Int) -> F64 {
-  error_rates = measured.map(rate => F64(rate.misread) / F64(rate.trials))
-  n = F64(batches.sum(batch => batch.seen.sum()))
-  total = model_count(error_rates, batches, outcome)
-  var variance = 0.0, gain = 0.0
+fn compare_with_model(edit rng: random.Rng, layout: Layout) {
+  (calibrations, batches) = drawn_lab(edit rng, layout.places.size)
+  var pool = Pool.new(layout.bits)
   for batch in batches {
-    var largest = 0.0
-    for read_as, count in batch.seen {
-      added = model_correct(error_rates, batch, List.filled_by(4, i => if i == read_as {
-        1.0
-      } else {
-        0.0
-      }))
-
-      variance += F64(count) * (added[outcome] - total / n).powi(2)
-      for entry in added { largest = max(largest, entry) }
-    }
-
-    gain += largest * F64(batch.seen.sum()) / n
+    (some(before), some(after)) = model.neighbors(calibrations, batch) else panic("it has both")
+    :included(around) = bracket.judge(
+      layout.snapshot(before),
+      layout.snapshot(after),
+      batch.taken_at,
+      1,
+    ) else panic("they're readable")
+    var seen = List.filled(1 << layout.bits, 0)
+    for text, count in batch.counts { seen[layout.outcome(text)] = count }
+    pool.add(batch.detector, counts_of(layout.bits, seen), around)
   }
 
-  for at, rate in measured {
-    var nudged = copy error_rates
-    nudged[at] += 1e-7
-    slope = (model_count(nudged, batches, outcome) - total) / 1e-7
-    chance = (F64(rate.misread) + 2.0) / (F64(rate.trials) + 4.0)
-    variance += slope * slope * chance * (1.0 - chance) / F64(rate.trials)
+  estimates = pool.finish()
+  expected = model.corrected(layout.places.size, calibrations, batches)
+  for at, text in model.outcomes(layout.places.size) {
+    found = estimates[layout.outcome(text)]
+    expect expected[at].matches(found.value, found.standard_error, found.low, found.high)
   }
-
-  (variance + (1.96 * gain).powi(2)).sqrt() / n
 }
 
 test "pooling matches the slow model" {
+  set_time_limit(120s)
   var rng = random.new(each(0..20))
-  measured = List.filled_by(32, _ => Rate { misread: rng.below(30), trials: 200 + rng.below(500) })
-  batches = List
-    .filled_by(1 + rng.below(8), _ => ModelBatch {
-      detector: rng.below(2),
-      minute: rng.below(30),
-      seen: List.filled_by(4, _ => 1 + rng.below(400)),
-    })
-    .sorted_by(batch => (batch.detector, batch.minute))
+  bits = each(1..=5)
+  compare_with_model(edit rng, Layout { bits, places: List.filled_by(bits, bit => bit) })
+}
 
-  var pool = Pool.new(2)
-  for batch in batches {
-    snapshots = [batch.minute / 10, batch.minute / 10 + 1].map(calibration => Snapshot {
-      taken_at: time(calibration * 10),
-      bits: List.filled_by(2, bit => BitErrors {
-        zero_as_one: measured[place_of(batch.detector, calibration, bit, 0)],
-        one_as_zero: measured[place_of(batch.detector, calibration, bit, 1)],
-      }),
-    })
-
-    pool.add(
-      "{batch.detector}",
-      counts_of(2, batch.seen),
-      bracket_of(snapshots[0], snapshots[1], batch.minute),
-    )
-  }
-
-  n = F64(pool.repetitions)
-  error_rates = measured.map(rate => rate.float())
-  expected = correction.nearest_distribution(
-    List.filled_by(4, outcome => model_count(error_rates, batches, outcome) / n)
-  )
-  for outcome, found in pool.finish() {
-    expect (found.value - expected[outcome]).abs() < 1e-12
-    expect (found.standard_error / model_standard_error(measured, batches, outcome) - 1.0).abs()
-      < 1e-4
-  }
+// The model's matrices would be too large if every bit made mistakes.
+test "a wide detector matches it too, whichever three of its bits make mistakes" {
+  set_time_limit(120s)
+  var rng = random.new(each(0..4))
+  bits = each(6..=12)
+  var places = List.filled_by(bits, bit => Int(bit))
+  rng.shuffle(edit places)
+  compare_with_model(edit rng, Layout { bits, places: places[..3] })
 }
 
 // A simulated lab, in which the truth is known.

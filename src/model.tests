@@ -1,0 +1,187 @@
+// A slow, plain model of README's "How it corrects", for any number of bits. It works on strings
+// and whole matrices, finds slopes by nudging each rate, and uses none of the program's code.
+
+pub data Fraction { misread: Int, trials: Int }
+
+// `rates` has zero_as_one and then one_as_zero, for each bit in turn.
+pub data Calibration { detector: Text, taken_at: Moment, rates: List<Fraction> }
+pub data Batch { detector: Text, taken_at: Moment, counts: Map<Text, Int> }
+pub data Expected { value: F64, standard_error: F64, low: F64, high: F64 }
+
+pub fn Batch.repetitions(self) -> Int { @counts.values().sum() }
+
+pub fn Expected.matches(self, value: F64, standard_error: F64, low: F64, high: F64) -> Bool {
+  (value - @value).abs() < 1e-12
+    and (standard_error / @standard_error - 1.0).abs() < 1e-4
+    and (low - @low).abs() < 3e-4 * @standard_error
+    and (high - @high).abs() < 3e-4 * @standard_error
+}
+
+pub fn outcomes(bits: Int) -> List<Text> { List.filled_by(1 << bits, at => at.to_radix(2, bits)) }
+
+// The nearest calibrations before and after the batch.
+pub fn neighbors(calibrations: [Calibration], batch: Batch) -> (Calibration?, Calibration?) {
+  own = calibrations.filter(one => one.detector == batch.detector).sorted_by(one => one.taken_at)
+  (
+    own.last_where(one => one.taken_at <= batch.taken_at),
+    own.first_where(one => one.taken_at > batch.taken_at),
+  )
+}
+
+// One rate of one calibration, which is raised by `nudge_size`.
+data Nudge { calibration: Calibration, at: Int }
+
+const nudge_size = 1e-7
+
+fn Calibration.rate(self, at: Int, nudge: Nudge?) -> F64 {
+  rate = F64(@rates[at].misread) / F64(@rates[at].trials)
+  if nudge is some(one) and one.at == at and one.calibration == self {
+    rate + nudge_size
+  } else {
+    rate
+  }
+}
+
+// `result[truth][read_as]` is what one of the batch's readings adds to an outcome's true count.
+fn unmixing(
+  bits: Int,
+  calibrations: [Calibration],
+  batch: Batch,
+  nudge: Nudge?,
+) -> List<List<F64>> {
+  (some(before), some(after)) = neighbors(calibrations, batch) else panic("it's included")
+  late = F64((batch.taken_at - before.taken_at).micros())
+    / F64((after.taken_at - before.taken_at).micros())
+  rates = List.filled_by(
+    2 * bits,
+    at => before.rate(at, nudge) * (1.0 - late) + after.rate(at, nudge) * late,
+  )
+  all = outcomes(bits)
+  inverse(all.map(read_as => all.map(truth => chance_of(read_as, truth, rates))))
+}
+
+fn chance_of(read_as: Str, truth: Str, rates: [F64]) -> F64 {
+  var chance = 1.0
+  for bit in 0..truth.size {
+    wrong = if truth[bit] == '0' { rates[2 * bit] } else { rates[2 * bit + 1] }
+    chance *= if read_as[bit] == truth[bit] { 1.0 - wrong } else { wrong }
+  }
+
+  chance
+}
+
+// Gauss-Jordan elimination.
+fn inverse(matrix: [List<F64>]) -> List<List<F64>> {
+  size = matrix.size
+  var rows = matrix.map(row => row + List.filled(size, 0.0))
+  for at in 0..size { rows[at][size + at] = 1.0 }
+  for pivot in 0..size {
+    for row in 0..size {
+      if row == pivot { continue }
+      factor = rows[row][pivot] / rows[pivot][pivot]
+      for column in 0..2 * size { rows[row][column] -= factor * rows[pivot][column] }
+    }
+  }
+
+  List.filled_by(size, row => rows[row][size..].map(entry => entry / rows[row][row]))
+}
+
+fn true_counts(
+  bits: Int,
+  calibrations: [Calibration],
+  batches: [Batch],
+  nudge: Nudge?,
+) -> List<F64> {
+  var totals = List.filled(1 << bits, 0.0)
+  for batch in batches {
+    added = unmixing(bits, calibrations, batch, nudge)
+    for read_as, text in outcomes(bits) {
+      count = F64(batch.counts.get(text) else 0)
+      for truth, edit total in totals { total += added[truth][read_as] * count }
+    }
+  }
+
+  totals
+}
+
+// This includes the allowance for outcomes that were never seen.
+fn counting_variances(
+  bits: Int,
+  calibrations: [Calibration],
+  batches: [Batch],
+  shares: [F64],
+) -> List<F64> {
+  n = F64(batches.sum(batch => batch.repetitions()))
+  var variances = List.filled(1 << bits, 0.0), gain = 0.0
+  for batch in batches {
+    added = unmixing(bits, calibrations, batch, none)
+    var largest = 0.0
+    for read_as, text in outcomes(bits) {
+      count = F64(batch.counts.get(text) else 0)
+      for truth, edit variance in variances {
+        variance += count * (added[truth][read_as] - shares[truth]).powi(2)
+        largest = max(largest, added[truth][read_as])
+      }
+    }
+
+    gain += largest * F64(batch.repetitions()) / n
+  }
+
+  variances.map(variance => variance + (1.96 * gain).powi(2))
+}
+
+fn calibration_variances(bits: Int, calibrations: [Calibration], batches: [Batch]) -> List<F64> {
+  var variances = List.filled(1 << bits, 0.0)
+  for calibration in calibrations {
+    users = batches.filter(batch => {
+      (before, after) = neighbors(calibrations, batch)
+      before == calibration or after == calibration
+    })
+
+    plain = true_counts(bits, calibrations, users, none)
+    for at, rate in calibration.rates {
+      nudged = true_counts(bits, calibrations, users, Nudge { calibration, at })
+      chance = (F64(rate.misread) + 2.0) / (F64(rate.trials) + 4.0)
+      for truth, edit variance in variances {
+        slope = (nudged[truth] - plain[truth]) / nudge_size
+        variance += slope * slope * chance * (1.0 - chance) / F64(rate.trials)
+      }
+    }
+  }
+
+  variances
+}
+
+// Finds by bisection how far to lower every share, so that what's left above 0 adds up to 1.
+fn lowered(shares: [F64]) -> List<F64> {
+  var too_little = -1.0, too_much = shares.sum(share => share.abs())
+  for _ in 0..100 {
+    amount = (too_little + too_much) / 2.0
+    if shares.sum(share => max(share - amount, 0.0)) > 1.0 {
+      too_little = amount
+    } else {
+      too_much = amount
+    }
+  }
+
+  shares.map(share => max(share - too_much, 0.0))
+}
+
+// Each outcome's corrected probability. Every batch needs a calibration on either side.
+pub fn corrected(bits: Int, calibrations: [Calibration], batches: [Batch]) -> List<Expected> {
+  n = F64(batches.sum(batch => batch.repetitions()))
+  shares = true_counts(bits, calibrations, batches, none).map(count => count / n)
+  from_counting = counting_variances(bits, calibrations, batches, shares)
+  from_calibrations = calibration_variances(bits, calibrations, batches)
+  values = lowered(shares)
+  List.filled_by(values.size, at => {
+    standard_error = (from_counting[at] + from_calibrations[at]).sqrt() / n
+    center = shares[at].clamp(0.0, 1.0)
+    Expected {
+      value: values[at],
+      standard_error,
+      low: max(min(center - 1.96 * standard_error, values[at]), 0.0),
+      high: min(max(center + 1.96 * standard_error, values[at]), 1.0),
+    }
+  })
+}
