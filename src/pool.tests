@@ -129,8 +129,22 @@ test "a wide detector matches it too, whichever three of its bits make mistakes"
 
 // A simulated lab, in which the truth is known.
 
-const true_chances: List<F64> = [0.55, 0.0, 0.01, 0.44]
-const true_rates: List<(F64, F64)> = [(0.02, 0.08), (0.005, 0.12)]
+// Mostly all zeros or all ones, with one rare outcome. The others never happen.
+fn true_chances(bits: Width) -> List<F64> {
+  var chances = List.filled(1 << bits, 0.0)
+  chances[0] += 0.55
+  chances[(1 << bits) - 2] += 0.01
+  chances[(1 << bits) - 1] += 0.44
+  chances
+}
+
+const true_rates: List<(F64, F64)> = [
+  (0.02, 0.08),
+  (0.005, 0.12),
+  (0.04, 0.03),
+  (0.0, 0.06),
+  (0.01, 0.01),
+]
 
 fn simulated_rate(edit rng: random.Rng, chance: F64, trials: Int) -> Rate {
   var misread = 0
@@ -141,21 +155,22 @@ fn simulated_rate(edit rng: random.Rng, chance: F64, trials: Int) -> Rate {
   Rate { misread, trials }
 }
 
-fn simulated_calibration(edit rng: random.Rng, minute: Int, trials: Int) -> Snapshot {
-  bits = true_rates.map(((zero_as_one, one_as_zero)) => BitErrors {
+fn simulated_calibration(edit rng: random.Rng, bits: Width, minute: Int, trials: Int) -> Snapshot {
+  measured = true_rates[..bits].map(((zero_as_one, one_as_zero)) => BitErrors {
     zero_as_one: simulated_rate(edit rng, zero_as_one, trials),
     one_as_zero: simulated_rate(edit rng, one_as_zero, trials),
   })
 
-  Snapshot { taken_at: time(minute), bits }
+  Snapshot { taken_at: time(minute), bits: measured }
 }
 
-fn simulated_batch(edit rng: random.Rng, repetitions: Int) -> Counts {
-  var seen = List.filled(4, 0)
+fn simulated_batch(edit rng: random.Rng, bits: Width, repetitions: Int) -> Counts {
+  chances = true_chances(bits)
+  var seen = List.filled(1 << bits, 0)
   for _ in 0..repetitions {
-    var outcome = rng.weighted(true_chances) else panic("there are weights")
-    for bit, (zero_as_one, one_as_zero) in true_rates {
-      mask = 2 >> bit
+    var outcome = rng.weighted(chances) else panic("there are weights")
+    for bit, (zero_as_one, one_as_zero) in true_rates[..bits] {
+      mask = 1 << (bits - 1 - bit)
       if rng.chance(if (outcome & mask) == 0 { zero_as_one } else { one_as_zero }) {
         outcome ^= mask
       }
@@ -164,7 +179,7 @@ fn simulated_batch(edit rng: random.Rng, repetitions: Int) -> Counts {
     seen[outcome] += 1
   }
 
-  counts_of(2, seen)
+  counts_of(bits, seen)
 }
 
 // In turn, the noise is mostly from the calibrations, mostly from the batches, from batches of a
@@ -174,21 +189,23 @@ test "95% intervals hold the truth about 95% of the time" {
   set_time_limit(120s)
   (batches, repetitions, trials) =
     each((20, 200, 150), (2, 300, 3_000), (200, 1, 1_000), (1, 20, 500))
-  var rng = random.new(1), held = List.filled(4, 0), within_half = 0
+  bits = each(1, 2, 3, 5)
+  chances = true_chances(bits)
+  var rng = random.new(1), held = List.filled(1 << bits, 0), within_half = 0
   for _ in 0..400 {
-    before = simulated_calibration(edit rng, 0, trials)
-    after = simulated_calibration(edit rng, batches + 1, trials)
-    var pool = Pool.new(2)
+    before = simulated_calibration(edit rng, bits, 0, trials)
+    after = simulated_calibration(edit rng, bits, batches + 1, trials)
+    var pool = Pool.new(bits)
     for minute in 1..=batches {
-      pool.add("d", simulated_batch(edit rng, repetitions), bracket_of(before, after, minute))
+      pool.add("d", simulated_batch(edit rng, bits, repetitions), bracket_of(before, after, minute))
     }
 
     found = pool.finish()
-    for outcome in 0..4 {
-      if found[outcome].low <= true_chances[outcome] <= found[outcome].high { held[outcome] += 1 }
+    for outcome, chance in chances {
+      if found[outcome].low <= chance <= found[outcome].high { held[outcome] += 1 }
     }
 
-    if (found[0].value - true_chances[0]).abs() < found[0].standard_error / 2.0 { within_half += 1 }
+    if (found[0].value - chances[0]).abs() < found[0].standard_error / 2.0 { within_half += 1 }
   }
 
   expect held.all(count => count >= 367)
