@@ -1,11 +1,13 @@
 // These tests run the real server on a simulated network, disk and clock.
-import json
+import json { Json }
+import random
 import tasks
 import server/access_test { Customer }
 import server/request_search
 import server/scenarios {
   Reply, TestClient, anonymous, as_user, day, kill, move_clock, power_loss, start,
 }
+import ./model
 
 with scenarios
 
@@ -498,5 +500,259 @@ test "a batch whose key is revoked on the way is recorded only if it's acknowled
       1,
     ) | (401, 204, 0)
     expect post_batch(fridge, "b", 1, 1, `{"0":1}`).status() == 401
+  })
+}
+
+// The server against the model in model.tests, on drawn uploads.
+
+data SentRun { prepared: Text, repetitions: Int, counts: Map<Text, Int> }
+data SentCalibration is Json { taken_at: Moment, runs: List<SentRun> }
+
+data SentBatch is Json {
+  id: Text,
+  experiment: Text,
+  taken_at: Moment,
+  repetitions: Int,
+  counts: Map<Text, Int>,
+}
+
+// In each pair one name begins with the other, so that a search by prefix would mix them up.
+const drawn_detectors: List<Text> = ["a", "a-b"]
+const drawn_experiments: List<Text> = ["bell", "bell2"]
+
+// A lab, and all that its server has accepted.
+data DrawnLab {
+  rng: random.Rng,
+  bits: Int,
+  times: List<Moment>,
+  reader: TestClient,
+  instruments: List<TestClient>,
+  limit: F64 = 0.02,
+  batches: Map<(Text, Text), SentBatch> = Map(),
+  calibrations: Map<(Text, Moment), SentCalibration> = Map(),
+}
+
+fn DrawnLab.new(seed: Int, bits: Int) -> DrawnLab {
+  reader = new_researcher("ann")
+  for name in drawn_experiments {
+    _ = reader.post("/experiments", json.object().put("name", name).put("bits", bits).finish())
+  }
+
+  // There are few times, so that they often tie, and some are before 1970.
+  var rng = random.new(seed)
+  step = [1us, 700ms, 9_000h][rng.below(3)]
+  times = List.filled_by(12, at => Moment.epoch() + step * (at - 4))
+  instruments = drawn_detectors.map(name => new_instrument(name, bits))
+  DrawnLab { rng, bits, times, reader, instruments }
+}
+
+fn DrawnLab.draw_time(edit self) -> Moment { @times[@rng.below(@times.size)] }
+fn DrawnLab.draw_outcome(edit self) -> Text { @rng.below(1 << @bits).to_radix(2, @bits) }
+
+// Rates are coarse, so that some differ by exactly the limit.
+fn DrawnLab.draw_run(edit self, prepared: Str, most_strays: Int) -> SentRun {
+  var counts = Map<Text, Int>()
+  counts[prepared] = 50
+  for _ in 0..most_strays - @rng.below(4) {
+    counts[prepared] -= 1
+    counts.get_or_insert(@draw_outcome(), 0) += 1
+  }
+
+  SentRun { prepared, repetitions: 50, counts }
+}
+
+fn expected_status<T: Equal>(recorded: T?, sent: T) -> Int {
+  earlier = recorded else return 201
+  if earlier == sent { 200 } else { 409 }
+}
+
+fn DrawnLab.calibrate(edit self) {
+  instrument = @instruments[@rng.below(2)]
+  most_strays = [3, 3, 3, 8, 50][@rng.below(5)]
+  runs = ["0".repeat(@bits), "1".repeat(@bits), @draw_outcome()].map(
+    prepared => @draw_run(prepared, most_strays)
+  )
+  sent = SentCalibration { taken_at: @draw_time(), runs }
+  key = (copy instrument.name, sent.taken_at)
+  for _ in 0..=@rng.below(2) {
+    reply = instrument.post("/detectors/{instrument.name}/calibrations", json.encode(sent))
+    expect reply.status() == expected_status(@calibrations.get(key), sent)
+    _ = @calibrations.get_or_insert(key, sent)
+  }
+}
+
+fn DrawnLab.post_batch(edit self) {
+  instrument = @instruments[@rng.below(2)]
+  var counts = Map<Text, Int>()
+  counts[@draw_outcome()] = 1
+  for _ in 0..@rng.below(8) {
+    counts.get_or_insert(@draw_outcome(), 0) += @rng.below(10) * 37
+  }
+
+  sent = SentBatch {
+    id: "{@rng.below(20)}",
+    experiment: drawn_experiments[@rng.below(2)],
+    taken_at: @draw_time(),
+    repetitions: counts.values().sum(),
+    counts,
+  }
+
+  key = (copy instrument.name, copy sent.id)
+  for _ in 0..=@rng.below(2) {
+    reply = instrument.post("/detectors/{instrument.name}/batches", json.encode(sent))
+    expect reply.status() == expected_status(@batches.get(key), sent)
+    _ = @batches.get_or_insert(key, sent)
+  }
+}
+
+fn DrawnLab.take_step(edit self) {
+  match @rng.below(20) {
+    0 => {
+      power_loss()
+      start([])
+    }
+    1 | 2 => {
+      @limit = [0.0, 0.02, 0.04, 0.2, 1.0][@rng.below(5)]
+      expect manager().put("/limit", "\{\"limit\":{@limit}}").status() == 200
+    }
+    3..=8 => @calibrate()
+    else => @post_batch()
+  }
+}
+
+fn plain_rate(runs: [SentRun], bit: Int, truth: u8) -> model.Fraction {
+  var rate = model.Fraction { misread: 0, trials: 0 }
+  for run in runs.filter(each => each.prepared[bit] == truth) {
+    for read_as, count in run.counts {
+      rate.trials += count
+      if read_as[bit] != truth { rate.misread += count }
+    }
+  }
+
+  rate
+}
+
+fn DrawnLab.model_calibrations(self) -> List<model.Calibration> {
+  @calibrations.map(((detector, taken_at), sent) => model.Calibration {
+    detector,
+    taken_at,
+    rates: List.filled_by(2 * @bits, place => plain_rate(sent.runs, place / 2, "01"[place % 2])),
+  })
+}
+
+fn DrawnLab.model_batches(self, experiment: Str) -> List<model.Batch> {
+  @batches.filter_map(((detector, _), sent) => {
+    if sent.experiment != experiment { return none }
+    model.Batch { detector, taken_at: sent.taken_at, counts: sent.counts }
+  })
+}
+
+fn expect_estimate(reply: Reply, path: Str, expected: model.Expected) {
+  found = ["value", "standard_error", "low", "high"].map(field => float_at(reply, "{path}.{field}"))
+  expect expected.matches(found[0], found[1], found[2], found[3])
+}
+
+fn expect_amount(reply: Reply, prefix: Str, counted: [model.Batch]) {
+  expect reply.int_at("{prefix}batches") == counted.size
+  expect reply.int_at("{prefix}repetitions") == counted.sum(batch => batch.repetitions())
+}
+
+fn DrawnLab.check_raw(self, experiment: Str) {
+  own = @model_batches(experiment)
+  reply = @reader.get("/experiments/{experiment}/raw")
+  expect_amount(reply, "", own)
+  if own.is_empty() { return }
+  for outcome in model.outcomes(@bits) {
+    count = own.sum(batch => batch.counts.get(outcome) else 0)
+    expect reply.int_at("outcomes.{outcome}.count") == count
+    expect_estimate(
+      reply,
+      "outcomes.{outcome}.frequency",
+      model.frequency(count, reply.int_at("repetitions")),
+    )
+  }
+}
+
+fn DrawnLab.check_corrected(self, experiment: Str) {
+  measured = @model_calibrations()
+  by_status = @model_batches(experiment).group_by(batch => model.status(measured, batch, @limit))
+  reply = @reader.get("/experiments/{experiment}/corrected")
+  expect float_at(reply, "limit") == @limit
+  for reason in ["no_earlier_calibration", "awaiting_calibration", "drifted", "unreadable"] {
+    expect_amount(reply, "left_out.{reason}.", by_status.get(reason) else [])
+  }
+
+  included = by_status.get("included") else []
+  expect_amount(reply, "included.", included)
+  expect (reply.json_at("outcomes") == `{}`) == included.is_empty()
+  if included.is_empty() { return }
+  expected = model.corrected(@bits, measured, included)
+  for place, outcome in model.outcomes(@bits) {
+    expect_estimate(reply, "outcomes.{outcome}", expected[place])
+  }
+}
+
+fn DrawnLab.check_batches(self, experiment: Str) {
+  measured = @model_calibrations()
+  own = @batches.entry_list()
+    .filter(entry => entry.value.experiment == experiment)
+    .sorted_by(entry => (entry.key.0, entry.value.taken_at, entry.value.id))
+  listed = @reader.get("/experiments/{experiment}/batches")
+  expect listed.int_at("batches.size") == own.size
+  for place, entry in own {
+    ((detector, id), sent) = (entry.key, entry.value)
+    batch = model.Batch { detector, taken_at: sent.taken_at, counts: sent.counts }
+    expect listed.text_at("batches.{place}.id") == id
+    expect listed.text_at("batches.{place}.status") == model.status(measured, batch, @limit)
+    expect json.try_decode<SentBatch>(@reader.get("/detectors/{detector}/batches/{id}").body)
+      == sent
+  }
+}
+
+fn DrawnLab.check_calibrations(self, detector: Str) {
+  newest_first = @model_calibrations()
+    .filter(one => one.detector == detector)
+    .sorted_by(one => one.taken_at)
+    .reversed()
+  path = "/detectors/{detector}/calibrations"
+  listed = @reader.get(path)
+  expect listed.int_at("calibrations.size") == newest_first.size
+  for row, calibration in newest_first {
+    expect json.try_decode<SentCalibration>(@reader.get("{path}/{calibration.taken_at}").body)
+      == @calibrations[(calibration.detector, calibration.taken_at)]
+    for place, rate in calibration.rates {
+      kind = ["zero_as_one", "one_as_zero"][place % 2]
+      expect_estimate(
+        listed,
+        "calibrations.{row}.bits.{place / 2}.{kind}",
+        model.frequency(rate.misread, rate.trials),
+      )
+    }
+  }
+}
+
+fn DrawnLab.check_drift(self, since: Moment) {
+  expect drift_statuses("?since={since}")
+    == drawn_detectors.map(name => model.drift_status(@model_calibrations(), name, since, @limit))
+}
+
+type DrawnWidth = Int where 1 <= it <= 4
+
+test "every result agrees with the model, whatever is uploaded" (seed: Int, bits: DrawnWidth) {
+  set_time_limit(120s)
+  with_server(() => {
+    var lab = DrawnLab.new(seed, bits)
+    for _ in 0..4 {
+      for _ in 0..15 { lab.take_step() }
+      for experiment in drawn_experiments {
+        lab.check_raw(experiment)
+        lab.check_corrected(experiment)
+      }
+
+      lab.check_drift(lab.draw_time())
+    }
+
+    for experiment in drawn_experiments { lab.check_batches(experiment) }
+    for detector in drawn_detectors { lab.check_calibrations(detector) }
   })
 }

@@ -1,5 +1,5 @@
-// A slow, plain model of README's "How it corrects", for any number of bits. It works on strings
-// and whole matrices, finds slopes by nudging each rate, and uses none of the program's code.
+// A slow, plain model of the rules in README.md and NOTES.md, for any number of bits. It works on
+// strings and whole matrices, finds slopes by nudging each rate, and uses none of the real code.
 
 pub data Fraction { misread: Int, trials: Int }
 
@@ -28,13 +28,55 @@ pub fn neighbors(calibrations: [Calibration], batch: Batch) -> (Calibration?, Ca
   )
 }
 
+pub fn Fraction.float(self) -> F64 { F64(@misread) / F64(@trials) }
+
+// The tests' fractions are small, so two that are this close are equal.
+const rounding = 1e-12
+
+pub fn disagree(a: Calibration, b: Calibration, limit: F64) -> Bool {
+  any at, rate in a.rates {
+    (rate.float() - b.rates[at].float()).abs() > limit + rounding
+  }
+}
+
+pub fn Calibration.is_unreadable(self) -> Bool {
+  @rates.chunks(2).any(pair => pair[0].float() + pair[1].float() > 0.9 + rounding)
+}
+
+pub fn status(calibrations: [Calibration], batch: Batch, limit: F64) -> Text {
+  match neighbors(calibrations, batch) {
+    (none, _) => "no_earlier_calibration"
+    (_, none) => "awaiting_calibration"
+    (some(before), some(after)) if disagree(before, after, limit) => "drifted"
+    (some(before), some(after)) if before.is_unreadable() or after.is_unreadable() => "unreadable"
+    else => "included"
+  }
+}
+
+pub fn drift_status(calibrations: [Calibration], detector: Str, since: Moment, limit: F64) -> Text {
+  own = calibrations.filter(one => one.detector == detector).sorted_by(one => one.taken_at)
+  recent = own.last_items(max(own.count(one => one.taken_at > since) + 1, 2))
+  if recent.any(a => recent.any(b => disagree(a, b, limit))) { return "drifting" }
+  if recent.any(one => one.is_unreadable()) { return "unreadable" }
+  if recent.size < 2 { "too_few_calibrations" } else { "steady" }
+}
+
+// Wilson's interval ends where `(share - p)^2 = z^2 p (1 - p) / trials`.
+pub fn frequency(count: Int, trials: Int) -> Expected {
+  (share, spread) = (F64(count) / F64(trials), 1.96 * 1.96 / F64(trials))
+  (a, b, c) = (1.0 + spread, -2.0 * share - spread, share * share)
+  root = (b * b - 4.0 * a * c).sqrt()
+  (low, high) = ((-b - root) / (2.0 * a), (-b + root) / (2.0 * a))
+  Expected { value: share, standard_error: (high - low) / (2.0 * 1.96), low, high }
+}
+
 // One rate of one calibration, which is raised by `nudge_size`.
 data Nudge { calibration: Calibration, at: Int }
 
 const nudge_size = 1e-7
 
 fn Calibration.rate(self, at: Int, nudge: Nudge?) -> F64 {
-  rate = F64(@rates[at].misread) / F64(@rates[at].trials)
+  rate = @rates[at].float()
   if nudge is some(one) and one.at == at and one.calibration == self {
     rate + nudge_size
   } else {
