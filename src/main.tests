@@ -229,6 +229,8 @@ test "whatever fails, an acknowledged batch is kept and a retry counts once" {
     }
 
     for i in 0..3 { _ = post_batch(fridge, "{i}", i, 10, `{"1":10}`) }
+    power_loss()
+    start([])
     raw = ann.get("/experiments/bell/raw")
     expect raw.int_at("repetitions") == 30 and raw.int_at("outcomes.1.count") == 30
   })
@@ -296,6 +298,61 @@ test "a calibration with a mistake in it is refused" {
 
     expect new_instrument("other", 1).post("/detectors/fridge/calibrations", good).status() == 403
     expect ann.get("/detectors/fridge/calibrations").int_at("calibrations.size") == 0
+  })
+}
+
+// A calibration is saved in two tables, so neither half may outlast the other.
+test "whatever fails, a calibration is kept whole if it's acknowledged, and a retry counts once" {
+  with_server(() => {
+    Lab { ann, fridge } = new_lab(1)
+    _ = post_batch(fridge, "a", 1, 1_000, `{"0":540,"1":460}`)
+    replies =
+      simulate(() => tasks.map_index(2, i => calibrate(fridge, 2 * i, 100 + 200 * i, 1_000)))
+    statuses = [0, 2].map(hour => ann.get("/detectors/fridge/calibrations/{at(hour)}").status())
+    expect ann.get("/detectors/fridge/calibrations").int_at("calibrations.size")
+      == statuses.count(status => status == 200)
+    for i, reply in replies {
+      if reply.end is :status(201) { expect statuses[i] == 200 }
+      expect (statuses[i], calibrate(fridge, 2 * i, 100 + 200 * i, 1_000).status()) is (200, 200)
+        | (404, 201)
+    }
+
+    // A retry's 200 is an acknowledgment too.
+    power_loss()
+    start([])
+    expect ann.get("/detectors/fridge/calibrations").int_at("calibrations.size") == 2
+    for i in 0..2 {
+      expect ann.get("/detectors/fridge/calibrations/{at(2 * i)}").int_at("runs.0.counts.1")
+        == 100 + 200 * i
+    }
+
+    expect corrected_ones(ann) == "0.500000000"
+  })
+}
+
+test "when calibrations for one moment arrive together, one is recorded with its own rates" {
+  with_server(() => {
+    Lab { ann, fridge } = new_lab(1)
+    statuses =
+      simulate(only: [], () => tasks.map_index(3, i => calibrate(fridge, 1, i, 500).status()))
+    expect statuses.sorted() == [201, 409, 409]
+    misread = ann.get("/detectors/fridge/calibrations/{at(1)}").int_at("runs.0.counts.1")
+    expect statuses[misread] == 201
+    listed = ann.get("/detectors/fridge/calibrations")
+    expect float_at(listed, "calibrations.0.bits.0.zero_as_one.value") == F64(misread) / 10_000.0
+  })
+}
+
+test "whatever fails, an acknowledged limit or revocation is kept" {
+  with_server(() => {
+    Lab { ann, fridge } = new_lab(1)
+    id = manager().get("/keys").text_at("keys.1.id")
+    (limited, revoked) =
+      simulate(() => (manager().put("/limit", `{"limit":0.5}`), manager().delete("/keys/{id}")))
+    power_loss()
+    start([])
+    if limited.end is :status(200) { expect float_at(ann.get("/limit"), "limit") == 0.5 }
+    if revoked.end is :status(204) { expect calibrate(fridge, 1, 100, 500).status() == 401 }
   })
 }
 
