@@ -96,7 +96,7 @@ pub spec fn agree(a: Snapshot, b: Snapshot, limit: Limit) -> Bool {
 }
 
 // This is `to <= from + limit`, with the fractions multiplied out.
-spec fn rises_at_most(from: Rate, to: Rate, limit: Limit) -> Bool {
+pub spec fn rises_at_most(from: Rate, to: Rate, limit: Limit) -> Bool {
   to.misread * from.trials * 1_000_000
     <= (from.misread * 1_000_000 + limit.units * from.trials) * to.trials
 }

@@ -58,6 +58,9 @@ fn show_drift(_: Staff<Text>, request: Request, window: Window) -> DriftReport {
 }
 
 fn drift_of(state: State, name: Str, since: Moment) -> DetectorDrift {
+  claim (result.status is :drifting)
+    == not swings.all_agree(timeline.recent(state, name, since), state.drift_limit)
+
   calibrations = timeline.recent(state, name, since)
   found = swings.beyond_limit(calibrations, state.drift_limit)
   status: Status = if not found.is_empty() {

@@ -134,8 +134,21 @@ spec fn is_true_reason(state: State, detector: Str, batch_time: Moment, reason: 
 // The calibrations that a batch taken at `since` or later could be judged by, newest first. It goes
 // further back if that's needed to have two.
 pub fn recent(state: State, detector: Str, since: Moment) -> List<Snapshot> {
+  claim every calibration in result { is_recorded(state, detector, calibration) }
+  claim every time: Moment {
+    if time > since and state.error_rates.row((detector, time)) is not none {
+      result.any(one => one.taken_at == time)
+    }
+  }
+
   var found = List<Snapshot>()
   for row in state.error_rates.all().under(detector).reversed() {
+    invariant every time: Moment {
+      if state.error_rates.row((detector, time)) is not none {
+        found.any(one => one.taken_at == time) or _rest.rows_left().has((detector, time))
+      }
+    }
+
     (_, taken_at) = row.key()
     found.push(Snapshot { taken_at, bits: row.value() })
     if taken_at <= since and found.size >= 2 { break }
