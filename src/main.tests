@@ -7,6 +7,7 @@ import server/request_search
 import server/scenarios {
   Reply, TestClient, anonymous, as_user, day, kill, move_clock, power_loss, start,
 }
+import server/two_worlds
 import ./model
 
 with scenarios
@@ -77,6 +78,19 @@ test "a key works until it's revoked, and is shown only once" {
     expect manager().delete("/keys/{issued.text_at("id")}").status() == 204
     expect ann.get("/detectors").status() == 401
     expect manager().delete("/keys/{issued.text_at("id")}").status() == 404
+  })
+}
+
+test "nobody but the manager can tell that a key was issued" {
+  two_worlds.run(with_server, worlds => {
+    Lab { ann, fridge } = new_lab(1)
+    _ = calibrate(fridge, 0, 100, 500)
+    _ = post_batch(fridge, "a", 1, 1, `{"0":1}`)
+    _ = worlds.secretly(
+      owner: manager(),
+      outsiders: [ann, fridge, anonymous()],
+      () => manager().post("/keys", `{"label":"spare","role":"instrument","detector":"fridge"}`),
+    )
   })
 }
 

@@ -105,3 +105,13 @@ test "the lab has a quota of detectors" {
     state => for i in 2..total { state.detectors.put("{i}", Detector { bits: 1 }) },
   ) == (total == 1_000)
 }
+
+test "the lab has a quota of keys" {
+  total = each(10_000, 10_001)
+  expect is_allowed(
+    "manager",
+    state => for i in 3..total {
+      state.keys.put("{i}", AccessKey { label: "key", holder: :researcher, hash: "{i}" })
+    },
+  ) == (total == 10_000)
+}
