@@ -113,6 +113,9 @@ test "only the manager sets up the lab, and an instrument reads nothing" {
       expect client.get("/keys").status() == 403
     }
 
+    listed = manager().get("/keys")
+    expect ["0.role", "1.role", "1.detector"].map(path => listed.text_at("keys.{path}"))
+      == ["researcher", "instrument", "fridge"]
     expect instrument.get("/detectors").status() == 403
     expect ann.get("/detectors").json_at("detectors") == `[{"name":"fridge","bits":2}]`
   })
@@ -154,7 +157,8 @@ test "a batch reads back as it was sent, and can't be replaced" {
     power_loss()
     start([])
     expect ann.get("/detectors/fridge/batches/a").json_at("counts") == `{"00":6,"11":4}`
-    expect ann.get("/experiments").int_at("experiments.0.batches") == 1
+    expect ann.get("/experiments").json_at("experiments")
+      == `[{"name":"bell","bits":2,"batches":1}]`
     expect ann.get("/detectors/fridge/batches/b").status() == 404
   })
 }
@@ -517,6 +521,20 @@ test "the manager sees which detectors are drifting, even slowly" {
   })
 }
 
+test "drift is shown for 24 hours after it ends" {
+  with_server(() => {
+    fridge = new_instrument("fridge", 1)
+    for (hour, misread) in [(9, 900), (10, 500), (11, 500)] {
+      _ = calibrate(fridge, hour, 100, misread)
+    }
+
+    move_clock(58m)
+    expect drift_statuses("") == ["drifting"]
+    move_clock(2m)
+    expect drift_statuses("") == ["steady"]
+  })
+}
+
 // The lab shares all of its data, so the next two tests are about roles. They find each route by
 // themselves, and start from the requests that work here.
 fn set_up_group(name: Str) -> Customer {
@@ -648,7 +666,9 @@ fn DrawnLab.calibrate(edit self) {
   for _ in 0..=@rng.below(2) {
     reply = instrument.post("/detectors/{instrument.name}/calibrations", json.encode(sent))
     expect reply.status() == expected_status(@calibrations.get(key), sent)
-    _ = @calibrations.get_or_insert(key, sent)
+    if @calibrations.get_or_insert(key, sent) == sent {
+      expect_rates(reply, "", plain_rates(sent.runs, @bits))
+    }
   }
 }
 
@@ -672,7 +692,10 @@ fn DrawnLab.post_batch(edit self) {
   for _ in 0..=@rng.below(2) {
     reply = instrument.post("/detectors/{instrument.name}/batches", json.encode(sent))
     expect reply.status() == expected_status(@batches.get(key), sent)
-    _ = @batches.get_or_insert(key, sent)
+    if @batches.get_or_insert(key, sent) == sent {
+      expect (reply.text_at("detector"), reply.text_at("id")) == key
+      expect reply.int_at("repetitions") == sent.repetitions
+    }
   }
 }
 
@@ -703,11 +726,15 @@ fn plain_rate(runs: [SentRun], bit: Int, truth: u8) -> model.Fraction {
   rate
 }
 
+fn plain_rates(runs: [SentRun], bits: Int) -> List<model.Fraction> {
+  List.filled_by(2 * bits, place => plain_rate(runs, place / 2, "01"[place % 2]))
+}
+
 fn DrawnLab.model_calibrations(self) -> List<model.Calibration> {
   @calibrations.map(((detector, taken_at), sent) => model.Calibration {
     detector,
     taken_at,
-    rates: List.filled_by(2 * @bits, place => plain_rate(sent.runs, place / 2, "01"[place % 2])),
+    rates: plain_rates(sent.runs, @bits),
   })
 }
 
@@ -721,6 +748,15 @@ fn DrawnLab.model_batches(self, experiment: Str) -> List<model.Batch> {
 fn expect_estimate(reply: Reply, path: Str, expected: model.Expected) {
   found = ["value", "standard_error", "low", "high"].map(field => float_at(reply, "{path}.{field}"))
   expect expected.matches(found[0], found[1], found[2], found[3])
+}
+
+const misreadings: List<Text> = ["zero_as_one", "one_as_zero"]
+
+fn expect_rates(reply: Reply, prefix: Str, rates: [model.Fraction]) {
+  for place, rate in rates {
+    path = "{prefix}bits.{place / 2}.{misreadings[place % 2]}"
+    expect_estimate(reply, path, model.frequency(rate.misread, rate.trials))
+  }
 }
 
 fn expect_amount(reply: Reply, prefix: Str, counted: [model.Batch]) {
@@ -774,6 +810,7 @@ fn DrawnLab.check_batches(self, experiment: Str) {
     ((detector, id), sent) = (entry.key, entry.value)
     batch = model.Batch { detector, taken_at: sent.taken_at, counts: sent.counts }
     expect listed.text_at("batches.{place}.id") == id
+    expect listed.int_at("batches.{place}.repetitions") == sent.repetitions
     expect listed.text_at("batches.{place}.status") == model.status(measured, batch, @limit)
     expect json.try_decode<SentBatch>(@reader.get("/detectors/{detector}/batches/{id}").body)
       == sent
@@ -791,20 +828,25 @@ fn DrawnLab.check_calibrations(self, detector: Str) {
   for row, calibration in newest_first {
     expect json.try_decode<SentCalibration>(@reader.get("{path}/{calibration.taken_at}").body)
       == @calibrations[(calibration.detector, calibration.taken_at)]
-    for place, rate in calibration.rates {
-      kind = ["zero_as_one", "one_as_zero"][place % 2]
-      expect_estimate(
-        listed,
-        "calibrations.{row}.bits.{place / 2}.{kind}",
-        model.frequency(rate.misread, rate.trials),
-      )
-    }
+    expect_rates(listed, "calibrations.{row}.", calibration.rates)
   }
 }
 
 fn DrawnLab.check_drift(self, since: Moment) {
-  expect drift_statuses("?since={since}")
-    == drawn_detectors.map(name => model.drift_status(@model_calibrations(), name, since, @limit))
+  report = manager().get("/drift?since={since}")
+  for row, name in drawn_detectors {
+    recent = model.recent(@model_calibrations(), name, since)
+    expect report.text_at("detectors.{row}.status") == model.drift_status(recent, @limit)
+    expected = model.swings(recent, @bits, @limit)
+    expect report.int_at("detectors.{row}.swings.size") == expected.size
+    for i, swing in expected {
+      path = "detectors.{row}.swings.{i}"
+      expect report.int_at("{path}.bit") == swing.place / 2
+      expect report.text_at("{path}.error") == misreadings[swing.place % 2]
+      expect float_at(report, "{path}.lowest.rate.value") == swing.lowest
+      expect float_at(report, "{path}.highest.rate.value") == swing.highest
+    }
+  }
 }
 
 type DrawnWidth = Int where 1 <= it <= 4

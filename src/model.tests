@@ -53,12 +53,28 @@ pub fn status(calibrations: [Calibration], batch: Batch, limit: F64) -> Text {
   }
 }
 
-pub fn drift_status(calibrations: [Calibration], detector: Str, since: Moment, limit: F64) -> Text {
+pub fn recent(calibrations: [Calibration], detector: Str, since: Moment) -> List<Calibration> {
   own = calibrations.filter(one => one.detector == detector).sorted_by(one => one.taken_at)
-  recent = own.last_items(max(own.count(one => one.taken_at > since) + 1, 2))
-  if recent.any(a => recent.any(b => disagree(a, b, limit))) { return "drifting" }
-  if recent.any(one => one.is_unreadable()) { return "unreadable" }
-  if recent.size < 2 { "too_few_calibrations" } else { "steady" }
+  copy own.last_items(max(own.count(one => one.taken_at > since) + 1, 2))
+}
+
+pub fn drift_status(compared: [Calibration], limit: F64) -> Text {
+  if compared.any(a => compared.any(b => disagree(a, b, limit))) { return "drifting" }
+  if compared.any(one => one.is_unreadable()) { return "unreadable" }
+  if compared.size < 2 { "too_few_calibrations" } else { "steady" }
+}
+
+// `place` is where the rate is in a calibration's list.
+pub data Swing { place: Int, lowest: F64, highest: F64 }
+
+pub fn swings(compared: [Calibration], bits: Int, limit: F64) -> List<Swing> {
+  if compared.is_empty() { return [] }
+  widest = List.filled_by(2 * bits, place => {
+    values = compared.map(one => one.rates[place].float()).sorted_by(value => value)
+    Swing { place, lowest: values[0], highest: values[values.size - 1] }
+  })
+
+  widest.filter(swing => swing.highest - swing.lowest > limit + rounding)
 }
 
 // Wilson's interval ends where `(share - p)^2 = z^2 p (1 - p) / trials`.

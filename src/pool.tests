@@ -118,13 +118,13 @@ test "pooling matches the slow model" {
 }
 
 // The model's matrices would be too large if every bit made mistakes.
-test "a wide detector matches it too, whichever three of its bits make mistakes" {
+test "a wide detector matches it too, when its bits make mistakes three at a time" {
   set_time_limit(120s)
   var rng = random.new(each(0..4))
   bits = each(6..=12)
   var places = List.filled_by(bits, bit => Int(bit))
   rng.shuffle(edit places)
-  compare_with_model(edit rng, Layout { bits, places: places[..3] })
+  for noisy in places.chunks(3) { compare_with_model(edit rng, Layout { bits, places: noisy }) }
 }
 
 // A simulated lab, in which the truth is known.
