@@ -77,25 +77,47 @@ between bits, mistakes in preparing a calibration's state, or rates that wander 
 
 ## What's proved, and what's tested
 
-Proved, taking the store's word for what its tables do:
-- No route changes or removes a recorded batch or calibration.
-- A batch's stored counts add up to its repetitions, and adding it to a total raises each outcome by
-  exactly its count. Reading the counts from JSON, and finding all of an experiment's batches, are
-  only tested.
-- A batch goes into corrected totals only if its own detector's nearest calibrations, before and
-  after it, agree within the lab's current limit. Measuring their rates is only tested, and so is
-  the converse, that no good batch is left out.
-- The correction's last step never gives a negative probability, and every interval lies within 0
-  and 1 and holds its value. That a value is at most 1 is checked on every call.
+The proofs take the store's word for what its tables do. They start once a request's JSON has been
+read and its caller is known, and stop before the reply is written, so it's only tested that a route
+passes on the right values. They don't rule out a panic, which would fail that one request.
 
-Checked on every write, and tested: only a detector's own instrument records its counts, only the
-manager changes the limit, the detectors or the keys, and stored error rates match their calibration.
+Proved:
+- **Nothing is altered.** No route changes or removes a recorded batch or calibration.
+- **Uploads are stored as sent.** An accepted batch or calibration has the time, the repetitions and
+  each outcome's count that were sent. A new one passes its checks exactly when it's valid, though a
+  quota or the disk can still refuse it. That a repeat gets 200 and not 409 is only tested, and so is
+  reading an upload back.
+- **Raw totals add up.** Each outcome's count is the sum over the experiment's batches, each once and
+  no others. The counts add up to those batches' repetitions, and a frequency is its count divided by
+  that total.
+- **Error rates are the calibration's own.** Each stored rate is the share of the repetitions that
+  prepared a bit one way in which it was read the other way.
+- **The right batches are corrected.** Each of the experiment's batches is pooled once if its own
+  detector's nearest calibrations, before and after it, agree within the lab's current limit and are
+  readable. No other batch is pooled. The rest are counted under the first reason that's true of them,
+  and `included` and `left_out` together come to the raw totals. The arithmetic that's then done on
+  the pooled batches is only tested.
+- **No probability is negative,** and every interval lies within 0 and 1 and holds its value. That a
+  value is at most 1 is checked on every call.
+- **Who may write.** Every route that records counts refuses anyone but that detector's instrument.
+  Every route that changes the limit, the detectors or the keys refuses anyone without the manager's
+  role, which sign-in gives only for a manager's token. Finding whose key was sent is only tested.
+- **Widths match.** A stored batch has as many bits as its detector and its experiment.
+- **Drift shows.** A detector is `drifting` exactly when some two of the calibrations that are
+  compared disagree beyond the limit. Those are its own, and include all that came after `since`.
+  Which earlier ones are added is only tested, as is the rest of the manager's view.
+
+Checked on every write, and not proved: the quotas, and that the caller's key hasn't been revoked.
 
 Only tested:
-- Acknowledged batches survive crashes, power losses and disk faults, and a retry counts once.
-- Corrected probabilities add up to 1, and they and their errors match a slow model.
-- In a simulated lab, 95% intervals hold the truth about 95% of the time.
-- The manager's view of drift, and who may read what.
+- Acknowledged batches, calibrations, limits and revocations survive crashes, power losses and disk
+  faults, and an upload that's tried again counts once.
+- Corrected probabilities add up to 1. They, their errors and their intervals match a slow model
+  (src/model.tests) at 1 to 5 bits, and at 6 to 12 bits when up to three of them make mistakes.
+- On drawn uploads of 1 to 4 bits, the server's raw and corrected results, error rates, batch statuses
+  and view of drift match that model, and so do the results' and the rates' intervals.
+- In simulated labs of 1, 2, 3 and 5 bits, 95% intervals hold the truth about 95% of the time or more.
+- Who may read what, and that only the manager can tell that a key was issued.
 
 All data is held in memory. The largest experiment that's allowed, 50,000 batches that each have all
 4,096 outcomes of 12 bits, took 1.4 GB, and 11 s to correct.
