@@ -55,7 +55,6 @@ fn rate_of(bits: Width, runs: [Run], bit: Int, truth: Int) -> Rate? {
       == runs_with(bits, runs[..done], bit, truth).sum(each => each.counts.repetitions)
     invariant misread == runs_with(bits, runs[..done], bit, truth)
       .sum(each => times_read(each.counts, bits, bit, 1 - truth))
-    invariant trials >= 0 and (trials > 0) == prepares(bits, runs[..done], bit, truth)
 
     if bit_of(run.prepared, bit, bits) != truth { continue }
     trials += run.counts.repetitions

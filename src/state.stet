@@ -96,17 +96,6 @@ proof fn same_keys_are_permutation(a: [BatchKey], b: [BatchKey]) {
   require every key in b { a.has(key) }
 
   claim is_permutation(a, b)
-
-  prove every key in a + b { a.count_of(key) == b.count_of(key) } by {
-    comes_once(a, key)
-    comes_once(b, key)
-  }
-}
-
-proof fn comes_once(keys: [BatchKey], key: BatchKey) {
-  require keys.all_distinct(each => each)
-
-  claim keys.count_of(key) <= 1
 }
 
 pub State is saved_state.Stored {

@@ -45,6 +45,7 @@ fn widest_swing(calibrations: [Snapshot], bit: Int, kind: Misreading) -> Swing {
   first = reading_of(calibrations[0], bit, kind)
   var swing = Swing { bit, kind, lowest: first, highest: first }
   for at in 1..calibrations.size {
+    // It has the lowest and the highest of the rates so far.
     invariant swing.spans(calibrations[..at]) and swing.bit == bit and swing.kind == kind
 
     reading = reading_of(calibrations[at], bit, kind)

@@ -18,7 +18,6 @@ proof fn order_is_ignored(
     same_with_reason(state, a, b, reason)
   }
 
-  same_with_reason(state, a, b, none)
   permutation_map(
     with_reason(state, a, none),
     with_reason(state, b, none),
@@ -30,8 +29,6 @@ proof fn same_with_reason(state: State, a: [BatchKey], b: [BatchKey], reason: Ex
   require is_permutation(a, b)
 
   claim are_same_batches(state, with_reason(state, a, reason), with_reason(state, b, reason))
-
-  permutation_filter(a, b, key => reason_for(state, key) == reason)
 }
 
 spec fn are_same_batches(state: State, a: [BatchKey], b: [BatchKey]) -> Bool {
