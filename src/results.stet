@@ -208,7 +208,13 @@ fn pool_batches(state: State, keys: [BatchKey], bits: Width) -> (Pool, Map<Text,
   var pooled = Pool.new(bits)
   var left_out = Map.of(Exclusion.all, reason => (Text(reason.name), Amount {}))
   for done, key in keys {
-    invariant has_pooled(pooled, state, keys[..done])
+    spec good = with_reason(state, keys[..done], none)
+
+    invariant identical(
+      pooled.sources.map(source => some(source)),
+      good.map(each => source_of(state, each)),
+    )
+    invariant pooled.batches == good.size and pooled.repetitions == repetitions_in(state, good)
     invariant has_left_out(left_out, state, keys[..done])
     invariant pooled.batches + batches_left_out(left_out) == done
     invariant pooled.repetitions + repetitions_left_out(left_out)
