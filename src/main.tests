@@ -463,6 +463,27 @@ test "fewer ones than the detector's mistakes explain give 0, and batches aren't
   })
 }
 
+// Each bit is misread 2% of the time, and 0.2% of the repetitions are truly "11". By chance the
+// calibrations saw 2.2% for zeros, so "01" and "10" come out below 0, and "11" pays to raise them.
+test "a rare outcome that's lowered to 0 isn't shown as certain to be 0" {
+  with_server(() => {
+    Lab { ann, fridge } = new_lab(2)
+    calibration = `
+      {"taken_at":"TIME","runs":[
+      {"prepared":"00","repetitions":5000,"counts":{"00":4780,"01":110,"10":110}},
+      {"prepared":"11","repetitions":5000,"counts":{"11":4800,"01":100,"10":100}}]}
+      `
+    for hour in [0, 2] {
+      _ = fridge.post("/detectors/fridge/calibrations", calibration.replace("TIME", at(hour)))
+    }
+
+    _ = post_batch(fridge, "a", 1, 1_000_000, `{"00":958480,"01":19600,"10":19600,"11":2320}`)
+    corrected = ann.get("/experiments/bell/corrected")
+    expect float_at(corrected, "outcomes.11.value") == 0.0
+    expect 2.0 * float_at(corrected, "outcomes.11.standard_error") >= 0.002
+  })
+}
+
 test "results that are read while counts arrive account for every repetition" {
   with_server(() => {
     Lab { ann, fridge } = new_lab(1)
