@@ -12,6 +12,8 @@ pub type Estimate {
   pub readonly high: F64,
 }
   claim 0.0 <= @low <= @value <= @high <= 1.0
+  // Someone who reads just the value and its standard error rules out nothing in the interval.
+  claim (@value - @low) / z <= @standard_error and (@high - @value) / z <= @standard_error
 
 pub Estimate is Json
 
