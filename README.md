@@ -75,6 +75,10 @@ A raw interval is Wilson's. A corrected one covers the counting noise of the bat
 order, of the calibrations, allowing for batches that share a calibration. It doesn't cover crosstalk
 between bits, mistakes in preparing a calibration's state, or rates that wander between calibrations.
 
+Step 4 can lower a rare outcome's `value` by far more than its noise, even to 0. So the interval is
+built around the total from step 3, and then stretched to hold the value. A `standard_error` is never
+less than the noise, and is raised until 1.96 of them reach from the value to both ends of the interval.
+
 ## What's proved, and what's tested
 
 The proofs take the store's word for what its tables do. They start once a request's JSON has been
@@ -99,6 +103,8 @@ Proved:
   the pooled batches is only tested.
 - **No probability is negative,** and every interval lies within 0 and 1 and holds its value. That a
   value is at most 1 is checked on every call.
+- **Error bars cover the interval.** A value, give or take 1.96 standard errors, covers its whole
+  interval. That the interval is wide enough is only tested.
 - **Who may write.** Every route that records counts refuses anyone but that detector's instrument.
   Every route that changes the limit, the detectors or the keys refuses anyone without the manager's
   role, which sign-in gives only for a manager's token. Finding whose key was sent is only tested.

@@ -17,21 +17,18 @@ pub type Estimate {
 
 pub Estimate is Json
 
-// The interval is `z` standard errors on each side of `center`. It's stretched to include `value`,
-// and cut off where probabilities end.
-pub fn Estimate.new(value: F64, center: F64, standard_error: F64) -> Estimate {
-  require 0.0 <= value <= 1.0, center.is_finite(), standard_error.is_finite()
+// `noise` is the standard deviation of `center`, and the interval is `z` times that on each side.
+// It's stretched to include `value`, and cut off where probabilities end. The standard error is
+// that of `value`, so it's more than the noise if the value is off center.
+pub fn Estimate.new(value: F64, center: F64, noise: F64) -> Estimate {
+  require 0.0 <= value <= 1.0, center.is_finite(), noise.is_finite()
 
-  claim result.value == value
+  claim result.value == value and result.standard_error >= noise
 
-  low = center - z * standard_error
-  high = center + z * standard_error
-  Estimate {
-    value,
-    standard_error,
-    low: if low >= value { value } else if low > 0.0 { low } else { 0.0 },
-    high: if high <= value { value } else if high < 1.0 { high } else { 1.0 },
-  }
+  low = (center - z * noise).clamp(0.0, value)
+  high = (center + z * noise).clamp(value, 1.0)
+  reach = max((value - low) / z, (high - value) / z)
+  Estimate { value, standard_error: max(noise, reach), low, high }
 }
 
 // How often something happened, with Wilson's score interval, which doesn't shrink to nothing when

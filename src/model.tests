@@ -6,15 +6,17 @@ pub data Fraction { misread: Int, trials: Int }
 // `rates` has zero_as_one and then one_as_zero, for each bit in turn.
 pub data Calibration { detector: Text, taken_at: Moment, rates: List<Fraction> }
 pub data Batch { detector: Text, taken_at: Moment, counts: Map<Text, Int> }
-pub data Expected { value: F64, standard_error: F64, low: F64, high: F64 }
+pub data Expected { value: F64, noise: F64, low: F64, high: F64 }
 
 pub fn Batch.repetitions(self) -> Int { @counts.values().sum() }
 
+fn Expected.standard_error(self) -> F64 { max(@noise, max(@value - @low, @high - @value) / 1.96) }
+
 pub fn Expected.matches(self, value: F64, standard_error: F64, low: F64, high: F64) -> Bool {
   (value - @value).abs() < 1e-12
-    and (standard_error / @standard_error - 1.0).abs() < 1e-4
-    and (low - @low).abs() < 3e-4 * @standard_error
-    and (high - @high).abs() < 3e-4 * @standard_error
+    and (standard_error / @standard_error() - 1.0).abs() < 1e-4
+    and (low - @low).abs() < 3e-4 * @noise
+    and (high - @high).abs() < 3e-4 * @noise
 }
 
 pub fn outcomes(bits: Int) -> List<Text> { List.filled_by(1 << bits, at => at.to_radix(2, bits)) }
@@ -83,7 +85,7 @@ pub fn frequency(count: Int, trials: Int) -> Expected {
   (a, b, c) = (1.0 + spread, -2.0 * share - spread, share * share)
   root = (b * b - 4.0 * a * c).sqrt()
   (low, high) = ((-b - root) / (2.0 * a), (-b + root) / (2.0 * a))
-  Expected { value: share, standard_error: (high - low) / (2.0 * 1.96), low, high }
+  Expected { value: share, noise: (high - low) / (2.0 * 1.96), low, high }
 }
 
 // One rate of one calibration, which is raised by `nudge_size`.
@@ -233,13 +235,13 @@ pub fn corrected(bits: Int, calibrations: [Calibration], batches: [Batch]) -> Li
   from_calibrations = calibration_variances(bits, calibrations, batches)
   values = lowered(shares)
   List.filled_by(values.size, at => {
-    standard_error = (from_counting[at] + from_calibrations[at]).sqrt() / n
+    noise = (from_counting[at] + from_calibrations[at]).sqrt() / n
     center = shares[at].clamp(0.0, 1.0)
     Expected {
       value: values[at],
-      standard_error,
-      low: max(min(center - 1.96 * standard_error, values[at]), 0.0),
-      high: min(max(center + 1.96 * standard_error, values[at]), 1.0),
+      noise,
+      low: max(min(center - 1.96 * noise, values[at]), 0.0),
+      high: min(max(center + 1.96 * noise, values[at]), 1.0),
     }
   })
 }

@@ -101,8 +101,8 @@ pub fn Pool.finish(take self) -> List<Estimate> {
   List.filled_by(shares.size, outcome => {
     // Only rounding can take this below 0.
     counting = max(@squares[outcome] - n * shares[outcome].powi(2), 0.0)
-    standard_error = (counting + unseen + @settled_variance[outcome]).sqrt() / n
-    Estimate.new(probabilities[outcome], shares[outcome].clamp(0.0, 1.0), standard_error)
+    noise = (counting + unseen + @settled_variance[outcome]).sqrt() / n
+    Estimate.new(probabilities[outcome], shares[outcome].clamp(0.0, 1.0), noise)
   })
 }
 
