@@ -122,7 +122,7 @@ Only tested:
   (src/model.tests) at 1 to 5 bits, and at 6 to 12 bits when up to three of them make mistakes.
 - On drawn uploads of 1 to 4 bits, the server's raw and corrected results, error rates, batch statuses
   and view of drift match that model, and so do the results' and the rates' intervals.
-- In simulated labs of 1, 2, 3 and 5 bits, 95% intervals hold the truth about 95% of the time or more.
+- In simulated labs of 1, 2, 3, 5 and 12 bits, 95% intervals hold the truth about 95% of the time or more.
 - Who may read what, and that only the manager can tell that a key was issued.
 
 All data is held in memory. The largest experiment that's allowed, 50,000 batches that each have all

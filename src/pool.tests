@@ -144,6 +144,13 @@ const true_rates: List<(F64, F64)> = [
   (0.04, 0.03),
   (0.0, 0.06),
   (0.01, 0.01),
+  (0.03, 0.05),
+  (0.015, 0.02),
+  (0.05, 0.1),
+  (0.002, 0.04),
+  (0.02, 0.02),
+  (0.06, 0.01),
+  (0.01, 0.07),
 ]
 
 fn simulated_rate(edit rng: random.Rng, chance: F64, trials: Int) -> Rate {
@@ -182,14 +189,9 @@ fn simulated_batch(edit rng: random.Rng, bits: Width, repetitions: Int) -> Count
   counts_of(bits, seen)
 }
 
-// In turn, the noise is mostly from the calibrations, mostly from the batches, from batches of a
-// single repetition, and from very few repetitions. Of 400 intervals, 380 should hold the truth,
-// give or take 4.4, and they shouldn't do so just by being wide.
-test "95% intervals hold the truth about 95% of the time" {
-  set_time_limit(120s)
-  (batches, repetitions, trials) =
-    each((20, 200, 150), (2, 300, 3_000), (200, 1, 1_000), (1, 20, 500))
-  bits = each(1, 2, 3, 5)
+// Of 400 intervals, 380 should hold the truth, give or take 4.4, and they shouldn't do so just by
+// being wide.
+fn check_coverage(bits: Width, batches: Int, repetitions: Int, trials: Int) {
   chances = true_chances(bits)
   var rng = random.new(1), held = List.filled(1 << bits, 0), within_half = 0
   for _ in 0..400 {
@@ -210,4 +212,18 @@ test "95% intervals hold the truth about 95% of the time" {
 
   expect held.all(count => count >= 367)
   expect within_half < 240  // For an exact standard error, it would be 153.
+}
+
+// In turn, the noise is mostly from the calibrations, mostly from the batches, from batches of a
+// single repetition, and from very few repetitions.
+test "95% intervals hold the truth about 95% of the time" {
+  set_time_limit(120s)
+  (batches, repetitions, trials) =
+    each((20, 200, 150), (2, 300, 3_000), (200, 1, 1_000), (1, 20, 500))
+  check_coverage(each(1, 2, 3, 5), batches, repetitions, trials)
+}
+
+test "they do so too when all 12 bits make mistakes" {
+  set_time_limit(5m)
+  check_coverage(12, batches: 2, repetitions: 1_000, trials: 1_000)
 }
