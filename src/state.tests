@@ -115,3 +115,12 @@ test "the lab has a quota of keys" {
     },
   ) == (total == 10_000)
 }
+
+test "the lab has a quota of experiments" {
+  set_time_limit(5m)
+  total = each(1_000_000, 1_000_001)
+  expect is_allowed(
+    "ann",
+    state => for i in 1..total { state.experiments.put("{i}", Experiment { bits: 1 }) },
+  ) == (total == 1_000_000)
+}
