@@ -1,6 +1,17 @@
 # Notes
 
 ## Open questions about the spec
+- **Should a rare outcome's value be kept?** To make probabilities non-negative, every outcome is
+  lowered by the same amount. At 5 to 12 bits, that can show an outcome of 0.1% as 0 even after a
+  million repetitions, though its interval and standard error allow for the truth. Replies could also
+  give the total before it's lowered, but that can be negative.
+- **Do the lab's bits disturb each other?** They're taken not to, and nothing warns if they do. If one
+  bit's error rate goes from 2% to 6% when its neighbor is 1, an impossible outcome shows as 2.0% to
+  2.3%. Calibrations that prepare mixed outcomes could be used to detect or correct that.
+- **How old may a calibration or an upload be?** Any age. So if an instrument's clock resets to 1970,
+  its calibration counts, for good, as the one before batches that had none, and `/drift` may never
+  compare it. And a detector that hasn't been calibrated for months is still `steady`. An earliest time
+  and a longest gap would stop those, but would also refuse or leave out old data.
 - **What is "the lab's limit"?** The spec gives no number or measure. Here it's the most that any one
   error rate of any bit may differ between two calibrations. It's 0.02 until the manager sets it, and
   a new limit applies to old batches too. It makes no allowance for counting noise, so small
@@ -9,9 +20,13 @@
   checked, so it's left out of corrected totals until one arrives.
 - **What about a bit that's hardly better than a coin toss?** Undoing its errors would divide by
   almost nothing, and drown every other batch in noise. So a batch is also left out if, in either
-  calibration, a bit's two error rates add up to more than 0.9.
+  calibration, a bit's two error rates add up to more than 0.9. That doesn't stop many poor bits from
+  doing the same together: 1,000 repetitions on 12 bits that are each 35% wrong made a million good
+  ones about 40 times less certain. The cutoff could be for the whole detector.
 - **Is a calibration that's taken at the same moment as a batch before it or after it?** Before.
 - **Can a mistaken batch or calibration be withdrawn?** No, since raw counts are never altered.
+- **How much may one instrument store?** Calibrations have no quota, and any instrument may post to
+  any experiment of its width. So one that runs wild can fill the server's memory, or an experiment.
 
 ## Rules that must always hold
 1. Counts that were accepted are never changed or lost.
@@ -25,16 +40,17 @@
 ## Other rules
 - The lab shares its data: every researcher can read every experiment and calibration.
 - A batch is known by its detector and id, and a calibration by its detector and time. Sending the
-  same one again gets 200 and saves nothing. Sending a different one gets 409.
+  same one again gets 200 and saves nothing. Sending a different one gets 409. Listing
+  other counts of 0, or a calibration's runs in another order, makes it different.
 - Batches and calibrations may arrive in any order. Results are worked out at each read, so a late
   calibration can change them.
 - `taken_at` is kept to the microsecond, and can be at most 5 minutes ahead of the server's clock.
-- A calibration never gets too old to use.
 - A difference of exactly the limit is allowed. The limit is from 0 to 1, with up to six places.
 - `/drift` looks at the calibrations after `since`, which is 24 hours ago unless it's given, and the
   last one at or before it. It always looks at the latest two. A detector is `drifting` if any two of
   those disagree beyond the limit, so a slow creep shows even if no batch was left out. Otherwise it's
-  `unreadable` if any of them is, has `too_few_calibrations`, or is `steady`.
+  `unreadable` if any of them is, has `too_few_calibrations`, or is `steady`. It gets 507 if one
+  detector has too many to compare, which at 12 bits is over about 500,000, so ask for a later `since`.
 - Results list no outcomes while there are no batches to work them out from.
 - Names and batch ids are 1 to 64 letters, digits, `-`, `_` or `.`, don't begin with `.`, and are
   case-sensitive. Detectors and experiments can't be changed or removed.
