@@ -406,6 +406,38 @@ test "a batch's status follows its calibrations and the lab's limit" {
   })
 }
 
+// The batch and the calibration in README.md, which together give "1" a probability of 0.5.
+fn post_example_batch(instrument: TestClient, id: Str, taken_at: Str) -> Reply {
+  instrument.post(
+    "/detectors/{instrument.name}/batches",
+    batch_body(id, taken_at, 5_000, `{"0":2700,"1":2300}`),
+  )
+}
+
+fn post_example_calibration(instrument: TestClient, taken_at: Str) -> Reply {
+  instrument.post(
+    "/detectors/{instrument.name}/calibrations",
+    calibration_body(taken_at, 200, 1_000),
+  )
+}
+
+fn refusal(reply: Reply) -> (Int, Text) { (reply.status(), reply.text_at("error")) }
+
+test "an upload from before 2010 is refused, and lets no batch in" {
+  with_server(() => {
+    Lab { ann, fridge } = new_lab(1)
+    _ = post_example_batch(fridge, "a", "2027-01-04T10:00:00Z")
+    _ = post_example_calibration(fridge, "2027-01-04T11:00:00Z")
+    after_reset = post_example_calibration(fridge, "1970-01-01T00:05:00Z")
+    expect batch_statuses(ann) == ["no_earlier_calibration"]
+    expect refusal(after_reset) == (400, "too_early")
+
+    expect refusal(post_example_batch(fridge, "b", "2009-12-31T23:59:59.999999Z"))
+      == (400, "too_early")
+    expect post_example_batch(fridge, "b", "2010-01-01T00:00:00Z").status() == 201
+  })
+}
+
 fn corrected_ones(reader: TestClient) -> Text {
   float_at(reader.get("/experiments/bell/corrected"), "outcomes.1.value").to_fixed(9)
 }
