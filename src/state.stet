@@ -21,6 +21,9 @@ fn is_name(text: Str) -> Bool {
 pub data Detector { bits: Width }
 pub data Experiment { bits: Width }
 
+// 2010-01-01T00:00:00Z. An earlier time is from a clock that was reset. Old data can have one.
+pub const earliest_time = Moment.from_seconds(1_262_304_000)
+
 pub data Batch { experiment: Text, taken_at: Moment, counts: Counts }
 
 pub data BatchIndexes {
@@ -124,6 +127,14 @@ pub State is saved_state.Stored {
     kept_by_instrument =
       tx.keeps_rule("only a detector's own instrument records its counts", by_instrument)
     proved require kept_by_instrument
+
+    late_enough = batches.all_changes(before.batches, (_, _, saved) => {
+      batch = saved else return true
+      batch.taken_at >= earliest_time
+    }) and calibrations.all_changes(before.calibrations, (key, _, _) => key.1 >= earliest_time)
+
+    kept_late_enough = tx.keeps_rule("nothing new is from before 2010", late_enough)
+    proved require kept_late_enough
 
     widths_match = batches.all_changes(before.batches, ((detector, _), _, saved) => {
       batch = saved else return true

@@ -64,6 +64,17 @@ test "only a detector's own instrument records its counts" {
   expect is_allowed(user, state => calibrate(edit state, noon + 1h)) == (user == "north")
 }
 
+test "nothing new is from before 2010" {
+  offset = each(-1us, 0s)
+  taken_at = earliest_time + offset
+  expect is_allowed("north", state => state.batches.put(("north", "next"), Batch {
+    ..batch(),
+    taken_at,
+  })) == (offset == 0s)
+
+  expect is_allowed("north", state => calibrate(edit state, taken_at)) == (offset == 0s)
+}
+
 test "a batch is as wide as its detector and its experiment" {
   expect not is_allowed("north", state => state.batches.put(("north", "next"), batch(2)))
   expect not is_allowed("north", state => state.batches.put(("north", "next"), Batch {
