@@ -45,6 +45,8 @@
 - Batches and calibrations may arrive in any order. Results are worked out at each read, so a late
   calibration can change them.
 - `taken_at` is kept to the microsecond, and can be at most 5 minutes ahead of the server's clock.
+- A new batch or calibration from before 2010-01-01T00:00:00Z gets 400 `too_early`. One that's already
+  stored stays. Sending it again gets 200, and a different one under a stored id or time gets 409.
 - A difference of exactly the limit is allowed. The limit is from 0 to 1, with up to six places.
 - `/drift` looks at the calibrations after `since`, which is 24 hours ago unless it's given, and the
   last one at or before it. It always looks at the latest two. A detector is `drifting` if any two of

@@ -6,7 +6,7 @@ import server/verbs { Verbs }
 import ./access { Instrument, Reader }
 import ./counts { Count, is_well_formed, Repetitions }
 import ./experiments { Paging }
-import ./state { Batch, database, Name, State }
+import ./state { Batch, database, earliest_time, Name, State }
 import ./timeline
 import ./uploads { Saved }
 
@@ -72,6 +72,7 @@ fn save(edit state: State, detector: Str, new: NewBatch, now: Moment) -> Saved {
     fail error.conflict("A different batch has that id.", code: "taken")
   }
 
+  uploads.check_not_too_early(new.taken_at)
   state.batches.insert((detector, new.id), batch)
   :now
 }
@@ -79,7 +80,7 @@ fn save(edit state: State, detector: Str, new: NewBatch, now: Moment) -> Saved {
 spec fn is_valid(state: State, detector: Str, new: NewBatch, now: Moment) -> Bool {
   state.detectors.row(detector)?.bits is some(bits)
     and state.experiments.row(new.experiment)?.bits == bits
-    and new.taken_at <= now + 5m
+    and earliest_time <= new.taken_at <= now + 5m
     and is_well_formed(bits, new.repetitions, new.counts)
 }
 

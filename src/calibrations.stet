@@ -8,7 +8,7 @@ import ./counts { Count, Repetitions, Width }
 import ./estimate { Estimate }
 import ./experiments { Paging }
 import ./rates { BitErrors, Run }
-import ./state { database, State }
+import ./state { database, earliest_time, State }
 import ./uploads { Saved }
 
 pub fn add_routes(edit router: http.Router<Text>) {
@@ -93,6 +93,7 @@ fn save(
     fail error.conflict("A different calibration was taken at that time.", code: "taken")
   }
 
+  uploads.check_not_too_early(new.taken_at)
   state.calibrations.insert(key, runs)
   state.error_rates.insert(key, measured)
   (:now, measured)
@@ -106,7 +107,7 @@ spec fn is_as_sent(run: Run, sent: NewRun) -> Bool {
 
 spec fn is_valid(state: State, detector: Str, new: NewCalibration, now: Moment) -> Bool {
   state.detectors.row(detector)?.bits is some(bits)
-    and new.taken_at <= now + 5m
+    and earliest_time <= new.taken_at <= now + 5m
     and (every sent in new.runs { is_valid_run(bits, sent) })
     and every bit in 0..bits {
       every truth in 0..=1 {

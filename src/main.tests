@@ -438,6 +438,36 @@ test "an upload from before 2010 is refused, and lets no batch in" {
   })
 }
 
+// This data was saved by a build that accepted any past time. The detector "fridge" has the example
+// calibration at 1970-01-01T00:05 and 2027-01-04T11:00. It has the example batch as "a" in "bell"
+// at 2027-01-04T10:00, and as "b" in "early" at 1969-12-31T23:55.
+const old_data = embed "../test/old-data/"
+
+fn with_old_data(scene: fn(Lab)) {
+  scenarios.run(main, autostart: false, settings: ["MANAGER_TOKENS=mia:{manager_token}"], () => {
+    for (name, bytes) in old_data { scenarios.write_file("data/{name}", bytes) }
+    start([])
+    issued = manager().post("/keys", `{"label":"fridge","role":"instrument","detector":"fridge"}`)
+    scene(Lab { ann: new_researcher("ann"), fridge: holder_of(issued) })
+  })
+}
+
+test "a stored upload from before 2010 stays, and can be sent again" {
+  with_old_data(lab => {
+    Lab { ann, fridge } = lab
+    reset = "1970-01-01T00:05:00Z"
+    expect ann.get("/detectors/fridge/calibrations/{reset}").int_at("runs.0.counts.1") == 200
+    expect post_example_calibration(fridge, reset).status() == 200
+    expect fridge.post("/detectors/fridge/calibrations", calibration_body(reset, 0, 0)).status()
+      == 409
+
+    early = batch_body("b", "1969-12-31T23:55:00Z", 5_000, `{"0":2700,"1":2300}`)
+    expect fridge.post("/detectors/fridge/batches", early.replace("bell", "early")).status() == 200
+    expect fridge.post("/detectors/fridge/batches", early).status() == 409
+    expect ann.get("/experiments/early/raw").int_at("repetitions") == 5_000
+  })
+}
+
 fn corrected_ones(reader: TestClient) -> Text {
   float_at(reader.get("/experiments/bell/corrected"), "outcomes.1.value").to_fixed(9)
 }
@@ -680,10 +710,10 @@ fn DrawnLab.new(seed: Int, bits: Int) -> DrawnLab {
     _ = reader.post("/experiments", json.object().put("name", name).put("bits", bits).finish())
   }
 
-  // There are few times, so that they often tie, and some are before 1970.
+  // There are few times, so that they often tie, and the first is too early.
   var rng = random.new(seed)
   step = [1us, 700ms, 9_000h][rng.below(3)]
-  times = List.filled_by(12, at => Moment.epoch() + step * (at - 4))
+  times = List.filled_by(13, at => model.start_of_2010 + step * (at - 1))
   instruments = drawn_detectors.map(name => new_instrument(name, bits))
   DrawnLab { rng, bits, times, reader, instruments }
 }
@@ -703,8 +733,8 @@ fn DrawnLab.draw_run(edit self, prepared: Str, most_strays: Int) -> SentRun {
   SentRun { prepared, repetitions: 50, counts }
 }
 
-fn expected_status<T: Equal>(recorded: T?, sent: T) -> Int {
-  earlier = recorded else return 201
+fn expected_status<T: Equal>(recorded: T?, sent: T, taken_at: Moment) -> Int {
+  earlier = recorded else return if taken_at < model.start_of_2010 { 400 } else { 201 }
   if earlier == sent { 200 } else { 409 }
 }
 
@@ -718,7 +748,8 @@ fn DrawnLab.calibrate(edit self) {
   key = (copy instrument.name, sent.taken_at)
   for _ in 0..=@rng.below(2) {
     reply = instrument.post("/detectors/{instrument.name}/calibrations", json.encode(sent))
-    expect reply.status() == expected_status(@calibrations.get(key), sent)
+    expect reply.status() == expected_status(@calibrations.get(key), sent, sent.taken_at)
+    if reply.status() == 400 { continue }
     if @calibrations.get_or_insert(key, sent) == sent {
       expect_rates(reply, "", plain_rates(sent.runs, @bits))
     }
@@ -744,7 +775,8 @@ fn DrawnLab.post_batch(edit self) {
   key = (copy instrument.name, copy sent.id)
   for _ in 0..=@rng.below(2) {
     reply = instrument.post("/detectors/{instrument.name}/batches", json.encode(sent))
-    expect reply.status() == expected_status(@batches.get(key), sent)
+    expect reply.status() == expected_status(@batches.get(key), sent, sent.taken_at)
+    if reply.status() == 400 { continue }
     if @batches.get_or_insert(key, sent) == sent {
       expect (reply.text_at("detector"), reply.text_at("id")) == key
       expect reply.int_at("repetitions") == sent.repetitions

@@ -8,6 +8,9 @@ pub data Calibration { detector: Text, taken_at: Moment, rates: List<Fraction> }
 pub data Batch { detector: Text, taken_at: Moment, counts: Map<Text, Int> }
 pub data Expected { value: F64, noise: F64, low: F64, high: F64 }
 
+// That's 40 years after 1970, of which 10 were leap years.
+pub const start_of_2010 = Moment.epoch() + 24h * (40 * 365 + 10)
+
 pub fn Batch.repetitions(self) -> Int { @counts.values().sum() }
 
 fn Expected.standard_error(self) -> F64 { max(@noise, max(@value - @low, @high - @value) / 1.96) }

@@ -5,7 +5,8 @@ type Hour = Int where 0 <= it < 6
 // One name begins with another, so that a search by prefix would mix them up.
 type Place = a | ab | b
 
-fn time(hour: Int) -> Moment { Moment.epoch() + 1h * hour }
+// Some are before 1970, as they can be in old data.
+fn time(hour: Int) -> Moment { Moment.epoch() + 1h * (hour - 3) }
 
 test "a batch is judged by its own detector's nearest calibrations" (
   calibrated: [(Place, Hour)],

@@ -2,6 +2,7 @@
 import error
 import server/http
 import ./counts { Count, Counts, Repetitions, Width }
+import ./state { earliest_time }
 
 // A calibration that prepares every outcome of the widest detector takes a few MB.
 pub const options = http.Options { max_body: 8 << 20, cpu: 1s }
@@ -19,6 +20,16 @@ const clock_allowance = 5m
 pub fn check_time(taken_at: Moment, now: Moment) {
   if taken_at > now + clock_allowance {
     fail error.bad_request("taken_at is in the future.", code: "future_time")
+  }
+}
+
+// This is only for new uploads, since one that's already stored can still be sent again.
+pub fn check_not_too_early(taken_at: Moment) {
+  if taken_at < earliest_time {
+    fail error.bad_request(
+      "taken_at is before 2010. Check the instrument's clock.",
+      code: "too_early",
+    )
   }
 }
 

@@ -1,0 +1,2 @@
+
+2391068103 3070 13 2 2199
