@@ -35,7 +35,8 @@
    the lab's limit.
 4. Corrected probabilities are never negative, and they add up to 1.
 5. A result never looks more certain than its batches and calibrations allow.
-6. Only a detector's own instrument can post its counts, and only the manager can change the limit.
+6. Only a detector's own instrument can post its counts, and only the manager can change the limit
+   or the maximum age.
 
 ## Other rules
 - The lab shares its data: every researcher can read every experiment and calibration.
@@ -48,6 +49,7 @@
 - A new batch or calibration from before 2010-01-01T00:00:00Z gets 400 `too_early`. One that's already
   stored stays. Sending it again gets 200, and a different one under a stored id or time gets 409.
 - A difference of exactly the limit is allowed. The limit is from 0 to 1, with up to six places.
+- The maximum age is a whole number of hours from 1 to 8,760. It's 168 until the manager sets it.
 - `/drift` looks at the calibrations after `since`, which is 24 hours ago unless it's given, and the
   last one at or before it. It always looks at the latest two. A detector is `drifting` if any two of
   those disagree beyond the limit, so a slow creep shows even if no batch was left out. Otherwise it's

@@ -45,11 +45,12 @@ call $MANAGER /drift                   # the detector is "steady"
 | Manager | `POST /detectors` | Registers a detector of 1 to 12 bits |
 | | `POST /keys`, `GET /keys`, `DELETE /keys/:id` | Issues, lists and revokes keys. A key is shown only once |
 | | `PUT /limit` | Sets the lab's limit, as in `{"limit": 0.02}` |
+| | `PUT /max-age` | Sets the maximum age of a calibration, as in `{"hours": 168}` |
 | | `GET /drift?since=TIME` | Gives each detector's status, and the rates that moved beyond the limit |
 | The detector's instrument | `POST /detectors/:detector/batches` | Records a batch |
 | | `POST /detectors/:detector/calibrations` | Records a calibration, whose runs prepare each bit as both 0 and 1 |
 | Researcher or manager | `POST /experiments` | Registers an experiment, which pools batches from any detectors of its width |
-| | `GET /detectors`, `GET /limit`, `GET /experiments`* | Shows those |
+| | `GET /detectors`, `GET /limit`, `GET /max-age`, `GET /experiments`* | Shows those |
 | | `GET /experiments/:experiment/raw` | Gives each outcome's count and frequency, over all the batches |
 | | `GET /experiments/:experiment/corrected` | Gives each outcome's corrected probability, and how much was left out |
 | | `GET /experiments/:experiment/batches`* | Lists the batches, each `included` or with the reason why not |

@@ -1,4 +1,5 @@
-// The routes for the lab's limit on drift, and for the manager's view of which detectors exceed it.
+// The routes for the lab's limit on drift and its maximum age for calibrations, and for the
+// manager's view of which detectors exceed them.
 import json { Json }
 import server/http { Request, Response, Staff }
 import server/verbs { Verbs }
@@ -6,13 +7,15 @@ import ./access { Reader }
 import ./bracket { Limit }
 import ./estimate { Estimate }
 import ./rates { Misreading }
-import ./state { database, State }
+import ./state { database, MaxAgeHours, State }
 import ./swings { Reading }
 import ./timeline
 
 pub fn add_routes(edit router: http.Router<Text>) {
   router.read("GET /limit", show_limit)
   router.write("PUT /limit", set_limit)
+  router.read("GET /max-age", show_max_age)
+  router.write("PUT /max-age", set_max_age)
   router.with(
     http.Options { cpu: 60s, time_limit: 90s },
     group => group.read("GET /drift", show_drift),
@@ -27,6 +30,18 @@ fn set_limit(manager: Staff<Text>, request: Request, new: LimitBody) -> Response
   database.write(request, manager, (state, tx) => {
     access.check_manager(tx)
     state.drift_limit = new.limit
+    http.json_of(200, new)
+  })
+}
+
+data MaxAgeBody is Json { hours: MaxAgeHours }
+
+fn show_max_age(_: Reader) -> MaxAgeBody { MaxAgeBody { hours: database.state().max_age_hours } }
+
+fn set_max_age(manager: Staff<Text>, request: Request, new: MaxAgeBody) -> Response {
+  database.write(request, manager, (state, tx) => {
+    access.check_manager(tx)
+    state.max_age_hours = new.hours
     http.json_of(200, new)
   })
 }
@@ -46,12 +61,18 @@ data DetectorDrift {
   swings: List<SwingView>,
 }
 
-data DriftReport is Json { limit: Limit, since: Moment, detectors: List<DetectorDrift> }
+data DriftReport is Json {
+  limit: Limit,
+  max_age_hours: Int,
+  since: Moment,
+  detectors: List<DetectorDrift>,
+}
 
 fn show_drift(_: Staff<Text>, request: Request, window: Window) -> DriftReport {
   since = window.since else (Clock.now() - usual_window)
   database.read(request, state => DriftReport {
     limit: state.drift_limit,
+    max_age_hours: state.max_age_hours,
     since,
     detectors: state.detectors.all().keys().map(name => drift_of(state, name, since)),
   })

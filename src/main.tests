@@ -374,6 +374,44 @@ test "whatever fails, an acknowledged limit or revocation is kept" {
   })
 }
 
+test "only the manager sets the maximum age, to a whole number of hours from 1 to 8,760" {
+  with_server(() => {
+    Lab { ann, fridge } = new_lab(1)
+    for client in [ann, fridge] { expect client.put("/max-age", `{"hours":1}`).status() == 403 }
+    for body in [
+      `{"hours":0}`,
+      `{"hours":8761}`,
+      `{"hours":1.5}`,
+      `{}`,
+      `{"hours":null}`,
+      `{"hours":"1"}`,
+      `{"hours":1,"days":1}`,
+    ] {
+      expect manager().put("/max-age", body).status() == 400
+    }
+
+    expect ann.get("/max-age").body == `{"hours":168}`
+    for hours in [1, 8_760] {
+      body = json.object().put("hours", hours).finish()
+      reply = manager().put("/max-age", body)
+      expect reply.status() == 200 and reply.body == body
+      expect ann.get("/max-age").body == body
+      expect ann.get("/experiments/bell/corrected").int_at("max_age_hours") == hours
+      expect manager().get("/drift").int_at("max_age_hours") == hours
+    }
+  })
+}
+
+test "whatever fails, an acknowledged maximum age is kept" {
+  with_server(() => {
+    reply = simulate(() => manager().put("/max-age", `{"hours":24}`))
+    power_loss()
+    start([])
+    hours = manager().get("/max-age").int_at("hours")
+    expect hours == 24 or (hours == 168 and reply.end is not :status(200))
+  })
+}
+
 fn batch_statuses(reader: TestClient) -> List<Text> {
   listed = reader.get("/experiments/bell/batches")
   List.filled_by(listed.int_at("batches.size"), i => listed.text_at("batches.{i}.status"))
@@ -632,10 +670,11 @@ fn set_up_group(name: Str) -> Customer {
   _ = researcher.get("/detectors/{detector}/batches/{name}")
   _ = researcher.get("/detectors/{detector}/calibrations/{at(0)}")
   _ = manager().put("/limit", `{"limit":0.02}`)
+  _ = manager().put("/max-age", `{"hours":168}`)
   Customer {
     people: [researcher, instrument],
     staff: [manager()],
-    staff_only: ["/keys/*", "/drift", "POST /detectors", "PUT /limit"],
+    staff_only: ["/keys/*", "/drift", "POST /detectors", "PUT /limit", "PUT /max-age"],
     refused: [
       (instrument, "GET /* except /healthz"),
       (instrument, "POST /experiments"),

@@ -131,6 +131,7 @@ data Amount { batches: Int = 0, repetitions: Int = 0 }
 // `left_out` is by reason. `outcomes` has every possible outcome, unless no batch is included.
 data CorrectedResults is Json {
   limit: Limit,
+  max_age_hours: Int,
   included: Amount,
   left_out: Map<Text, Amount>,
   outcomes: Map<Text, Estimate>,
@@ -167,6 +168,7 @@ fn corrected_results(state: State, experiment: Str) -> CorrectedResults {
 
   claim if succeeds {
     result.limit == state.drift_limit
+      and result.max_age_hours == state.max_age_hours
       and result.included.is_of(state, with_reason(state, own, none))
       and has_left_out(result.left_out, state, own)
   }
@@ -186,7 +188,13 @@ fn corrected_results(state: State, experiment: Str) -> CorrectedResults {
   included = Amount { batches: pooled.batches, repetitions: pooled.repetitions }
   estimates = pooled.finish()
   outcomes = if estimates.is_empty() { Map<Text, Estimate>() } else { by_outcome(bits, estimates) }
-  CorrectedResults { limit: state.drift_limit, included, left_out, outcomes }
+  CorrectedResults {
+    limit: state.drift_limit,
+    max_age_hours: state.max_age_hours,
+    included,
+    left_out,
+    outcomes,
+  }
 }
 
 // The index `in_order` has this order too, but a proof doesn't know that it gives each row once.

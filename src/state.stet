@@ -49,8 +49,12 @@ pub KeyIndexes is store.Indexes<Text, AccessKey> {
   fn add_keys(edit self, _id: Text, key: AccessKey) { @hash.add_unique(key.hash) }
 }
 
+// How far in time a calibration may be from a batch, or from the present, and still be trusted.
+pub type MaxAgeHours = Int where 1 <= it <= 8_760
+
 pub type State {
   pub drift_limit: Limit = 0.02,
+  pub max_age_hours: MaxAgeHours = 168,
   pub detectors: store.Table<Text, Detector> = store.Table(),
   pub keys: store.Table<Text, AccessKey, store.InMemory, KeyIndexes> = store.Table(),
   pub experiments: store.Table<Text, Experiment> = store.Table(),
@@ -111,7 +115,16 @@ pub State is saved_state.Stored {
 
   fn rules(before: State, after: State, edit tx: Tx) {
     // A new table won't compile until it's listed here.
-    State { drift_limit, detectors, keys, experiments, batches, calibrations, error_rates } = after
+    State {
+      drift_limit,
+      max_age_hours,
+      detectors,
+      keys,
+      experiments,
+      batches,
+      calibrations,
+      error_rates,
+    } = after
 
     is_unaltered = batches.all_old_rows(before.batches, _ => false)
       and calibrations.all_old_rows(before.calibrations, _ => false)
@@ -158,6 +171,7 @@ pub State is saved_state.Stored {
     by_manager = detectors.all_changes(before.detectors, (_, _, _) => is_manager)
       and keys.all_changes(before.keys, (_, _, _) => is_manager)
       and (is_manager or drift_limit == before.drift_limit)
+      and (is_manager or max_age_hours == before.max_age_hours)
     kept_by_manager = tx.keeps_rule("only the manager sets up the lab", by_manager)
     proved require kept_by_manager
 

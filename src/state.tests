@@ -96,6 +96,7 @@ test "only the manager sets up the lab" {
   expect is_allowed(user, state => state.detectors.put("east", Detector { bits: 1 }))
     == (user == "manager")
   expect is_allowed(user, state => state.drift_limit = 0.5) == (user == "manager")
+  expect is_allowed(user, state => state.max_age_hours = 1) == (user == "manager")
   expect is_allowed(user, state => state.keys.remove("south")) == (user == "manager")
 }
 
