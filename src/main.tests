@@ -552,6 +552,53 @@ test "a drifted batch is in the raw totals, but changes nothing in the corrected
   })
 }
 
+// The calibrations are 336 hours apart, and the batches are within a second of halfway.
+fn post_fortnight(instrument: TestClient, later_zero_as_one: Int) {
+  _ = post_example_calibration(instrument, "2026-12-01T00:00:00Z")
+  later = calibration_body("2026-12-15T00:00:00Z", later_zero_as_one, 1_000)
+  _ = instrument.post("/detectors/{instrument.name}/calibrations", later)
+  for id, taken_at in ["2026-12-07T23:59:59Z", "2026-12-08T00:00:00Z", "2026-12-08T00:00:01Z"] {
+    _ = post_example_batch(instrument, "{id}", taken_at)
+  }
+}
+
+test "a batch is stale if either calibration is more than the maximum age from it" {
+  with_server(() => {
+    Lab { ann, fridge } = new_lab(1)
+    post_fortnight(fridge, later_zero_as_one: 200)
+    expect batch_statuses(ann) == ["stale", "included", "stale"]
+    corrected = ann.get("/experiments/bell/corrected")
+    expect corrected.json_at("included") == `{"batches":1,"repetitions":5000}`
+    expect corrected.json_at("left_out.stale") == `{"batches":2,"repetitions":10000}`
+    expect corrected_ones(ann) == "0.500000000"
+    expect ann.get("/experiments/bell/raw").int_at("repetitions") == 15_000
+
+    _ = manager().put("/max-age", `{"hours":169}`)
+    kill()
+    start([])
+    expect batch_statuses(ann) == ["included", "included", "included"]
+    relaxed = ann.get("/experiments/bell/corrected")
+    expect relaxed.json_at("left_out.stale") == `{"batches":0,"repetitions":0}`
+    expect relaxed.int_at("max_age_hours") == 169
+  })
+}
+
+test "drift is reported before age" {
+  with_server(() => {
+    Lab { ann, fridge } = new_lab(1)
+    post_fortnight(fridge, later_zero_as_one: 500)
+    expect batch_statuses(ann) == ["drifted", "drifted", "drifted"]
+    expect drift_statuses("") == ["drifting"]
+  })
+}
+
+test "a stored calibration from 1970 doesn't vouch for a batch of 2027" {
+  with_old_data(lab => {
+    expect lab.ann.get("/max-age").int_at("hours") == 168
+    expect batch_statuses(lab.ann) == ["stale"]
+  })
+}
+
 test "fewer ones than the detector's mistakes explain give 0, and batches aren't clipped one by one" {
   with_server(() => {
     Lab { ann, fridge } = new_lab(1)
