@@ -786,6 +786,7 @@ data DrawnLab {
   reader: TestClient,
   instruments: List<TestClient>,
   limit: F64 = 0.02,
+  max_age_hours: Int = 168,
   batches: Map<(Text, Text), SentBatch> = Map(),
   calibrations: Map<(Text, Moment), SentCalibration> = Map(),
 }
@@ -796,9 +797,10 @@ fn DrawnLab.new(seed: Int, bits: Int) -> DrawnLab {
     _ = reader.post("/experiments", json.object().put("name", name).put("bits", bits).finish())
   }
 
-  // There are few times, so that they often tie, and the first is too early.
+  // There are few times, so that they often tie, and the first is too early. Some are exactly a
+  // maximum age apart.
   var rng = random.new(seed)
-  step = [1us, 700ms, 9_000h][rng.below(3)]
+  step = [1us, 700ms, 84h, 2_190h][rng.below(4)]
   times = List.filled_by(13, at => model.start_of_2010 + step * (at - 1))
   instruments = drawn_detectors.map(name => new_instrument(name, bits))
   DrawnLab { rng, bits, times, reader, instruments }
@@ -871,7 +873,7 @@ fn DrawnLab.post_batch(edit self) {
 }
 
 fn DrawnLab.take_step(edit self) {
-  match @rng.below(20) {
+  match @rng.below(21) {
     0 => {
       power_loss()
       start([])
@@ -881,6 +883,10 @@ fn DrawnLab.take_step(edit self) {
       expect manager().put("/limit", "\{\"limit\":{@limit}}").status() == 200
     }
     3..=8 => @calibrate()
+    9 => {
+      @max_age_hours = [1, 167, 168, 8_759, 8_760][@rng.below(5)]
+      expect manager().put("/max-age", "\{\"hours\":{@max_age_hours}}").status() == 200
+    }
     else => @post_batch()
   }
 }
@@ -953,10 +959,13 @@ fn DrawnLab.check_raw(self, experiment: Str) {
 
 fn DrawnLab.check_corrected(self, experiment: Str) {
   measured = @model_calibrations()
-  by_status = @model_batches(experiment).group_by(batch => model.status(measured, batch, @limit))
+  by_status = @model_batches(experiment)
+    .group_by(batch => model.status(measured, batch, @limit, @max_age_hours))
   reply = @reader.get("/experiments/{experiment}/corrected")
   expect float_at(reply, "limit") == @limit
-  for reason in ["no_earlier_calibration", "awaiting_calibration", "drifted", "unreadable"] {
+  for reason in [
+    "no_earlier_calibration", "awaiting_calibration", "drifted", "unreadable", "stale",
+  ] {
     expect_amount(reply, "left_out.{reason}.", by_status.get(reason) else [])
   }
 
@@ -982,7 +991,8 @@ fn DrawnLab.check_batches(self, experiment: Str) {
     batch = model.Batch { detector, taken_at: sent.taken_at, counts: sent.counts }
     expect listed.text_at("batches.{place}.id") == id
     expect listed.int_at("batches.{place}.repetitions") == sent.repetitions
-    expect listed.text_at("batches.{place}.status") == model.status(measured, batch, @limit)
+    expect listed.text_at("batches.{place}.status")
+      == model.status(measured, batch, @limit, @max_age_hours)
     expect json.try_decode<SentBatch>(@reader.get("/detectors/{detector}/batches/{id}").body)
       == sent
   }

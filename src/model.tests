@@ -48,12 +48,18 @@ pub fn Calibration.is_unreadable(self) -> Bool {
   @rates.chunks(2).any(pair => pair[0].float() + pair[1].float() > 0.9 + rounding)
 }
 
-pub fn status(calibrations: [Calibration], batch: Batch, limit: F64) -> Text {
+fn hours_between(a: Moment, b: Moment) -> F64 { F64((a - b).micros().abs()) / 3.6e9 }
+
+pub fn status(calibrations: [Calibration], batch: Batch, limit: F64, max_age_hours: Int) -> Text {
   match neighbors(calibrations, batch) {
     (none, _) => "no_earlier_calibration"
     (_, none) => "awaiting_calibration"
     (some(before), some(after)) if disagree(before, after, limit) => "drifted"
     (some(before), some(after)) if before.is_unreadable() or after.is_unreadable() => "unreadable"
+    (some(before), _) if hours_between(before.taken_at, batch.taken_at) > F64(max_age_hours) =>
+      "stale"
+    (_, some(after)) if hours_between(after.taken_at, batch.taken_at) > F64(max_age_hours) =>
+      "stale"
     else => "included"
   }
 }

@@ -151,6 +151,12 @@ fn corrected_results(state: State, experiment: Str) -> CorrectedResults {
     }
   }
 
+  // No batch is corrected with rates that were measured too long before or after it.
+  claim before Pool.add(_, _, _, around) {
+    (around.before.taken_at - around.batch_time).abs() <= 1h * state.max_age_hours
+      and (around.after.taken_at - around.batch_time).abs() <= 1h * state.max_age_hours
+  }
+
   // The batches that have no reason to be left out are each pooled once, and no others are.
   spec own = state.batches_of(experiment)
   claim before Pool.finish(pooled) { has_pooled(pooled, state, own) }
