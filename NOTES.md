@@ -30,9 +30,10 @@
 
 ## Rules that must always hold
 1. Counts that were accepted are never changed or lost.
-2. Raw counts add up to the repetitions submitted, and a batch that's sent twice counts once.
-3. A batch is left out of corrected totals if the calibrations before and after it disagree beyond
-   the lab's limit.
+2. Raw counts add up to the repetitions submitted, and a batch that's sent twice counts once. Raw totals
+   count every accepted batch, and `included` and `left_out` together come to them.
+3. No batch is in corrected totals unless the calibrations before and after it are both within the
+   maximum age of it, are readable, and agree within the lab's limit.
 4. Corrected probabilities are never negative, and they add up to 1.
 5. A result never looks more certain than its batches and calibrations allow.
 6. Only a detector's own instrument can post its counts, and only the manager can change the limit
@@ -50,6 +51,9 @@
   stored stays. Sending it again gets 200, and a different one under a stored id or time gets 409.
 - A difference of exactly the limit is allowed. The limit is from 0 to 1, with up to six places.
 - The maximum age is a whole number of hours from 1 to 8,760. It's 168 until the manager sets it.
+  Exactly that age is allowed, and a new one applies to old batches too.
+- A batch is left out for the first reason that's true of it: `no_earlier_calibration`,
+  `awaiting_calibration`, `drifted`, `unreadable` or `stale`. `left_out` always lists all five.
 - `/drift` looks at the calibrations after `since`, which is 24 hours ago unless it's given, and the
   last one at or before it. It always looks at the latest two. A detector is `drifting` if any two of
   those disagree beyond the limit, so a slow creep shows even if no batch was left out. Otherwise it's

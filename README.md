@@ -67,7 +67,8 @@ An outcome's leftmost character is bit 0. Every frequency, probability and rate 
 
 1. A batch is left out if the calibrations before and after it differ in any rate by more than the
    limit (`drifted`), if one is missing (`no_earlier_calibration`, `awaiting_calibration`), or if a
-   bit is hardly better than a coin toss (`unreadable`).
+   bit is hardly better than a coin toss (`unreadable`). Failing those, it's left out if either one is
+   more than the maximum age from the batch's own time (`stale`).
 2. Otherwise its error rates are interpolated in time between the two, and their effect is inverted.
 3. The corrected counts are added up, so each batch weighs as much as its repetitions.
 4. The total becomes the nearest distribution that has no negative probability.

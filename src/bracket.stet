@@ -14,12 +14,14 @@ pub type Bracket {
   pub readonly after: Snapshot,
   pub readonly batch_time: Moment,
   pub readonly limit: Limit,
+  pub readonly max_age: Duration,
 }
   claim @before.taken_at <= @batch_time < @after.taken_at
   claim agree(@before, @after, @limit)
   claim can_undo(@before) and can_undo(@after)
+  claim is_within(@before, @batch_time, @max_age) and is_within(@after, @batch_time, @max_age)
 
-pub type Exclusion = no_earlier_calibration | awaiting_calibration | drifted | unreadable
+pub type Exclusion = no_earlier_calibration | awaiting_calibration | drifted | unreadable | stale
 pub type Verdict = included(Bracket) | left_out(Exclusion)
 
 pub fn judge(
@@ -27,6 +29,7 @@ pub fn judge(
   take after: Snapshot?,
   batch_time: Moment,
   limit: Limit,
+  max_age: Duration,
 ) -> Verdict {
   require if before is some(earlier) { earlier.taken_at <= batch_time }
   require if after is some(later) { batch_time < later.taken_at }
@@ -38,6 +41,7 @@ pub fn judge(
     :included(bracket) => bracket.before == old before
       and bracket.after == old after
       and bracket.limit == limit
+      and bracket.max_age == max_age
       and bracket.batch_time == batch_time
     :left_out(:no_earlier_calibration) => old before is none
     :left_out(:awaiting_calibration) => old after is none
@@ -46,13 +50,20 @@ pub fn judge(
     :left_out(:unreadable) => old before is some(earlier)
       and old after is some(later)
       and not (can_undo(earlier) and can_undo(later))
+    :left_out(:stale) => old before is some(earlier)
+      and old after is some(later)
+      and not (is_within(earlier, batch_time, max_age) and is_within(later, batch_time, max_age))
   }
 
   earlier = before else return :left_out(:no_earlier_calibration)
   later = after else return :left_out(:awaiting_calibration)
   if has_drifted(earlier, later, limit) { return :left_out(:drifted) }
   if not (earlier.is_readable() and later.is_readable()) { return :left_out(:unreadable) }
-  :included(Bracket { before: earlier, after: later, batch_time, limit })
+  if batch_time - earlier.taken_at > max_age or later.taken_at - batch_time > max_age {
+    return :left_out(:stale)
+  }
+
+  :included(Bracket { before: earlier, after: later, batch_time, limit, max_age })
 }
 
 fn has_drifted(earlier: Snapshot, later: Snapshot, limit: Limit) -> Bool {
@@ -107,4 +118,8 @@ pub spec fn can_undo(snapshot: Snapshot) -> Bool {
     10 * (errors.zero_as_one.trials - errors.zero_as_one.misread) * errors.one_as_zero.trials
       >= (10 * errors.one_as_zero.misread + errors.one_as_zero.trials) * errors.zero_as_one.trials
   }
+}
+
+pub spec fn is_within(calibration: Snapshot, batch_time: Moment, max_age: Duration) -> Bool {
+  (calibration.taken_at - batch_time).abs() <= max_age
 }

@@ -19,6 +19,7 @@ test "a difference of exactly the limit is allowed, in either rate and either di
     snapshot(noon + 2h, 50 + step, 70 + other, scale),
     noon + 1h,
     0.02,
+    1h,
   )
   if max(step.abs(), other.abs()) > 20 {
     expect verdict is :left_out(:drifted)
@@ -28,13 +29,32 @@ test "a difference of exactly the limit is allowed, in either rate and either di
 }
 
 test "a batch needs a calibration on each side" {
-  expect judge(none, snapshot(noon + 1h, 0, 0), noon, 1) is :left_out(:no_earlier_calibration)
-  expect judge(snapshot(noon, 0, 0), none, noon, 1) is :left_out(:awaiting_calibration)
+  expect judge(none, snapshot(noon + 1h, 0, 0), noon, 1, 1h) is :left_out(:no_earlier_calibration)
+  expect judge(snapshot(noon, 0, 0), none, noon, 1, 1h) is :left_out(:awaiting_calibration)
 }
 
 test "a bit that's nearly a coin toss, or inverted, can't be corrected" {
   good = snapshot(noon + 1h, 400, 500)
-  expect judge(snapshot(noon, 400, 500), good, noon, 1) is :included(_)
-  expect judge(snapshot(noon, each(401, 500, 1_000), 500), good, noon, 1) is :left_out(:unreadable)
-  expect judge(good, snapshot(noon + 2h, 0, 1_000), noon + 1h, 1) is :left_out(:unreadable)
+  expect judge(snapshot(noon, 400, 500), good, noon, 1, 1h) is :included(_)
+  expect judge(snapshot(noon, each(401, 500, 1_000), 500), good, noon, 1, 1h)
+    is :left_out(:unreadable)
+  expect judge(good, snapshot(noon + 2h, 0, 1_000), noon + 1h, 1, 1h) is :left_out(:unreadable)
+}
+
+test "exactly the maximum age is allowed, on either side" {
+  (back, ahead) = (each(5h, 5h + 1us), each(5h, 5h + 1us))
+  verdict = judge(snapshot(noon - back, 0, 0), snapshot(noon + ahead, 0, 0), noon, 0, 5h)
+  if max(back, ahead) > 5h {
+    expect verdict is :left_out(:stale)
+  } else {
+    expect verdict is :included(_)
+  }
+}
+
+test "every other reason comes before age" {
+  (earlier, later) = (snapshot(noon - 2h, 0, 0), snapshot(noon + 2h, 500, 500))
+  expect judge(none, later, noon, 1, 1h) is :left_out(:no_earlier_calibration)
+  expect judge(earlier, none, noon, 1, 1h) is :left_out(:awaiting_calibration)
+  expect judge(earlier, later, noon, 0, 1h) is :left_out(:drifted)
+  expect judge(earlier, later, noon, 1, 1h) is :left_out(:unreadable)
 }

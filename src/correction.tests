@@ -16,8 +16,8 @@ test "rates move in a straight line between two calibrations" {
     ],
   })
 
-  :included(around) =
-    bracket.judge(snapshots[0], snapshots[1], Moment.epoch() + 1h, 1) else panic("they agree")
+  :included(around) = bracket.judge(snapshots[0], snapshots[1], Moment.epoch() + 1h, 1, forever)
+    else panic("they agree")
   found = interpolate(around)[0]
   expect is_close([found.zero_as_one, found.one_as_zero], [0.015, 0.04])
 }

@@ -5,7 +5,8 @@ import ./rates { BitErrors }
 fn time(minute: Int) -> Moment { Moment.epoch() + 1m * minute }
 
 fn bracket_of(before: Snapshot, after: Snapshot, minute: Int) -> Bracket {
-  :included(around) = bracket.judge(before, after, time(minute), 1) else panic("they're readable")
+  :included(around) =
+    bracket.judge(before, after, time(minute), 1, forever) else panic("they're readable")
   around
 }
 
@@ -96,6 +97,7 @@ fn compare_with_model(edit rng: random.Rng, layout: Layout) {
       layout.snapshot(after),
       batch.taken_at,
       1,
+      forever,
     ) else panic("they're readable")
     var seen = List.filled(1 << layout.bits, 0)
     for text, count in batch.counts { seen[layout.outcome(text)] = count }

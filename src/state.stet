@@ -70,6 +70,8 @@ pub State is store.Tables
 
 pub const database = saved_state.Database<State>.new()
 
+pub fn State.max_age(self) -> Duration { 1h * @max_age_hours }
+
 pub fn State.detector(self, name: Str) -> Detector {
   @detectors.get(name) else fail error.not_found("There's no such detector.")
 }

@@ -21,7 +21,7 @@ test "a detector drifts exactly when some two of its calibrations would leave a 
   var any_left_out = false
   for at, earlier in calibrations {
     for later in calibrations[at + 1..] {
-      if bracket.judge(earlier, later, earlier.taken_at, 0.02) is :left_out(:drifted) {
+      if bracket.judge(earlier, later, earlier.taken_at, 0.02, forever) is :left_out(:drifted) {
         any_left_out = true
       }
     }

@@ -22,7 +22,7 @@ pub fn verdict_at(state: State, detector: Str, batch_time: Moment) -> Verdict {
     are_nearest(state, detector, batch_time, earlier, later)
   }
 
-  bracket.judge(before, after, batch_time, state.drift_limit)
+  bracket.judge(before, after, batch_time, state.drift_limit, state.max_age())
 }
 
 fn last_through(state: State, detector: Str, end: Moment) -> Snapshot? {
@@ -64,7 +64,7 @@ spec fn is_recorded(state: State, detector: Str, calibration: Snapshot) -> Bool 
   state.error_rates.row((detector, calibration.taken_at)) == calibration.bits
 }
 
-// The bracket has the lab's limit, and this detector's nearest calibrations.
+// The bracket has the lab's limit and maximum age, and this detector's nearest calibrations.
 pub spec fn is_bracket_of(
   state: State,
   detector: Str,
@@ -72,6 +72,7 @@ pub spec fn is_bracket_of(
   around: Bracket,
 ) -> Bool {
   around.limit == state.drift_limit
+    and around.max_age == state.max_age()
     and around.batch_time == batch_time
     and are_nearest(state, detector, batch_time, around.before, around.after)
 }
@@ -105,6 +106,7 @@ pub spec fn reason_at(state: State, detector: Str, batch_time: Moment) -> Exclus
 
   if is_true_reason(state, detector, batch_time, :drifted) { return :drifted }
   if is_true_reason(state, detector, batch_time, :unreadable) { return :unreadable }
+  if is_true_reason(state, detector, batch_time, :stale) { return :stale }
   none
 }
 
@@ -126,6 +128,13 @@ spec fn is_true_reason(state: State, detector: Str, batch_time: Moment, reason: 
       any after: Snapshot {
         are_nearest(state, detector, batch_time, before, after)
           and not (bracket.can_undo(before) and bracket.can_undo(after))
+      }
+    }
+    :stale => any before: Snapshot {
+      any after: Snapshot {
+        are_nearest(state, detector, batch_time, before, after)
+          and not (bracket.is_within(before, batch_time, state.max_age())
+            and bracket.is_within(after, batch_time, state.max_age()))
       }
     }
   }
