@@ -703,6 +703,24 @@ test "drift is shown for 24 hours after it ends" {
   })
 }
 
+fn hours_ago(hours: Int) -> Text { "{Clock.now() - 1h * hours}" }
+
+test "a detector that hasn't been calibrated within the maximum age is overdue" {
+  with_server(() => {
+    Lab { ann, fridge } = new_lab(1)
+    for hours in [171, 169] { _ = post_example_calibration(fridge, hours_ago(hours)) }
+    _ = post_example_batch(fridge, "a", hours_ago(170))
+    _ = post_example_calibration(new_instrument("other", 1), hours_ago(169))
+    for query in ["", "?since={hours_ago(200)}", "?since={hours_ago(-200)}"] {
+      expect drift_statuses(query) == ["overdue", "too_few_calibrations"]
+    }
+
+    expect batch_statuses(ann) == ["included"]
+    _ = post_example_calibration(fridge, hours_ago(1))
+    expect drift_statuses("")[0] == "steady"
+  })
+}
+
 // The lab shares all of its data, so the next two tests are about roles. They find each route by
 // themselves, and start from the requests that work here.
 fn set_up_group(name: Str) -> Customer {
