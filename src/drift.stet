@@ -69,18 +69,20 @@ data DriftReport is Json {
 }
 
 fn show_drift(_: Staff<Text>, request: Request, window: Window) -> DriftReport {
-  since = window.since else (Clock.now() - usual_window)
+  now = Clock.now()
+  since = window.since else (now - usual_window)
   database.read(request, state => DriftReport {
     limit: state.drift_limit,
     max_age_hours: state.max_age_hours,
     since,
-    detectors: state.detectors.all().keys().map(name => drift_of(state, name, since)),
+    detectors: state.detectors.all().keys().map(name => drift_of(state, name, since, now)),
   })
 }
 
-fn drift_of(state: State, name: Str, since: Moment) -> DetectorDrift {
+fn drift_of(state: State, name: Str, since: Moment, now: Moment) -> DetectorDrift {
   claim (result.status is :drifting)
     == not swings.all_agree(timeline.recent(state, name, since), state.drift_limit)
+  claim if result.status is :steady { is_up_to_date(state, name, now) }
 
   calibrations = timeline.recent(state, name, since)
   found = swings.beyond_limit(calibrations, state.drift_limit)
@@ -104,6 +106,13 @@ fn drift_of(state: State, name: Str, since: Moment) -> DetectorDrift {
       lowest: view_of(swing.lowest),
       highest: view_of(swing.highest),
     }),
+  }
+}
+
+// Some calibration of the detector's is no more than the maximum age behind the clock.
+spec fn is_up_to_date(state: State, name: Str, now: Moment) -> Bool {
+  any time: Moment {
+    state.error_rates.row((name, time)) is not none and now - time <= 1h * state.max_age_hours
   }
 }
 

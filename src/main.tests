@@ -815,11 +815,12 @@ fn DrawnLab.new(seed: Int, bits: Int) -> DrawnLab {
     _ = reader.post("/experiments", json.object().put("name", name).put("bits", bits).finish())
   }
 
-  // There are few times, so that they often tie, and the first is too early. Some are exactly a
-  // maximum age apart.
+  // There are few times, so that they often tie, and some are exactly a maximum age apart. Either
+  // the first is too early, or the last is half an hour ago.
   var rng = random.new(seed)
   step = [1us, 700ms, 84h, 2_190h][rng.below(4)]
-  times = List.filled_by(13, at => model.start_of_2010 + step * (at - 1))
+  first = if rng.chance(0.5) { model.start_of_2010 - step } else { Clock.now() - 30m - step * 12 }
+  times = List.filled_by(13, at => first + step * at)
   instruments = drawn_detectors.map(name => new_instrument(name, bits))
   DrawnLab { rng, bits, times, reader, instruments }
 }
@@ -1035,7 +1036,8 @@ fn DrawnLab.check_drift(self, since: Moment) {
   report = manager().get("/drift?since={since}")
   for row, name in drawn_detectors {
     recent = model.recent(@model_calibrations(), name, since)
-    expect report.text_at("detectors.{row}.status") == model.drift_status(recent, @limit)
+    expect report.text_at("detectors.{row}.status")
+      == model.drift_status(recent, @limit, @max_age_hours, Clock.now())
     expected = model.swings(recent, @bits, @limit)
     expect report.int_at("detectors.{row}.swings.size") == expected.size
     for i, swing in expected {

@@ -69,10 +69,11 @@ pub fn recent(calibrations: [Calibration], detector: Str, since: Moment) -> List
   copy own.last_items(max(own.count(one => one.taken_at > since) + 1, 2))
 }
 
-pub fn drift_status(compared: [Calibration], limit: F64) -> Text {
+pub fn drift_status(compared: [Calibration], limit: F64, max_age_hours: Int, now: Moment) -> Text {
   if compared.any(a => compared.any(b => disagree(a, b, limit))) { return "drifting" }
   if compared.any(one => one.is_unreadable()) { return "unreadable" }
-  if compared.size < 2 { "too_few_calibrations" } else { "steady" }
+  if compared.size < 2 { return "too_few_calibrations" }
+  if compared.all(one => one.taken_at + 1h * max_age_hours < now) { "overdue" } else { "steady" }
 }
 
 // `place` is where the rate is in a calibration's list.
