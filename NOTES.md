@@ -57,8 +57,10 @@
 - `/drift` looks at the calibrations after `since`, which is 24 hours ago unless it's given, and the
   last one at or before it. It always looks at the latest two. A detector is `drifting` if any two of
   those disagree beyond the limit, so a slow creep shows even if no batch was left out. Otherwise it's
-  `unreadable` if any of them is, has `too_few_calibrations`, or is `steady`. It gets 507 if one
-  detector has too many to compare, which at 12 bits is over about 500,000, so ask for a later `since`.
+  `unreadable` if any of them is, then has `too_few_calibrations` if there aren't two, then is
+  `overdue` if the latest is more than the maximum age behind the server's clock, whatever `since` is,
+  and else is `steady`. It gets 507 if one detector has too many to compare, which at 12 bits is over
+  about 500,000, so ask for a later `since`.
 - Results list no outcomes while there are no batches to work them out from.
 - Names and batch ids are 1 to 64 letters, digits, `-`, `_` or `.`, don't begin with `.`, and are
   case-sensitive. Detectors and experiments can't be changed or removed.

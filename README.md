@@ -19,19 +19,21 @@ It listens on 127.0.0.1:8080 and saves its data in data/, unless you set `HOST`,
 ```sh
 call() { curl -s "127.0.0.1:${PORT:-8080}$2" -H "Authorization: Bearer $1" ${3:+--json "$3"}; echo; }
 key() { call $MANAGER /keys "$1" | python3 -c 'import json, sys; print(json.load(sys.stdin)["key"])'; }
+now=$(date +%s)
+hours_ago() { python3 -c "import time; print(time.strftime('%FT%TZ', time.gmtime($now - 3600 * $1)))"; }
 
 call $MANAGER /detectors '{"name": "fridge", "bits": 1}'
 FRIDGE=$(key '{"label": "rack 3", "role": "instrument", "detector": "fridge"}')
 ANN=$(key '{"label": "Ann", "role": "researcher"}')
 call $ANN /experiments '{"name": "rabi", "bits": 1}'
 
-for hour in 09 11; do
-  call $FRIDGE /detectors/fridge/calibrations '{"taken_at": "2027-01-04T'$hour':00:00Z", "runs": [
+for hours in 3 1; do
+  call $FRIDGE /detectors/fridge/calibrations '{"taken_at": "'$(hours_ago $hours)'", "runs": [
     {"prepared": "0", "repetitions": 10000, "counts": {"0": 9800, "1": 200}},
     {"prepared": "1", "repetitions": 10000, "counts": {"0": 1000, "1": 9000}}]}'
 done
 call $FRIDGE /detectors/fridge/batches '{"id": "run-1", "experiment": "rabi",
-  "taken_at": "2027-01-04T10:00:00Z", "repetitions": 5000, "counts": {"0": 2700, "1": 2300}}'
+  "taken_at": "'$(hours_ago 2)'", "repetitions": 5000, "counts": {"0": 2700, "1": 2300}}'
 
 call $ANN /experiments/rabi/raw        # "1" has the frequency 0.46
 call $ANN /experiments/rabi/corrected  # and the probability 0.500, from 0.484 to 0.516

@@ -50,7 +50,7 @@ const usual_window = 24h
 
 data Window is http.Query { since: Moment? }
 
-type Status = drifting | unreadable | too_few_calibrations | steady
+type Status = drifting | unreadable | too_few_calibrations | overdue | steady
 data ReadingView { taken_at: Moment, rate: Estimate }
 data SwingView { bit: Int, error: Misreading, lowest: ReadingView, highest: ReadingView }
 
@@ -80,9 +80,15 @@ fn show_drift(_: Staff<Text>, request: Request, window: Window) -> DriftReport {
 }
 
 fn drift_of(state: State, name: Str, since: Moment, now: Moment) -> DetectorDrift {
-  claim (result.status is :drifting)
-    == not swings.all_agree(timeline.recent(state, name, since), state.drift_limit)
+  spec compared = timeline.recent(state, name, since)
+  claim (result.status is :drifting) == not swings.all_agree(compared, state.drift_limit)
+  claim (result.status is :steady | :overdue)
+    == (swings.all_agree(compared, state.drift_limit)
+      and (every one in compared { bracket.can_undo(one) })
+      and compared.size >= 2)
+
   claim if result.status is :steady { is_up_to_date(state, name, now) }
+  claim if result.status is :overdue { not is_up_to_date(state, name, now) }
 
   calibrations = timeline.recent(state, name, since)
   found = swings.beyond_limit(calibrations, state.drift_limit)
@@ -92,6 +98,8 @@ fn drift_of(state: State, name: Str, since: Moment, now: Moment) -> DetectorDrif
     :unreadable
   } else if calibrations.size < 2 {
     :too_few_calibrations
+  } else if now - calibrations[0].taken_at > state.max_age() {
+    :overdue
   } else {
     :steady
   }

@@ -684,7 +684,7 @@ test "the manager sees which detectors are drifting, even slowly" {
     // However old they are, the last two calibrations are compared.
     _ = manager().put("/limit", `{"limit":0.01}`)
     move_clock(day * 30)
-    expect drift_statuses("")[..2] == ["drifting", "steady"]
+    expect drift_statuses("") == ["drifting", "overdue", "too_few_calibrations", "unreadable"]
     expect new_researcher("ann").get("/drift").status() == 403
   })
 }

@@ -150,11 +150,23 @@ pub fn recent(state: State, detector: Str, since: Moment) -> List<Snapshot> {
     }
   }
 
+  claim every time: Moment {
+    if state.error_rates.row((detector, time)) is not none {
+      result.first() is some(latest) and time <= latest.taken_at
+    }
+  }
+
   var found = List<Snapshot>()
   for row in state.error_rates.all().under(detector).reversed() {
     invariant every time: Moment {
       if state.error_rates.row((detector, time)) is not none {
         found.any(one => one.taken_at == time) or _rest.rows_left().has((detector, time))
+      }
+    }
+
+    invariant every time: Moment {
+      if state.error_rates.row((detector, time)) is not none and found.first() is some(latest) {
+        time <= latest.taken_at
       }
     }
 
