@@ -599,6 +599,32 @@ test "a stored calibration from 1970 doesn't vouch for a batch of 2027" {
   })
 }
 
+// A calibration of four bits, which are all misread together in these many of 10,000 repetitions.
+fn calibrate_four_bits(instrument: TestClient, hour: Int, misread: Int) {
+  body =
+    calibration_body(at(hour), misread, misread).replace(`"0"`, `"0000"`).replace(`"1"`, `"1111"`)
+  expect instrument.post("/detectors/{instrument.name}/calibrations", body).status() == 201
+}
+
+test "a detector whose bits are too poor together is unreadable, and changes no result" {
+  (misread, of_batch, of_detector) =
+    each((4_400, "unreadable", "unreadable"), (4_000, "included", "steady"))
+  with_server(() => {
+    Lab { ann, fridge } = new_lab(4)
+    for hour in [0, 2] { calibrate_four_bits(fridge, hour, 0) }
+    _ = post_batch(fridge, "a", 1, 10_000, `{"0000":5000,"1111":5000}`)
+    alone = ann.get("/experiments/bell/corrected").json_at("outcomes")
+
+    poor = new_instrument("poor", 4)
+    for hour in [0, 2] { calibrate_four_bits(poor, hour, misread) }
+    _ = post_batch(poor, "a", 1, 100, `{"0000":50,"1111":50}`)
+    expect batch_statuses(ann) == ["included", of_batch]
+    expect drift_statuses("") == ["steady", of_detector]
+    expect (ann.get("/experiments/bell/corrected").json_at("outcomes") == alone)
+      == (of_batch == "unreadable")
+  })
+}
+
 test "fewer ones than the detector's mistakes explain give 0, and batches aren't clipped one by one" {
   with_server(() => {
     Lab { ann, fridge } = new_lab(1)
