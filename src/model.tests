@@ -45,7 +45,8 @@ pub fn disagree(a: Calibration, b: Calibration, limit: F64) -> Bool {
 }
 
 pub fn Calibration.is_unreadable(self) -> Bool {
-  @rates.chunks(2).any(pair => pair[0].float() + pair[1].float() > 0.9 + rounding)
+  sums = @rates.chunks(2).map(pair => pair[0].float() + pair[1].float())
+  sums.any(sum => sum > 0.9 + rounding) or sums.sum(sum => (1.0 - sum).log10()) < -3.0 - rounding
 }
 
 fn hours_between(a: Moment, b: Moment) -> F64 { F64((a - b).micros().abs()) / 3.6e9 }

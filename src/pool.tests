@@ -68,6 +68,8 @@ fn drawn_lab(edit rng: random.Rng, bits: Int) -> (List<model.Calibration>, List<
 // and never misread.
 data Layout { bits: Width, places: List<Int> }
 
+fn Layout.whole(bits: Width) -> Layout { Layout { bits, places: List.filled_by(bits, bit => bit) } }
+
 fn Layout.outcome(self, text: Str) -> Int {
   var outcome = 0
   for bit, place in @places {
@@ -116,7 +118,7 @@ test "pooling matches the slow model" {
   set_time_limit(120s)
   var rng = random.new(each(0..20))
   bits = each(1..=5)
-  compare_with_model(edit rng, Layout { bits, places: List.filled_by(bits, bit => bit) })
+  compare_with_model(edit rng, Layout.whole(bits))
 }
 
 // The model's matrices would be too large if every bit made mistakes.
@@ -127,6 +129,52 @@ test "a wide detector matches it too, when its bits make mistakes three at a tim
   var places = List.filled_by(bits, bit => Int(bit))
   rng.shuffle(edit places)
   for noisy in places.chunks(3) { compare_with_model(edit rng, Layout { bits, places: noisy }) }
+}
+
+// A detector of any quality from perfect to useless, whose rates may be lopsided.
+fn drawn_calibration(edit rng: random.Rng, bits: Width, minute: Int) -> model.Calibration {
+  total = rng.below(900)
+  of_zeros = rng.below(total + 1)
+  least = [of_zeros, total - of_zeros]
+  model.Calibration {
+    detector: "drawn",
+    taken_at: time(minute),
+    rates: List.filled_by(2 * bits, at => model.Fraction {
+      misread: least[at % 2] + rng.below(100),
+      trials: 1_000,
+    }),
+  }
+}
+
+test "whichever detector it's from, one repetition that's let in can't spoil a million good ones" {
+  set_time_limit(120s)
+  bits = each(1..=12)
+  var rng = random.new(bits), let_in = 0
+  layout = Layout.whole(bits)
+  perfect = bracket_of(uniform(0, bits, 0, 1 << 40), uniform(4, bits, 0, 1 << 40), 1)
+  for _ in 0..200 {
+    before = layout.snapshot(drawn_calibration(edit rng, bits, 0))
+    after = layout.snapshot(drawn_calibration(edit rng, bits, 4))
+    :included(around) = bracket.judge(before, after, time(rng.below(4)), 1, forever) else continue
+    let_in += 1
+
+    var pool = Pool.new(bits)
+    pool.add("drawn", counts_of(bits, List.filled(rng.below(1 << bits), 0) + [1]), around)
+    pool.add("good", counts_of(bits, [500_000, 500_000]), perfect)
+    half = pool.finish()[0]
+    expect 0.495 < half.low and half.high < 0.505
+  }
+
+  expect let_in >= 10
+}
+
+test "at any width, a calibration is readable exactly when the model says so" {
+  bits = each(1..=12)
+  var rng = random.new(bits)
+  for _ in 0..2_000 {
+    calibration = drawn_calibration(edit rng, bits, 0)
+    expect Layout.whole(bits).snapshot(calibration).is_readable() != calibration.is_unreadable()
+  }
 }
 
 // A simulated lab, in which the truth is known.
