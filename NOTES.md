@@ -18,11 +18,6 @@
   calibrations can disagree by chance.
 - **What about a batch that has no calibration before it, or none after it yet?** It can't be
   checked, so it's left out of corrected totals until one arrives.
-- **What about a bit that's hardly better than a coin toss?** Undoing its errors would divide by
-  almost nothing, and drown every other batch in noise. So a batch is also left out if, in either
-  calibration, a bit's two error rates add up to more than 0.9. That doesn't stop many poor bits from
-  doing the same together: 1,000 repetitions on 12 bits that are each 35% wrong made a million good
-  ones about 40 times less certain. The cutoff could be for the whole detector.
 - **Is a calibration that's taken at the same moment as a batch before it or after it?** Before.
 - **Can a mistaken batch or calibration be withdrawn?** No, since raw counts are never altered.
 - **How much may one instrument store?** Calibrations have no quota, and any instrument may post to
@@ -54,6 +49,8 @@
   Exactly that age is allowed, and a new one applies to old batches too.
 - A batch is left out for the first reason that's true of it: `no_earlier_calibration`,
   `awaiting_calibration`, `drifted`, `unreadable` or `stale`. `left_out` always lists all five.
+- A calibration is unreadable, for batches and in `/drift`, if it's below either of README.md's two
+  cutoffs. Within one part in a billion of 0.001, rounding may decide.
 - `/drift` looks at the calibrations after `since`, which is 24 hours ago unless it's given, and the
   last one at or before it. It always looks at the latest two. A detector is `drifting` if any two of
   those disagree beyond the limit, so a slow creep shows even if no batch was left out. Otherwise it's

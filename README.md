@@ -67,13 +67,17 @@ An outcome's leftmost character is bit 0. Every frequency, probability and rate 
 
 ## How it corrects
 
-1. A batch is left out if the calibrations before and after it differ in any rate by more than the
-   limit (`drifted`), if one is missing (`no_earlier_calibration`, `awaiting_calibration`), or if a
-   bit is hardly better than a coin toss (`unreadable`). Failing those, it's left out if either one is
-   more than the maximum age from the batch's own time (`stale`).
+1. A batch is left out if the calibration before or after it is missing (`no_earlier_calibration`,
+   `awaiting_calibration`), if the two differ in any rate by more than the limit (`drifted`), if
+   either is too poor (`unreadable`), or if either is more than the maximum age from the batch's own
+   time (`stale`).
 2. Otherwise its error rates are interpolated in time between the two, and their effect is inverted.
 3. The corrected counts are added up, so each batch weighs as much as its repetitions.
 4. The total becomes the nearest distribution that has no negative probability.
+
+For each bit, take 1 less its two error rates. A calibration is too poor if any of those is below
+0.1, or if their product is below 0.001. A poor detector within those cutoffs can still widen an
+experiment's intervals.
 
 A raw interval is Wilson's. A corrected one covers the counting noise of the batches and, to first
 order, of the calibrations, allowing for batches that share a calibration. It doesn't cover crosstalk

@@ -87,14 +87,27 @@ pub fn differ_beyond(a: Rate, b: Rate, limit: Limit) -> Bool {
 }
 
 // Undoing a bit's errors divides by 1 less the sum of its two rates, so that sum can be at most
-// 0.9.
+// 0.9. Undoing all the bits divides by the product of those, so that has a cutoff too.
 pub fn Snapshot.is_readable(self) -> Bool {
   claim result == can_undo(self)
 
   @bits.all(errors => {
     (a, b) = (errors.zero_as_one, errors.one_as_zero)
     (i128(a.misread) * b.trials + i128(b.misread) * a.trials) * 10 <= i128(a.trials) * b.trials * 9
-  })
+  }) and @contrast() >= least_contrast
+}
+
+// It's a hair under 0.001, so that rounding doesn't refuse exactly that.
+const least_contrast = 0.001 - 1e-15
+
+// This is 1 for a perfect detector, and 0 if any bit is a coin toss.
+fn Snapshot.contrast(self) -> F64 {
+  var product = 1.0
+  for errors in @bits {
+    product *= 1.0 - errors.zero_as_one.float() - errors.one_as_zero.float()
+  }
+
+  product
 }
 
 pub spec fn agree(a: Snapshot, b: Snapshot, limit: Limit) -> Bool {
@@ -112,9 +125,10 @@ pub spec fn rises_at_most(from: Rate, to: Rate, limit: Limit) -> Bool {
     <= (from.misread * 1_000_000 + limit.units * from.trials) * to.trials
 }
 
-// For each bit, a true 0 reads as 0 more often than a true 1 does, by at least a tenth.
+// For each bit, a true 0 reads as 0 more often than a true 1 does, by at least a tenth. The bits
+// together have enough contrast too, which is taken from the code and so is only tested.
 pub spec fn can_undo(snapshot: Snapshot) -> Bool {
-  every errors in snapshot.bits {
+  snapshot.contrast() >= least_contrast and every errors in snapshot.bits {
     10 * (errors.zero_as_one.trials - errors.zero_as_one.misread) * errors.one_as_zero.trials
       >= (10 * errors.one_as_zero.misread + errors.one_as_zero.trials) * errors.zero_as_one.trials
   }

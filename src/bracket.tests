@@ -41,6 +41,34 @@ test "a bit that's nearly a coin toss, or inverted, can't be corrected" {
   expect judge(good, snapshot(noon + 2h, 0, 1_000), noon + 1h, 1, 1h) is :left_out(:unreadable)
 }
 
+// Both rates of each bit are that many in 10 billion.
+fn evenly_wrong(taken_at: Moment, misreads: [Int]) -> Snapshot {
+  measured = misreads.map(misread => Rate { misread, trials: 10_000_000_000 })
+  Snapshot {
+    taken_at,
+    bits: measured.map(rate => BitErrors { zero_as_one: rate, one_as_zero: rate }),
+  }
+}
+
+// The product is 0.2 * 0.2 * 0.2 * 0.125, and each extra mistake takes off 1.6 parts in a billion.
+fn at_cutoff(taken_at: Moment, extra: Int) -> Snapshot {
+  evenly_wrong(taken_at, [4_000_000_000, 4_000_000_000, 4_000_000_000, 4_375_000_000 + extra])
+}
+
+test "a product of 0.001 is allowed, and a lower one isn't, in either calibration" {
+  (first, second) = (each(0, 1), each(0, 1))
+  verdict = judge(at_cutoff(noon, first), at_cutoff(noon + 1h, second), noon, 1, 1h)
+  if first + second > 0 {
+    expect verdict is :left_out(:unreadable)
+  } else {
+    expect verdict is :included(_)
+  }
+}
+
+test "two inverted bits are unreadable, though their product is 1" {
+  expect not evenly_wrong(noon, [10_000_000_000; 2]).is_readable()
+}
+
 test "exactly the maximum age is allowed, on either side" {
   (back, ahead) = (each(5h, 5h + 1us), each(5h, 5h + 1us))
   verdict = judge(snapshot(noon - back, 0, 0), snapshot(noon + ahead, 0, 0), noon, 0, 5h)

@@ -37,11 +37,14 @@ test "an outcome that was never seen isn't ruled out" {
 
 test "the worst detector that's allowed still gives a distribution" {
   var pool = Pool.new(12)
-  around = bracket_of(uniform(0, 12, 9, 20), uniform(2, 12, 9, 20), 1)
+  around = bracket_of(uniform(0, 12, 7, 32), uniform(2, 12, 7, 32), 1)
   pool.add("d", counts_of(12, [999_999_999, 1]), around)
   found = pool.finish()
   expect (found.sum(outcome => outcome.value) - 1.0).abs() < 1e-9
-  expect found.all(outcome => outcome.low == 0.0 and outcome.high == 1.0)
+  expect found.all(outcome => outcome.low == 0.0)
+
+  // Nothing is known of any outcome that's within three mistakes of the usual reading.
+  expect every at, outcome in found { u16(at).count_ones() > 3 or outcome.high == 1.0 }
 }
 
 // Two detectors, which are calibrated at minutes 0, 10, 20 and 30, and up to 8 of their batches.
