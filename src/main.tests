@@ -754,6 +754,7 @@ fn set_up_group(name: Str) -> Customer {
   (researcher, instrument) = (new_researcher(name), new_instrument(detector, 1))
   _ = researcher.post("/experiments", json.object().put("name", name).put("bits", 1).finish())
   for hour in [0, 2] { _ = calibrate(instrument, hour, 100, 500) }
+  _ = post_example_calibration(instrument, hours_ago(0))
   _ = instrument.post(
     "/detectors/{detector}/batches",
     batch_body(name, at(1), 2, `{"0":1,"1":1}`).replace("bell", name),
