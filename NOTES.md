@@ -1,27 +1,7 @@
 # Notes
 
 ## Open questions about the spec
-- **Should a rare outcome's value be kept?** To make probabilities non-negative, every outcome is
-  lowered by the same amount. At 5 to 12 bits, that can show an outcome of 0.1% as 0 even after a
-  million repetitions, though its interval and standard error allow for the truth. Replies could also
-  give the total before it's lowered, but that can be negative.
-- **Do the lab's bits disturb each other?** They're taken not to, and nothing warns if they do. If one
-  bit's error rate goes from 2% to 6% when its neighbor is 1, an impossible outcome shows as 2.0% to
-  2.3%. Calibrations that prepare mixed outcomes could be used to detect or correct that.
-- **How old may a calibration or an upload be?** Any age. So if an instrument's clock resets to 1970,
-  its calibration counts, for good, as the one before batches that had none, and `/drift` may never
-  compare it. And a detector that hasn't been calibrated for months is still `steady`. An earliest time
-  and a longest gap would stop those, but would also refuse or leave out old data.
-- **What is "the lab's limit"?** The spec gives no number or measure. Here it's the most that any one
-  error rate of any bit may differ between two calibrations. It's 0.02 until the manager sets it, and
-  a new limit applies to old batches too. It makes no allowance for counting noise, so small
-  calibrations can disagree by chance.
-- **What about a batch that has no calibration before it, or none after it yet?** It can't be
-  checked, so it's left out of corrected totals until one arrives.
-- **Is a calibration that's taken at the same moment as a batch before it or after it?** Before.
-- **Can a mistaken batch or calibration be withdrawn?** No, since raw counts are never altered.
-- **How much may one instrument store?** Calibrations have no quota, and any instrument may post to
-  any experiment of its width. So one that runs wild can fill the server's memory, or an experiment.
+None.
 
 ## Rules that must always hold
 1. Counts that were accepted are never changed or lost.
@@ -44,7 +24,12 @@
 - `taken_at` is kept to the microsecond, and can be at most 5 minutes ahead of the server's clock.
 - A new batch or calibration from before 2010-01-01T00:00:00Z gets 400 `too_early`. One that's already
   stored stays. Sending it again gets 200, and a different one under a stored id or time gets 409.
-- A difference of exactly the limit is allowed. The limit is from 0 to 1, with up to six places.
+- A mistaken batch or calibration can't be withdrawn.
+- A calibration that's taken at the same moment as a batch counts as before it.
+- A batch that has no calibration before it, or none after it yet, is left out until one arrives.
+- The limit is the most that any one error rate of any bit may differ between two calibrations, and
+  exactly that is allowed. It's absolute, with no allowance for counting noise. It's from 0 to 1, with
+  up to six places, and is 0.02 until the manager sets it. A new one applies to old batches too.
 - The maximum age is a whole number of hours from 1 to 8,760. It's 168 until the manager sets it.
   Exactly that age is allowed, and a new one applies to old batches too.
 - A batch is left out for the first reason that's true of it: `no_earlier_calibration`,
@@ -58,6 +43,8 @@
   `overdue` if the latest is more than the maximum age behind the server's clock, whatever `since` is,
   and else is `steady`. It gets 507 if one detector has too many to compare, which at 12 bits is over
   about 500,000, so ask for a later `since`.
+- Bits are taken not to disturb each other.
+- Replies don't give an outcome's total before it's lowered, since that can be negative.
 - Results list no outcomes while there are no batches to work them out from.
 - Names and batch ids are 1 to 64 letters, digits, `-`, `_` or `.`, don't begin with `.`, and are
   case-sensitive. Detectors and experiments can't be changed or removed.
@@ -65,3 +52,4 @@
   up to 8 MB.
 - The lab can have 1,000 detectors, 10,000 keys and 1,000,000 experiments, and an experiment 50,000
   batches. Past those, a write gets 409.
+- Calibrations have no quota, and any instrument may post to any experiment of its width.

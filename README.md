@@ -65,6 +65,10 @@ call $MANAGER /drift                   # the detector is "steady"
 An outcome's leftmost character is bit 0. Every frequency, probability and rate has a `value`, a
 `standard_error`, and a 95% interval from `low` to `high`. An error has an `error` code and a `message`.
 
+A new batch or calibration from before 2010 gets 400 `too_early`. A detector's status is `drifting`,
+`unreadable`, `too_few_calibrations`, `overdue` or `steady`. An `overdue` one hasn't been calibrated
+within the maximum age, which is 168 hours until it's set.
+
 ## How it corrects
 
 1. A batch is left out if the calibration before or after it is missing (`no_earlier_calibration`,
@@ -87,6 +91,15 @@ Step 4 can lower a rare outcome's `value` by far more than its noise, even to 0.
 built around the total from step 3, and then stretched to hold the value. A `standard_error` is never
 less than the noise, and is raised until 1.96 of them reach from the value to both ends of the interval.
 
+## What to watch for
+
+- **Nothing warns of crosstalk.** Bits are taken not to disturb each other. When one bit's error rate
+  went from 2% to 6% while its neighbor was 1, an impossible outcome showed as 2.0% to 2.3%.
+- **Small calibrations disagree by chance,** and the limit makes no allowance for that. A steady 5-bit
+  detector, with rates of 2% and 5%, lost 10 of 48 batches at 1,024 repetitions a run, and none at 4,096.
+- **An instrument that runs wild can fill memory.** Calibrations have no quota, and any instrument may
+  post to any experiment of its width. The manager stops it by revoking its key.
+
 ## What's proved, and what's tested
 
 The proofs take the store's word for what its tables do. They start once a request's JSON has been
@@ -99,33 +112,42 @@ Proved:
   each outcome's count that were sent. A new one passes its checks exactly when it's valid, though a
   quota or the disk can still refuse it. That a repeat gets 200 and not 409 is only tested, and so is
   reading an upload back.
+- **Nothing new is from before 2010.** No route stores a batch or a calibration with an earlier time.
 - **Raw totals add up.** Each outcome's count is the sum over the experiment's batches, each once and
   no others. The counts add up to those batches' repetitions, and a frequency is its count divided by
   that total.
 - **Error rates are the calibration's own.** Each stored rate is the share of the repetitions that
   prepared a bit one way in which it was read the other way.
 - **The right batches are corrected.** Each of the experiment's batches is pooled once if its own
-  detector's nearest calibrations, before and after it, agree within the lab's current limit and are
-  readable. No other batch is pooled. The rest are counted under the first reason that's true of them,
-  and `included` and `left_out` together come to the raw totals. The arithmetic that's then done on
-  the pooled batches is only tested.
+  detector's nearest calibrations, before and after it, agree within the lab's current limit, are
+  readable, and are within its current maximum age of the batch. No other batch is pooled. The rest are
+  counted under the first reason that's true of them, and `included` and `left_out` together come to
+  the raw totals. Working out the product for the cutoff of 0.001 is only tested, and so is the
+  arithmetic that's then done on the pooled batches.
 - **No probability is negative,** and every interval lies within 0 and 1 and holds its value. That a
   value is at most 1 is checked on every call.
 - **Error bars cover the interval.** A value, give or take 1.96 standard errors, covers its whole
   interval. That the interval is wide enough is only tested.
 - **Who may write.** Every route that records counts refuses anyone but that detector's instrument.
-  Every route that changes the limit, the detectors or the keys refuses anyone without the manager's
-  role, which sign-in gives only for a manager's token. Finding whose key was sent is only tested.
+  Every route that changes the limit, the maximum age, the detectors or the keys refuses anyone without
+  the manager's role, which sign-in gives only for a manager's token. Finding whose key was sent is
+  only tested.
 - **Widths match.** A stored batch has as many bits as its detector and its experiment.
 - **Drift shows.** A detector is `drifting` exactly when some two of the calibrations that are
   compared disagree beyond the limit. Those are its own, and include all that came after `since`.
-  Which earlier ones are added is only tested, as is the rest of the manager's view.
+  Which earlier ones are added is only tested.
+- **Neglect shows.** If at least two are compared, and they all agree and are readable, the detector is
+  `overdue` when its latest calibration is more than the maximum age behind the clock, and otherwise
+  `steady`. No other detector is either. The rest of the manager's view is only tested.
 
 Checked on every write, and not proved: the quotas, and that the caller's key hasn't been revoked.
 
 Only tested:
-- Acknowledged batches, calibrations, limits and revocations survive crashes, power losses and disk
-  faults, and an upload that's tried again counts once.
+- Acknowledged batches, calibrations, limits, maximum ages and revocations survive crashes, power
+  losses and disk faults, and an upload that's tried again counts once.
+- Data that was saved with no maximum age opens with 168 hours, and keeps its uploads from before 2010.
+- One repetition from a drawn detector that's readable, of any width, leaves the interval from a
+  million good ones within 0.005 of the truth.
 - Corrected probabilities add up to 1. They, their errors and their intervals match a slow model
   (src/model.tests) at 1 to 5 bits, and at 6 to 12 bits when up to three of them make mistakes.
 - On drawn uploads of 1 to 4 bits, the server's raw and corrected results, error rates, batch statuses
