@@ -5,14 +5,17 @@ None.
 
 ## Rules that must always hold
 1. Counts that were accepted are never changed or lost.
-2. Raw counts add up to the repetitions submitted, and a batch that's sent twice counts once. Raw totals
-   count every accepted batch, and `included` and `left_out` together come to them.
+2. Raw counts, on all the bits or on chosen ones, add up to the repetitions submitted, and a batch that's
+   sent twice counts once. Raw totals count every accepted batch, and `included` and `left_out` together
+   come to them.
 3. No batch is in corrected totals unless the calibrations before and after it are both within the
    maximum age of it, are readable, and agree within the lab's limit.
-4. Corrected probabilities are never negative, and they add up to 1.
+4. Corrected probabilities, on all the bits or on chosen ones, are never negative, and they add up to 1.
 5. A result never looks more certain than its batches and calibrations allow.
 6. Only a detector's own instrument can post its counts, and only the manager can change the limit
    or the maximum age.
+7. An expectation value and its interval never leave the range of possible scores.
+8. No choice of bits or terms changes which batches are corrected.
 
 ## Other rules
 - The lab shares its data: every researcher can read every experiment and calibration.
@@ -45,7 +48,16 @@ None.
   about 500,000, so ask for a later `since`.
 - Bits are taken not to disturb each other.
 - Replies don't give an outcome's total before it's lowered, since that can be negative.
-- Results list no outcomes while there are no batches to work them out from.
+- Results list no outcomes while there are no batches to work them out from. `/expectation` then leaves
+  out `raw` or `corrected`.
+- Results on chosen bits are those that detectors of just those bits would give, with the same rates and
+  included batches.
+- An expectation value's error is 0 only if all possible outcomes score the same.
+- A `bits` that's empty, malformed, given twice, or has a repeated or unknown bit gets 400 `bad_request`,
+  naming the field. So does a `terms` that's missing, given twice or malformed, and any `bits` on
+  `/expectation`. An unknown experiment gets 404, whatever its `bits` or `terms`.
+- A bit number has no sign or leading zero, so `bits=01` gets 400. A weight has no exponent, and a tenth
+  place gets 400 even if it's 0.
 - Names and batch ids are 1 to 64 letters, digits, `-`, `_` or `.`, don't begin with `.`, and are
   case-sensitive. Detectors and experiments can't be changed or removed.
 - A batch or a run has up to 1,000,000,000 repetitions, a calibration up to 4,096 runs, and an upload
