@@ -3,6 +3,7 @@
 // An outcome is a string of bits such as "011", whose leftmost is bit 0. It's kept as the number
 // that the string spells in binary.
 import server/store
+import ./selection { Selection, spelled_by }
 
 // How many bits one repetition yields.
 pub type Width = Int where 1 <= it <= 12
@@ -132,6 +133,26 @@ pub fn Totals.add(edit self, batch: Counts) {
   }
 
   @repetitions += batch.repetitions
+}
+
+// The totals that a detector of just the chosen bits would have.
+pub fn Totals.narrowed(self, chosen: Selection) -> Totals {
+  require chosen.full_width == @bits
+
+  claim result.bits == chosen.bits.size and result.repetitions == @repetitions
+  claim every narrow, count in result.counts {
+    count == matching(chosen, narrow, @counts.size).sum(outcome => @counts.get(outcome) else 0)
+  }
+
+  var sums = List.filled(outcome_count(chosen.width()), 0)
+  for outcome, count in @counts { sums[chosen.narrow(outcome)] += count }
+  Totals { bits: chosen.width(), repetitions: @repetitions, counts: sums }
+}
+
+// The outcomes below `end` that are `narrow` on the chosen bits.
+pub spec fn matching(chosen: Selection, narrow: Int, end: Int) -> [Int] {
+  range_list(0, end)
+    .filter(outcome => spelled_by(chosen.bits, outcome, chosen.full_width) == narrow)
 }
 
 pub spec fn count_of(tallies: [Tally], outcome: Int) -> Int {

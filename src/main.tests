@@ -747,6 +747,75 @@ test "a detector that hasn't been calibrated within the maximum age is overdue" 
   })
 }
 
+// Results on chosen bits.
+
+// Bit 0 has rates of 2% and 10%, and bit 1 of 5% and 15%, unless `zeros` says otherwise.
+fn calibrate_two_bits(
+  instrument: TestClient,
+  hour: Int,
+  zeros: Str = `{"00":9310,"01":490,"10":190,"11":10}`,
+) {
+  body = """
+    \{"taken_at":"{at(hour)}","runs":[
+    \{"prepared":"00","repetitions":10000,"counts":{zeros}},
+    \{"prepared":"11","repetitions":10000,"counts":\{"00":150,"01":850,"10":1350,"11":7650}}]}
+    """
+  expect instrument.post("/detectors/{instrument.name}/calibrations", body).status() == 201
+}
+
+fn calibrated_lab() -> Lab {
+  lab = new_lab(2)
+  for hour in [0, 2] { calibrate_two_bits(lab.fridge, hour) }
+  lab
+}
+
+// This is how that detector reads true chances of 0.4, 0.1, 0.2 and 0.3.
+fn post_mixed_batch(instrument: TestClient, id: Str) {
+  counts = `{"00":4106,"01":1294,"10":2194,"11":2406}`
+  expect post_batch(instrument, id, 1, 10_000, counts).status() == 201
+}
+
+test "a raw count on chosen bits is the sum over the outcomes that match" {
+  with_server(() => {
+    Lab { ann, fridge } = calibrated_lab()
+    raw = "/experiments/bell/raw"
+    expect ann.get("{raw}?bits=1").body == `{"batches":0,"repetitions":0,"outcomes":{}}`
+
+    post_mixed_batch(fridge, "a")
+    for (bits, zeros, ones) in [(0, 5_400, 4_600), (1, 6_300, 3_700)] {
+      reply = ann.get("{raw}?bits={bits}")
+      expect (reply.int_at("outcomes.0.count"), reply.int_at("outcomes.1.count")) == (zeros, ones)
+    }
+
+    expect ann.get("{raw}?bits=1,0").int_at("outcomes.01.count") == 2_194
+    expect ann.get("{raw}?bits=0,1").body == ann.get(raw).body
+  })
+}
+
+fn expect_bad_field(reply: Reply, field: Str) {
+  expect refusal(reply) == (400, "bad_request") and reply.text_at("field") == field
+}
+
+test "bits that aren't one list of the experiment's are refused, with or without batches" {
+  route = "raw"
+  with_server(() => {
+    Lab { ann, fridge } = calibrated_lab()
+    for id in ["a", "b"] {
+      for rest in [
+        "", "=", "=2", "=-1", "=0,0", "=0,", "=0&bits=1", "=0&bits=0", "=&bits=0", "=%FF",
+      ] {
+        expect_bad_field(ann.get("/experiments/bell/{route}?bits{rest}"), "bits")
+      }
+
+      post_mixed_batch(fridge, id)
+    }
+
+    for bits in ["0", "0,0"] {
+      expect ann.get("/experiments/other/{route}?bits={bits}").status() == 404
+    }
+  })
+}
+
 // The lab shares all of its data, so the next two tests are about roles. They find each route by
 // themselves, and start from the requests that work here.
 fn set_up_group(name: Str) -> Customer {

@@ -68,7 +68,7 @@ fn rate_of(bits: Width, runs: [Run], bit: Int, truth: Int) -> Rate? {
   if trials == 0 { none } else { Rate { misread, trials } }
 }
 
-fn bit_of(outcome: u16, bit: Int, bits: Width) -> Int {
+pub fn bit_of(outcome: u16, bit: Int, bits: Width) -> Int {
   require 0 <= bit < bits
 
   claim result == digit_at(outcome, bit, bits)

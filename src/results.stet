@@ -1,4 +1,5 @@
 // The routes that show an experiment's results. They're worked out from the raw counts each time.
+import error
 import json { Json }
 import server/http { Request }
 import server/verbs { Verbs }
@@ -7,6 +8,7 @@ import ./bracket { Exclusion, Limit }
 import ./counts { count_of, is_outcome, number_of, Totals, Width }
 import ./estimate { Estimate }
 import ./pool { Pool, Source }
+import ./selection { Selection }
 import ./state { BatchKey, database, State }
 import ./timeline
 
@@ -20,40 +22,54 @@ pub fn add_routes(edit router: http.Router<Text>) {
   })
 }
 
+// It's a list so that an empty or repeated `bits` can be told from a missing one.
+data BitsQuery is http.Query { bits: List<Text> = [] }
+
+fn chosen_bits(state: State, experiment: Str, query: BitsQuery) -> Selection {
+  claim if succeeds { state.experiments.row(experiment)?.bits == result.full_width }
+  claim if query.bits.is_empty() and state.experiments.row(experiment) is not none {
+    succeeds and result.is_whole()
+  }
+
+  width = state.experiment(experiment).bits
+  chosen = match query.bits {
+    [] => some(Selection.whole(width))
+    [text] => Selection.parse(text, width)
+    else => none
+  }
+
+  error.check_field("bits", chosen, "must be one list of the experiment's bits, with none repeated")
+}
+
 data RawOutcome { count: Int, frequency: Estimate }
 
 // `outcomes` has every possible outcome, unless there are no batches.
 data RawResults is Json { batches: Int, repetitions: Int, outcomes: Map<Text, RawOutcome> }
 
-fn show_raw(_: Reader, request: Request, experiment: Str) -> RawResults {
-  database.read(request, state => raw_results(state, experiment))
+fn show_raw(_: Reader, request: Request, experiment: Str, query: BitsQuery) -> RawResults {
+  database.read(request, state => {
+    raw_results(state, experiment, chosen_bits(state, experiment, query))
+  })
 }
 
-fn raw_results(state: State, experiment: Str) -> RawResults {
+fn raw_results(state: State, experiment: Str, chosen: Selection) -> RawResults {
   spec own = state.batches_of(experiment)
-  claim succeeds == (state.experiments.row(experiment) is not none)
-  claim if succeeds {
-    result.batches == own.size and result.repetitions == repetitions_in(state, own)
+  claim result.batches == own.size and result.repetitions == repetitions_in(state, own)
+  claim if result.repetitions > 0 { lists_every_outcome(result.outcomes, chosen.width()) }
+  claim every text, shown in result.outcomes {
+    shown.count == counts.matching(chosen, number_of(text), 1 << chosen.full_width)
+        .sum(outcome => count_in(state, own, outcome))
+      and shown.frequency.value == F64(shown.count) / F64(result.repetitions)
   }
 
-  claim if succeeds and result.repetitions > 0 {
-    state.experiments.row(experiment)?.bits is some(bits)
-      and lists_every_outcome(result.outcomes, bits)
+  claim if chosen.is_whole() {
+    every text, shown in result.outcomes { shown.count == count_in(state, own, number_of(text)) }
   }
 
-  claim if succeeds {
-    every text, shown in result.outcomes {
-      shown.count == count_in(state, own, number_of(text))
-        and shown.frequency.value == F64(shown.count) / F64(result.repetitions)
-    }
-  }
-
-  claim if succeeds {
-    result.outcomes.entry_list().sum(entry => entry.value.count) == result.repetitions
-  }
+  claim result.outcomes.entry_list().sum(entry => entry.value.count) == result.repetitions
 
   keys = state.batch_keys(experiment)
-  totals = totals_of(state, keys, state.experiment(experiment).bits)
+  totals = totals_of(state, keys, chosen.full_width).narrowed(chosen)
   outcomes = if totals.repetitions == 0 {
     Map<Text, RawOutcome>()
   } else {
