@@ -792,12 +792,72 @@ test "a raw count on chosen bits is the sum over the outcomes that match" {
   })
 }
 
+fn rounded_at(reply: Reply, path: Str, places: Int = 9) -> F64 {
+  scale = 10.0.powi(places)
+  (float_at(reply, path) * scale).round() / scale
+}
+
+test "chosen bits are corrected by their own rates, and come in the order asked" {
+  with_server(() => {
+    Lab { ann, fridge } = calibrated_lab()
+    post_mixed_batch(fridge, "a")
+    corrected = "/experiments/bell/corrected"
+    plain = ann.get(corrected)
+    expect model.outcomes(2).map(outcome => rounded_at(plain, "outcomes.{outcome}.value"))
+      == [0.4, 0.1, 0.2, 0.3]
+    expect ann.get("{corrected}?bits=0,1").body == plain.body
+
+    first = ann.get("{corrected}?bits=0")
+    for outcome in ["0", "1"] {
+      expect rounded_at(first, "outcomes.{outcome}.value") == 0.5
+      expect rounded_at(first, "outcomes.{outcome}.standard_error", 6) == 0.005822
+    }
+
+    second = ann.get("{corrected}?bits=1")
+    expect ["0", "1"].map(outcome => rounded_at(second, "outcomes.{outcome}.value")) == [0.6, 0.4]
+    expect rounded_at(ann.get("{corrected}?bits=1,0"), "outcomes.01.value") == 0.2
+  })
+}
+
+test "corrected totals are summed before they're lowered" {
+  with_server(() => {
+    Lab { ann, fridge } = calibrated_lab()
+    _ = post_batch(fridge, "a", 1, 10_000, `{"00":5000,"11":5000}`)
+    plain = ann.get("/experiments/bell/corrected")
+    by_hand = float_at(plain, "outcomes.10.value") + float_at(plain, "outcomes.11.value")
+    expect by_hand.to_fixed(5) == "0.55398"
+    expect rounded_at(ann.get("/experiments/bell/corrected?bits=0"), "outcomes.1.value", 5)
+      == 0.54545
+  })
+}
+
+// The mixed batch, between calibrations in which only bit 1 has drifted, by 0.05.
+fn drifted_lab() -> Lab {
+  lab = new_lab(2)
+  calibrate_two_bits(lab.fridge, 0)
+  post_mixed_batch(lab.fridge, "a")
+  calibrate_two_bits(lab.fridge, 2, zeros: `{"00":8820,"01":980,"10":180,"11":20}`)
+  lab
+}
+
+test "a batch is judged on all its bits, whichever are chosen" {
+  with_server(() => {
+    ann = drifted_lab().ann
+    strict = ann.get("/experiments/bell/corrected?bits=0")
+    expect strict.json_at("outcomes") == `{}`
+    expect strict.json_at("left_out.drifted") == `{"batches":1,"repetitions":10000}`
+
+    _ = manager().put("/limit", `{"limit":0.05}`)
+    expect ann.get("/experiments/bell/corrected?bits=0").int_at("included.batches") == 1
+  })
+}
+
 fn expect_bad_field(reply: Reply, field: Str) {
   expect refusal(reply) == (400, "bad_request") and reply.text_at("field") == field
 }
 
 test "bits that aren't one list of the experiment's are refused, with or without batches" {
-  route = "raw"
+  route = each("raw", "corrected")
   with_server(() => {
     Lab { ann, fridge } = calibrated_lab()
     for id in ["a", "b"] {
@@ -923,6 +983,13 @@ fn DrawnLab.new(seed: Int, bits: Int) -> DrawnLab {
 
 fn DrawnLab.draw_time(edit self) -> Moment { @times[@rng.below(@times.size)] }
 fn DrawnLab.draw_outcome(edit self) -> Text { @rng.below(1 << @bits).to_radix(2, @bits) }
+
+fn DrawnLab.draw_bits(edit self) -> List<Int> {
+  var bits = List.filled_by(@bits, bit => Int(bit))
+  @rng.shuffle(edit bits)
+  bits.truncate(1 + @rng.below(@bits))
+  bits
+}
 
 // Rates are coarse, so that some differ by exactly the limit.
 fn DrawnLab.draw_run(edit self, prepared: Str, most_strays: Int) -> SentRun {
@@ -1056,12 +1123,18 @@ fn expect_amount(reply: Reply, prefix: Str, counted: [model.Batch]) {
   expect reply.int_at("{prefix}repetitions") == counted.sum(batch => batch.repetitions())
 }
 
-fn DrawnLab.check_raw(self, experiment: Str) {
-  own = @model_batches(experiment)
-  reply = @reader.get("/experiments/{experiment}/raw")
+// Returns the reply, and the bits that it should be about.
+fn DrawnLab.get_on_bits(self, path: Str, chosen: List<Int>?) -> (Reply, List<Int>) {
+  bits = chosen else return (@reader.get(path), List.filled_by(@bits, bit => Int(bit)))
+  (@reader.get("{path}?bits={bits.map(bit => "{bit}").join(",")}"), bits)
+}
+
+fn DrawnLab.check_raw(self, experiment: Str, chosen: List<Int>? = none) {
+  (reply, bits) = @get_on_bits("/experiments/{experiment}/raw", chosen)
+  own = @model_batches(experiment).map(batch => batch.on_bits(bits))
   expect_amount(reply, "", own)
   if own.is_empty() { return }
-  for outcome in model.outcomes(@bits) {
+  for outcome in model.outcomes(bits.size) {
     count = own.sum(batch => batch.counts.get(outcome) else 0)
     expect reply.int_at("outcomes.{outcome}.count") == count
     expect_estimate(
@@ -1072,11 +1145,11 @@ fn DrawnLab.check_raw(self, experiment: Str) {
   }
 }
 
-fn DrawnLab.check_corrected(self, experiment: Str) {
+fn DrawnLab.check_corrected(self, experiment: Str, chosen: List<Int>? = none) {
   measured = @model_calibrations()
   by_status = @model_batches(experiment)
     .group_by(batch => model.status(measured, batch, @limit, @max_age_hours))
-  reply = @reader.get("/experiments/{experiment}/corrected")
+  (reply, bits) = @get_on_bits("/experiments/{experiment}/corrected", chosen)
   expect float_at(reply, "limit") == @limit
   for reason in [
     "no_earlier_calibration", "awaiting_calibration", "drifted", "unreadable", "stale",
@@ -1088,8 +1161,12 @@ fn DrawnLab.check_corrected(self, experiment: Str) {
   expect_amount(reply, "included.", included)
   expect (reply.json_at("outcomes") == `{}`) == included.is_empty()
   if included.is_empty() { return }
-  expected = model.corrected(@bits, measured, included)
-  for place, outcome in model.outcomes(@bits) {
+  expected = model.corrected(
+    bits.size,
+    measured.map(one => one.on_bits(bits)),
+    included.map(batch => batch.on_bits(bits)),
+  )
+  for place, outcome in model.outcomes(bits.size) {
     expect_estimate(reply, "outcomes.{outcome}", expected[place])
   }
 }
@@ -1157,6 +1234,9 @@ test "every result agrees with the model, whatever is uploaded" (seed: Int, bits
       for experiment in drawn_experiments {
         lab.check_raw(experiment)
         lab.check_corrected(experiment)
+        chosen = lab.draw_bits()
+        lab.check_raw(experiment, chosen)
+        lab.check_corrected(experiment, chosen)
       }
 
       lab.check_drift(lab.draw_time())

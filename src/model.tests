@@ -256,3 +256,17 @@ pub fn corrected(bits: Int, calibrations: [Calibration], batches: [Batch]) -> Li
     }
   })
 }
+
+// What a detector of just these bits would have sent.
+pub fn Batch.on_bits(self, bits: [Int]) -> Batch {
+  var counts = Map<Text, Int>()
+  for outcome, count in @counts {
+    counts.get_or_insert(bits.map(bit => outcome[bit..bit + 1]).join(""), 0) += count
+  }
+
+  Batch { detector: @detector, taken_at: @taken_at, counts }
+}
+
+pub fn Calibration.on_bits(self, bits: [Int]) -> Calibration {
+  Calibration { ..self, rates: bits.flat_map(bit => [@rates[2 * bit], @rates[2 * bit + 1]]) }
+}

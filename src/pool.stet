@@ -12,13 +12,14 @@ import ./correction { Confusion, Matrix }
 import ./counts { Counts, Width }
 import ./estimate { Estimate, z }
 import ./rates { Rate }
+import ./selection { Selection }
 
 // A batch that was pooled, as a proof remembers it.
 pub data Source { detector: Text, taken_at: Moment, counts: Counts }
 
-// The lists of numbers have an entry for each outcome.
+// The lists of numbers have an entry for each outcome of the chosen bits.
 pub type Pool {
-  pub readonly bits: Width,
+  pub readonly chosen: Selection,
   pub readonly batches: Int = 0,
   pub readonly repetitions: Int = 0,
   pub readonly sources: ProofOnly<List<Source>> = proof_only([]),
@@ -37,13 +38,14 @@ pub type Pool {
 // goes for one_as_zero and the outcome with the 1.
 type Influence { detector: Text, calibration: Snapshot, slopes: List<List<F64>> }
 
-pub fn Pool.new(bits: Width) -> Pool {
-  claim result.bits == bits
+pub fn Pool.new(chosen: Selection) -> Pool {
+  claim result.chosen == chosen
     and result.batches == 0
     and result.repetitions == 0
     and result.sources.is_empty()
 
-  Pool { bits, corrected: zeros(bits), squares: zeros(bits), settled_variance: zeros(bits) }
+  bits = chosen.width()
+  Pool { chosen, corrected: zeros(bits), squares: zeros(bits), settled_variance: zeros(bits) }
 }
 
 fn zeros(bits: Width) -> List<F64> { List.filled(counts.outcome_count(bits), 0.0) }
@@ -51,19 +53,21 @@ fn zeros(bits: Width) -> List<F64> { List.filled(counts.outcome_count(bits), 0.0
 // Batches have to come in order of detector and then time, so that each calibration can be settled
 // once its batches have passed.
 pub fn Pool.add(edit self, detector: Str, batch: Counts, around: Bracket) {
-  require batch.bits == @bits, around.before.bits.size == @bits
+  require batch.bits == @chosen.full_width, around.before.bits.size == batch.bits
   require if @latest is some((name, time)) {
     name < detector or (name == detector and time <= around.batch_time)
   }
 
-  claim @bits == old @bits
+  claim @chosen == old @chosen
     and @batches == old @batches + 1
     and @repetitions == old @repetitions + batch.repetitions
   claim @sources == old @sources + [Source { detector, taken_at: around.batch_time, counts: batch }]
 
-  var seen = zeros(@bits)
-  for tally in batch.tallies { seen[tally.outcome] += F64(tally.count) }
-  confusions = correction.interpolate(around)
+  // Bits don't disturb each other, so summing over the others before correcting gives the same
+  // totals as summing afterward would.
+  var seen = zeros(@chosen.width())
+  for tally in batch.tallies { seen[@chosen.narrow(tally.outcome)] += F64(tally.count) }
+  confusions = @chosen.pick(correction.interpolate(around))
   inverses = confusions.map(confusion => confusion.inverse())
   corrected = correction.transform(seen, inverses)
 
@@ -118,7 +122,13 @@ fn Pool.influence(edit self, detector: Str, calibration: Snapshot) -> edit Influ
     return @in_use[at]
   }
 
-  @in_use.push(Influence { detector, calibration, slopes: List.filled(@bits, zeros(@bits)) })
+  bits = @chosen.width()
+  @in_use.push(Influence {
+    detector,
+    calibration: Snapshot { taken_at: calibration.taken_at, bits: @chosen.pick(calibration.bits) },
+    slopes: List.filled(bits, zeros(bits)),
+  })
+
   @in_use[@in_use.size - 1]
 }
 

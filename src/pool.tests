@@ -25,7 +25,7 @@ fn uniform(minute: Int, bits: Width, misread: Int, trials: Int) -> Snapshot {
 }
 
 test "an outcome that was never seen isn't ruled out" {
-  var pool = Pool.new(1)
+  var pool = Pool.new(Selection.whole(1))
   pool.add(
     "d",
     counts_of(1, [100, 0]),
@@ -36,7 +36,7 @@ test "an outcome that was never seen isn't ruled out" {
 }
 
 test "the worst detector that's allowed still gives a distribution" {
-  var pool = Pool.new(12)
+  var pool = Pool.new(Selection.whole(12))
   around = bracket_of(uniform(0, 12, 7, 32), uniform(2, 12, 7, 32), 1)
   pool.add("d", counts_of(12, [999_999_999, 1]), around)
   found = pool.finish()
@@ -94,7 +94,7 @@ fn Layout.snapshot(self, calibration: model.Calibration) -> Snapshot {
 
 fn compare_with_model(edit rng: random.Rng, layout: Layout) {
   (calibrations, batches) = drawn_lab(edit rng, layout.places.size)
-  var pool = Pool.new(layout.bits)
+  var pool = Pool.new(Selection.whole(layout.bits))
   for batch in batches {
     (some(before), some(after)) = model.neighbors(calibrations, batch) else panic("it has both")
     :included(around) = bracket.judge(
@@ -161,7 +161,7 @@ test "whichever detector it's from, one repetition that's let in can't spoil a m
     :included(around) = bracket.judge(before, after, time(rng.below(4)), 1, forever) else continue
     let_in += 1
 
-    var pool = Pool.new(bits)
+    var pool = Pool.new(Selection.whole(bits))
     pool.add("drawn", counts_of(bits, List.filled(rng.below(1 << bits), 0) + [1]), around)
     pool.add("good", counts_of(bits, [500_000, 500_000]), perfect)
     half = pool.finish()[0]
@@ -250,7 +250,7 @@ fn check_coverage(bits: Width, batches: Int, repetitions: Int, trials: Int) {
   for _ in 0..400 {
     before = simulated_calibration(edit rng, bits, 0, trials)
     after = simulated_calibration(edit rng, bits, batches + 1, trials)
-    var pool = Pool.new(bits)
+    var pool = Pool.new(Selection.whole(bits))
     for minute in 1..=batches {
       pool.add("d", simulated_batch(edit rng, bits, repetitions), bracket_of(before, after, minute))
     }

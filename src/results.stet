@@ -153,11 +153,18 @@ data CorrectedResults is Json {
   outcomes: Map<Text, Estimate>,
 }
 
-fn show_corrected(_: Reader, request: Request, experiment: Str) -> CorrectedResults {
-  database.read(request, state => corrected_results(state, experiment))
+fn show_corrected(
+  _: Reader,
+  request: Request,
+  experiment: Str,
+  query: BitsQuery,
+) -> CorrectedResults {
+  database.read(request, state => {
+    corrected_results(state, experiment, chosen_bits(state, experiment, query))
+  })
 }
 
-fn corrected_results(state: State, experiment: Str) -> CorrectedResults {
+fn corrected_results(state: State, experiment: Str, chosen: Selection) -> CorrectedResults {
   // Whatever is pooled is a stored batch, with the calibrations that really were around it.
   claim before Pool.add(_, detector, added, around) {
     any id: Text {
@@ -175,36 +182,27 @@ fn corrected_results(state: State, experiment: Str) -> CorrectedResults {
 
   // The batches that have no reason to be left out are each pooled once, and no others are.
   spec own = state.batches_of(experiment)
-  claim before Pool.finish(pooled) { has_pooled(pooled, state, own) }
-  claim if succeeds {
-    any Pool.finish(_) returned estimates {
-      identical(result.outcomes.entry_list().map(entry => entry.value), estimates)
-    }
+  claim before Pool.finish(pooled) { has_pooled(pooled, state, own) and pooled.chosen == chosen }
+  claim any Pool.finish(_) returned estimates {
+    identical(result.outcomes.entry_list().map(entry => entry.value), estimates)
   }
 
-  claim succeeds == (state.experiments.row(experiment) is not none)
-  claim if succeeds and result.included.repetitions > 0 {
-    state.experiments.row(experiment)?.bits is some(bits)
-      and lists_every_outcome(result.outcomes, bits)
-  }
+  claim if result.included.repetitions > 0 { lists_every_outcome(result.outcomes, chosen.width()) }
 
-  claim if succeeds {
-    result.limit == state.drift_limit
-      and result.max_age_hours == state.max_age_hours
-      and result.included.is_of(state, with_reason(state, own, none))
-      and has_left_out(result.left_out, state, own)
-  }
+  // None of this depends on which bits were chosen.
+  claim result.limit == state.drift_limit
+    and result.max_age_hours == state.max_age_hours
+    and result.included.is_of(state, with_reason(state, own, none))
+    and has_left_out(result.left_out, state, own)
 
   // Together, what's included and what's left out come to the totals that `raw_results` gives.
-  claim if succeeds {
-    result.included.batches + batches_left_out(result.left_out) == own.size
-      and result.included.repetitions + repetitions_left_out(result.left_out)
-        == repetitions_in(state, own)
-  }
+  claim result.included.batches + batches_left_out(result.left_out) == own.size
+    and result.included.repetitions + repetitions_left_out(result.left_out)
+      == repetitions_in(state, own)
 
-  bits = state.experiment(experiment).bits
+  bits = chosen.width()
   keys = in_pooling_order(state, state.batch_keys(experiment))
-  (pooled, left_out) = pool_batches(state, keys, bits)
+  (pooled, left_out) = pool_batches(state, keys, chosen)
   proof order_is_ignored(state, keys, own, pooled, left_out)
 
   included = Amount { batches: pooled.batches, repetitions: pooled.repetitions }
@@ -230,12 +228,13 @@ fn in_pooling_order(state: State, keys: [BatchKey]) -> List<BatchKey> {
   })
 }
 
-fn pool_batches(state: State, keys: [BatchKey], bits: Width) -> (Pool, Map<Text, Amount>) {
+fn pool_batches(state: State, keys: [BatchKey], chosen: Selection) -> (Pool, Map<Text, Amount>) {
+  claim result.0.chosen == chosen
   claim has_pooled(result.0, state, keys) and has_left_out(result.1, state, keys)
   claim result.0.batches + batches_left_out(result.1) == keys.size
   claim result.0.repetitions + repetitions_left_out(result.1) == repetitions_in(state, keys)
 
-  var pooled = Pool.new(bits)
+  var pooled = Pool.new(chosen)
   var left_out = Map.of(Exclusion.all, reason => (Text(reason.name), Amount {}))
   for done, key in keys {
     spec good = with_reason(state, keys[..done], none)

@@ -87,3 +87,10 @@ pub fn Selection.narrow(self, outcome: Int) -> Int {
 
   @narrowed[outcome]
 }
+
+// Takes the chosen bits' values from a list that has one for each of the experiment's bits.
+pub fn Selection.pick<T: Copy + Owned>(self, values: [T]) -> List<T> {
+  require values.size == @full_width
+
+  @bits.map(bit => values[bit])
+}
