@@ -1,4 +1,4 @@
-// Probabilities with their uncertainty. Every one that the service shows is an Estimate.
+// Results with their uncertainty. Every probability that the service shows is an Estimate.
 import json { Json }
 
 // 95% of a normal distribution is within this many standard errors of its mean.
@@ -43,4 +43,35 @@ pub fn frequency(count: Int, trials: Int) -> Estimate {
   padded = n + z * z
   center = (F64(count) + z * z / 2.0) / padded
   Estimate.new(share, center, (n * share * (1.0 - share) + z * z / 4.0).sqrt() / padded)
+}
+
+// A mean score. It's like an Estimate, but has the range of the scores and not that of a
+// probability.
+pub type Mean {
+  pub readonly value: F64,
+  pub readonly standard_error: F64,
+  pub readonly low: F64,
+  pub readonly high: F64,
+}
+  claim @low <= @value <= @high
+  claim (@value - @low) / z <= @standard_error and (@high - @value) / z <= @standard_error
+
+pub Mean is Json
+
+// A center that's beyond the range becomes its nearest end, and the interval is built around that.
+pub fn Mean.new(center: F64, noise: F64, lowest: F64, highest: F64) -> Mean {
+  require center.is_finite(), noise.is_finite(), lowest.is_finite(), highest.is_finite()
+  require lowest <= highest
+
+  claim lowest <= result.low and result.high <= highest
+  claim result.value == center.clamp(lowest, highest) and result.standard_error >= noise
+
+  value = center.clamp(lowest, highest)
+
+  // Any less would be lost to rounding, and the value would look exact.
+  margin = max(z * noise, value.abs() * F64.epsilon())
+  low = (value - margin).clamp(lowest, value)
+  high = (value + margin).clamp(value, highest)
+  reach = max((value - low) / z, (high - value) / z)
+  Mean { value, standard_error: max(noise, reach), low, high }
 }

@@ -876,6 +876,71 @@ test "bits that aren't one list of the experiment's are refused, with or without
   })
 }
 
+// Expectation values.
+
+fn expectation_of(reader: TestClient, terms: Str) -> Reply {
+  reader.get("/experiments/bell/expectation?terms={terms}")
+}
+
+fn expect_mean(reply: Reply, kind: Str, value: F64, about: F64) {
+  expect rounded_at(reply, "{kind}.value") == value
+  expect (float_at(reply, "{kind}.standard_error") / about - 1.0).abs() < 0.03
+}
+
+test "an expectation value is the mean score" {
+  with_server(() => {
+    Lab { ann, fridge } = calibrated_lab()
+    post_mixed_batch(fridge, "a")
+    parity = expectation_of(ann, "ZZ")
+    expect_mean(parity, "raw", 0.3024, about: 0.0095)
+
+    energy = expectation_of(ann, "ZZ:2,IZ:-0.5,II")
+    expect rounded_at(energy, "raw.value") == 1.4748
+
+    constant = expectation_of(ann, "ZZ,ZZ:-1,II:3")
+    expect constant.json_at("raw") == `{"value":3,"standard_error":0,"low":3,"high":3}`
+  })
+}
+
+test "with no batches there's no expectation value, and an instrument can't ask for one" {
+  with_server(() => {
+    Lab { ann, fridge } = calibrated_lab()
+    for terms in ["ZZ" + ",ZZ".repeat(99), "ZZ", "ZZ:-1000,IZ:0.000000001"] {
+      reply = expectation_of(ann, terms)
+      expect reply.status() == 200
+      expect not reply.body.contains("raw") and not reply.body.contains("corrected")
+    }
+
+    expect expectation_of(fridge, "ZZ").status() == 403
+  })
+}
+
+test "an expectation value needs one valid list of terms and no bits, with or without batches" {
+  with_server(() => {
+    Lab { ann, fridge } = calibrated_lab()
+    for id in ["a", "b"] {
+      expect_bad_field(ann.get("/experiments/bell/expectation"), "terms")
+      expect_bad_field(expectation_of(ann, "ZZ" + ",ZZ".repeat(100)), "terms")
+      for terms in [
+        "", "Z", "ZZZ", "ZX", "zz", "ZZ,", "ZZ:", "ZZ:NaN", "ZZ:1000.1", "ZZ:0.0000000001",
+        "ZZ&terms=ZZ", "&terms=ZZ",
+      ] {
+        expect_bad_field(expectation_of(ann, terms), "terms")
+      }
+
+      for bits in ["0", ""] {
+        expect_bad_field(expectation_of(ann, "ZZ&bits={bits}"), "bits")
+      }
+
+      post_mixed_batch(fridge, id)
+    }
+
+    for query in ["", "?terms=ZZ"] {
+      expect ann.get("/experiments/other/expectation{query}").status() == 404
+    }
+  })
+}
+
 // The lab shares all of its data, so the next two tests are about roles. They find each route by
 // themselves, and start from the requests that work here.
 fn set_up_group(name: Str) -> Customer {
@@ -890,6 +955,12 @@ fn set_up_group(name: Str) -> Customer {
   )
   _ = researcher.get("/detectors/{detector}/batches/{name}")
   _ = researcher.get("/detectors/{detector}/calibrations/{at(0)}")
+  for results in [
+    "raw?bits=0", "corrected?bits=0", "expectation?terms=Z", "expectation?terms=I:2",
+  ] {
+    _ = researcher.get("/experiments/{name}/{results}")
+  }
+
   _ = manager().put("/limit", `{"limit":0.02}`)
   _ = manager().put("/max-age", `{"hours":168}`)
   Customer {

@@ -6,8 +6,10 @@ import server/verbs { Verbs }
 import ./access { Reader }
 import ./bracket { Exclusion, Limit }
 import ./counts { count_of, is_outcome, number_of, Totals, Width }
-import ./estimate { Estimate }
+import ./estimate { Estimate, Mean }
+import ./expectation { is_in_range }
 import ./pool { Pool, Source }
+import ./scores { Scores }
 import ./selection { Selection }
 import ./state { BatchKey, database, State }
 import ./timeline
@@ -19,6 +21,7 @@ pub fn add_routes(edit router: http.Router<Text>) {
   router.with(http.Options { cpu: 60s, time_limit: 90s }, group => {
     group.read("GET /experiments/:experiment/raw", show_raw)
     group.read("GET /experiments/:experiment/corrected", show_corrected)
+    group.read("GET /experiments/:experiment/expectation", show_expectation)
   })
 }
 
@@ -215,6 +218,53 @@ fn corrected_results(state: State, experiment: Str, chosen: Selection) -> Correc
     left_out,
     outcomes,
   }
+}
+
+// `bits` is only read so that it can be refused.
+data TermsQuery is http.Query { terms: List<Text> = [], bits: List<Text> = [] }
+
+fn chosen_scores(state: State, experiment: Str, query: TermsQuery) -> Scores {
+  claim if succeeds { state.experiments.row(experiment)?.bits == result.bits }
+
+  width = state.experiment(experiment).bits
+  if not query.bits.is_empty() {
+    fail error.with_field(
+      error.bad_request("can't be given, since the terms choose the bits"),
+      "bits",
+    )
+  }
+
+  error.check_field(
+    "terms",
+    if query.terms is [text] { Scores.parse(text, width) } else { none },
+    "must be one list of 1 to 100 terms such as ZI:-0.5, with I or Z for each bit, and weights from -1000 to 1000 of up to nine places",
+  )
+}
+
+data ExpectationResults is Json { raw: Mean? }
+
+fn show_expectation(
+  _: Reader,
+  request: Request,
+  experiment: Str,
+  query: TermsQuery,
+) -> ExpectationResults {
+  database.read(request, state => {
+    expectation_results(state, experiment, chosen_scores(state, experiment, query))
+  })
+}
+
+fn expectation_results(state: State, experiment: Str, scores: Scores) -> ExpectationResults {
+  spec own = state.batches_of(experiment)
+  claim before expectation.raw_mean(_, totals) {
+    every outcome, count in totals.counts { count == count_in(state, own, outcome) }
+  }
+
+  claim (result.raw is none) == (repetitions_in(state, own) == 0)
+  claim if result.raw is some(mean) { is_in_range(mean, scores) }
+
+  keys = state.batch_keys(experiment)
+  ExpectationResults { raw: expectation.raw_mean(scores, totals_of(state, keys, scores.bits)) }
 }
 
 // The index `in_order` has this order too, but a proof doesn't know that it gives each row once.
