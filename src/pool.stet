@@ -10,24 +10,31 @@
 import ./bracket { Bracket, Snapshot }
 import ./correction { Confusion, Matrix }
 import ./counts { Counts, Width }
-import ./estimate { Estimate, z }
 import ./rates { Rate }
 import ./selection { Selection }
 
 // A batch that was pooled, as a proof remembers it.
 pub data Source { detector: Text, taken_at: Moment, counts: Counts }
 
-// The lists of numbers have an entry for each outcome of the chosen bits.
-pub type Pool {
+// What a pool adds up, which depends on the question. It sees only the chosen bits.
+pub trait Sums: Owned {
+  type Answer: Owned
+  add_batch(edit self, batch: CorrectedBatch)
+  add_rate_noise(edit self, bit: Sensitivity)
+  answer(self, repetitions: Int) -> Self.Answer
+}
+
+// Each bit's matrix is in `inverses`. Together they turn the counts in `seen` into `corrected`.
+pub data CorrectedBatch { repetitions: Int, seen: [F64], inverses: [Matrix], corrected: [F64] }
+
+pub type Pool<T: Sums> {
   pub readonly chosen: Selection,
   pub readonly batches: Int = 0,
   pub readonly repetitions: Int = 0,
   pub readonly sources: ProofOnly<List<Source>> = proof_only([]),
-  corrected: List<F64>,  // the sum of what each repetition adds to the outcome
-  squares: List<F64>,  // the sum of the squares of the same
-  gain: F64 = 0.0,  // the sum, over the repetitions, of the most that one could add to any outcome
-  settled_variance: List<F64>,  // from the calibrations that no later batch can use
-  in_use: List<Influence> = [],  // the other calibrations, which are two at most
+  sums: T,
+  // the calibrations that a later batch may use, which are two at most
+  in_use: List<Influence> = [],
   latest: (Text, Moment)? = none,  // the last batch's detector and time
 }
 
@@ -38,17 +45,19 @@ pub type Pool {
 // goes for one_as_zero and the outcome with the 1.
 type Influence { detector: Text, calibration: Snapshot, slopes: List<List<F64>> }
 
-pub fn Pool.new(chosen: Selection) -> Pool {
+// One bit's part of an Influence. `of_zeros` and `of_ones` are the variances of its two rates.
+pub data Sensitivity { mask: Int, slopes: [F64], of_zeros: F64, of_ones: F64 }
+
+pub fn Pool.new(chosen: Selection, take sums: T) -> Pool<T> {
   claim result.chosen == chosen
     and result.batches == 0
     and result.repetitions == 0
     and result.sources.is_empty()
 
-  bits = chosen.width()
-  Pool { chosen, corrected: zeros(bits), squares: zeros(bits), settled_variance: zeros(bits) }
+  Pool { chosen, sums }
 }
 
-fn zeros(bits: Width) -> List<F64> { List.filled(counts.outcome_count(bits), 0.0) }
+pub fn zeros(bits: Width) -> List<F64> { List.filled(counts.outcome_count(bits), 0.0) }
 
 // Batches have to come in order of detector and then time, so that each calibration can be settled
 // once its batches have passed.
@@ -71,9 +80,7 @@ pub fn Pool.add(edit self, detector: Str, batch: Counts, around: Bracket) {
   inverses = confusions.map(confusion => confusion.inverse())
   corrected = correction.transform(seen, inverses)
 
-  add_scaled(edit @corrected, corrected, 1.0)
-  add_scaled(edit @squares, correction.transform(seen, inverses.map(squared)), 1.0)
-  @gain += F64(batch.repetitions) * largest_entry(inverses)
+  @sums.add_batch(CorrectedBatch { repetitions: batch.repetitions, seen, inverses, corrected })
 
   @settle_before(detector, around.before.taken_at)
   weight = correction.progress(around)
@@ -87,33 +94,18 @@ pub fn Pool.add(edit self, detector: Str, batch: Counts, around: Bracket) {
     proof_only(@sources + [Source { detector, taken_at: around.batch_time, counts: batch }])
 }
 
-// An estimate for each outcome, or an empty list if there are no batches.
-pub fn Pool.finish(take self) -> List<Estimate> {
-  claim result.is_empty() == (old @repetitions == 0)
+pub fn Pool.finish(take self) -> T.Answer? {
+  claim (result is none) == (old @repetitions == 0)
 
-  if @repetitions == 0 { return [] }
-  for influence in @in_use { influence.add_variance_to(edit @settled_variance) }
-
-  n = F64(@repetitions)
-  shares = @corrected.map(count => count / n)
-  probabilities = correction.nearest_distribution(shares)
-
-  // The counts alone would call an outcome that was never seen impossible. With this much more
-  // variance, its interval reaches as far as Wilson's does.
-  unseen = (z * @gain / n).powi(2)
-
-  List.filled_by(shares.size, outcome => {
-    // Only rounding can take this below 0.
-    counting = max(@squares[outcome] - n * shares[outcome].powi(2), 0.0)
-    noise = (counting + unseen + @settled_variance[outcome]).sqrt() / n
-    Estimate.new(probabilities[outcome], shares[outcome].clamp(0.0, 1.0), noise)
-  })
+  if @repetitions == 0 { return none }
+  for influence in @in_use { influence.settle(edit @sums) }
+  @sums.answer(@repetitions)
 }
 
 fn Pool.settle_before(edit self, detector: Str, time: Moment) {
   while @in_use.first() is some(first)
       and (first.detector != detector or first.calibration.taken_at < time) {
-    @in_use.remove(0).add_variance_to(edit @settled_variance)
+    @in_use.remove(0).settle(edit @sums)
   }
 }
 
@@ -139,15 +131,14 @@ fn Influence.add(edit self, corrected: [F64], confusions: [Confusion], weight: F
   }
 }
 
-fn Influence.add_variance_to(self, edit variances: List<F64>) {
+fn Influence.settle(self, edit sums: any Sums) {
   for bit, errors in @calibration.bits {
-    mask = counts.mask_of(bit, @calibration.bits.size)
-    slopes = @slopes[bit]
-    (of_zeros, of_ones) = (variance_of(errors.zero_as_one), variance_of(errors.one_as_zero))
-    for outcome, edit variance in variances {
-      variance += of_zeros * slopes[outcome & ~mask].powi(2)
-        + of_ones * slopes[outcome | mask].powi(2)
-    }
+    sums.add_rate_noise(Sensitivity {
+      mask: counts.mask_of(bit, @calibration.bits.size),
+      slopes: @slopes[bit],
+      of_zeros: variance_of(errors.zero_as_one),
+      of_ones: variance_of(errors.one_as_zero),
+    })
   }
 }
 
@@ -158,19 +149,7 @@ fn variance_of(rate: Rate) -> F64 {
   padded * (1.0 - padded) / F64(rate.trials)
 }
 
-fn squared(matrix: Matrix) -> Matrix {
-  [[a, b], [c, d]] = matrix.entries
-  Matrix { entries: [[a * a, b * b], [c * c, d * d]] }
-}
-
-// The largest entry of the matrix for all the bits together.
-fn largest_entry(inverses: [Matrix]) -> F64 {
-  var product = 1.0
-  for inverse in inverses { product *= max(inverse.entries[0][0], inverse.entries[1][1]) }
-  product
-}
-
-fn add_scaled(edit sums: [F64], values: [F64], scale: F64) {
+pub fn add_scaled(edit sums: [F64], values: [F64], scale: F64) {
   require sums.size == values.size
 
   for at, value in values { sums[at] += value * scale }

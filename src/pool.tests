@@ -1,5 +1,7 @@
 import random
+import ./estimate
 import ./model
+import ./probabilities { OutcomeSums }
 import ./rates { BitErrors }
 
 fn time(minute: Int) -> Moment { Moment.epoch() + 1m * minute }
@@ -24,22 +26,28 @@ fn uniform(minute: Int, bits: Width, misread: Int, trials: Int) -> Snapshot {
   }
 }
 
+fn outcome_pool(bits: Width) -> Pool<OutcomeSums> {
+  Pool.new(Selection.whole(bits), OutcomeSums.new(bits))
+}
+
+fn finished<T: Sums>(take pool: Pool<T>) -> T.Answer { pool.finish() else panic("it has a batch") }
+
 test "an outcome that was never seen isn't ruled out" {
-  var pool = Pool.new(Selection.whole(1))
+  var pool = outcome_pool(1)
   pool.add(
     "d",
     counts_of(1, [100, 0]),
     bracket_of(uniform(0, 1, 0, 1 << 40), uniform(2, 1, 0, 1 << 40), 1),
   )
-  never_seen = pool.finish()[1]
+  never_seen = finished(pool)[1]
   expect never_seen.value == 0.0 and never_seen.high >= estimate.frequency(0, 100).high
 }
 
 test "the worst detector that's allowed still gives a distribution" {
-  var pool = Pool.new(Selection.whole(12))
+  var pool = outcome_pool(12)
   around = bracket_of(uniform(0, 12, 7, 32), uniform(2, 12, 7, 32), 1)
   pool.add("d", counts_of(12, [999_999_999, 1]), around)
-  found = pool.finish()
+  found = finished(pool)
   expect (found.sum(outcome => outcome.value) - 1.0).abs() < 1e-9
   expect found.all(outcome => outcome.low == 0.0)
 
@@ -94,7 +102,7 @@ fn Layout.snapshot(self, calibration: model.Calibration) -> Snapshot {
 
 fn compare_with_model(edit rng: random.Rng, layout: Layout) {
   (calibrations, batches) = drawn_lab(edit rng, layout.places.size)
-  var pool = Pool.new(Selection.whole(layout.bits))
+  var pool = outcome_pool(layout.bits)
   for batch in batches {
     (some(before), some(after)) = model.neighbors(calibrations, batch) else panic("it has both")
     :included(around) = bracket.judge(
@@ -109,7 +117,7 @@ fn compare_with_model(edit rng: random.Rng, layout: Layout) {
     pool.add(batch.detector, counts_of(layout.bits, seen), around)
   }
 
-  estimates = pool.finish()
+  estimates = finished(pool)
   expected = model.corrected(layout.places.size, calibrations, batches)
   for at, text in model.outcomes(layout.places.size) {
     found = estimates[layout.outcome(text)]
@@ -161,10 +169,10 @@ test "whichever detector it's from, one repetition that's let in can't spoil a m
     :included(around) = bracket.judge(before, after, time(rng.below(4)), 1, forever) else continue
     let_in += 1
 
-    var pool = Pool.new(Selection.whole(bits))
+    var pool = outcome_pool(bits)
     pool.add("drawn", counts_of(bits, List.filled(rng.below(1 << bits), 0) + [1]), around)
     pool.add("good", counts_of(bits, [500_000, 500_000]), perfect)
-    half = pool.finish()[0]
+    half = finished(pool)[0]
     expect 0.495 < half.low and half.high < 0.505
   }
 
@@ -250,12 +258,12 @@ fn check_coverage(bits: Width, batches: Int, repetitions: Int, trials: Int) {
   for _ in 0..400 {
     before = simulated_calibration(edit rng, bits, 0, trials)
     after = simulated_calibration(edit rng, bits, batches + 1, trials)
-    var pool = Pool.new(Selection.whole(bits))
+    var pool = outcome_pool(bits)
     for minute in 1..=batches {
       pool.add("d", simulated_batch(edit rng, bits, repetitions), bracket_of(before, after, minute))
     }
 
-    found = pool.finish()
+    found = finished(pool)
     for outcome, chance in chances {
       if found[outcome].low <= chance <= found[outcome].high { held[outcome] += 1 }
     }

@@ -8,7 +8,8 @@ import ./bracket { Exclusion, Limit }
 import ./counts { count_of, is_outcome, number_of, Totals, Width }
 import ./estimate { Estimate, Mean }
 import ./expectation { is_in_range }
-import ./pool { Pool, Source }
+import ./pool { Pool, Source, Sums }
+import ./probabilities { OutcomeSums }
 import ./scores { Scores }
 import ./selection { Selection }
 import ./state { BatchKey, database, State }
@@ -185,9 +186,12 @@ fn corrected_results(state: State, experiment: Str, chosen: Selection) -> Correc
 
   // The batches that have no reason to be left out are each pooled once, and no others are.
   spec own = state.batches_of(experiment)
-  claim before Pool.finish(pooled) { has_pooled(pooled, state, own) and pooled.chosen == chosen }
-  claim any Pool.finish(_) returned estimates {
-    identical(result.outcomes.entry_list().map(entry => entry.value), estimates)
+  claim before Pool<OutcomeSums>.finish(pooled) {
+    has_pooled(pooled, state, own) and pooled.chosen == chosen
+  }
+
+  claim any Pool<OutcomeSums>.finish(_) returned estimates {
+    identical(result.outcomes.entry_list().map(entry => entry.value), estimates else [])
   }
 
   claim if result.included.repetitions > 0 { lists_every_outcome(result.outcomes, chosen.width()) }
@@ -205,12 +209,12 @@ fn corrected_results(state: State, experiment: Str, chosen: Selection) -> Correc
 
   bits = chosen.width()
   keys = in_pooling_order(state, state.batch_keys(experiment))
-  (pooled, left_out) = pool_batches(state, keys, chosen)
+  (pooled, left_out) = pool_batches(state, keys, chosen, OutcomeSums.new(bits))
   proof order_is_ignored(state, keys, own, pooled, left_out)
 
   included = Amount { batches: pooled.batches, repetitions: pooled.repetitions }
-  estimates = pooled.finish()
-  outcomes = if estimates.is_empty() { Map<Text, Estimate>() } else { by_outcome(bits, estimates) }
+  outcomes =
+    pooled.finish().map(estimates => by_outcome(bits, estimates)) else Map<Text, Estimate>()
   CorrectedResults {
     limit: state.drift_limit,
     max_age_hours: state.max_age_hours,
@@ -278,13 +282,18 @@ fn in_pooling_order(state: State, keys: [BatchKey]) -> List<BatchKey> {
   })
 }
 
-fn pool_batches(state: State, keys: [BatchKey], chosen: Selection) -> (Pool, Map<Text, Amount>) {
+fn pool_batches<T: Sums>(
+  state: State,
+  keys: [BatchKey],
+  chosen: Selection,
+  take sums: T,
+) -> (Pool<T>, Map<Text, Amount>) {
   claim result.0.chosen == chosen
   claim has_pooled(result.0, state, keys) and has_left_out(result.1, state, keys)
   claim result.0.batches + batches_left_out(result.1) == keys.size
   claim result.0.repetitions + repetitions_left_out(result.1) == repetitions_in(state, keys)
 
-  var pooled = Pool.new(chosen)
+  var pooled = Pool.new(chosen, sums)
   var left_out = Map.of(Exclusion.all, reason => (Text(reason.name), Amount {}))
   for done, key in keys {
     spec good = with_reason(state, keys[..done], none)
@@ -332,7 +341,7 @@ spec fn Amount.is_of(self, state: State, keys: [BatchKey]) -> Bool {
   @batches == keys.size and @repetitions == repetitions_in(state, keys)
 }
 
-spec fn has_pooled(pooled: Pool, state: State, keys: [BatchKey]) -> Bool {
+spec fn has_pooled<T: Sums>(pooled: Pool<T>, state: State, keys: [BatchKey]) -> Bool {
   good = with_reason(state, keys, none)
   is_permutation(pooled.sources.map(source => some(source)), good.map(key => source_of(state, key)))
     and pooled.batches == good.size

@@ -1,11 +1,11 @@
 // Lemmas which show that the order of an experiment's batches makes no difference to its claims.
 part of results
 
-proof fn order_is_ignored(
+proof fn order_is_ignored<T: Sums>(
   state: State,
   a: [BatchKey],
   b: [BatchKey],
-  pooled: Pool,
+  pooled: Pool<T>,
   left_out: Map<Text, Amount>,
 ) {
   require is_permutation(a, b), has_pooled(pooled, state, a), has_left_out(left_out, state, a)

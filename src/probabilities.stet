@@ -1,0 +1,64 @@
+// What a pool adds up to give each outcome's corrected probability.
+import ./correction { Matrix }
+import ./counts { Width }
+import ./estimate { Estimate, z }
+import ./pool { add_scaled, CorrectedBatch, Sensitivity, zeros }
+
+// The lists have an entry for each outcome.
+pub type OutcomeSums {
+  corrected: List<F64>,  // the sum of what each repetition adds to the outcome
+  squares: List<F64>,  // the sum of the squares of the same
+  gain: F64 = 0.0,  // the sum, over the repetitions, of the most that one could add to any outcome
+  calibration_variance: List<F64>,
+}
+
+pub fn OutcomeSums.new(bits: Width) -> OutcomeSums {
+  OutcomeSums { corrected: zeros(bits), squares: zeros(bits), calibration_variance: zeros(bits) }
+}
+
+pub OutcomeSums is pool.Sums {
+  Answer = List<Estimate>
+
+  fn add_batch(edit self, batch: CorrectedBatch) {
+    add_scaled(edit @corrected, batch.corrected, 1.0)
+    add_scaled(edit @squares, correction.transform(batch.seen, batch.inverses.map(squared)), 1.0)
+    @gain += F64(batch.repetitions) * largest_entry(batch.inverses)
+  }
+
+  fn add_rate_noise(edit self, bit: Sensitivity) {
+    Sensitivity { mask, slopes, of_zeros, of_ones } = bit
+    for outcome, edit variance in @calibration_variance {
+      variance += of_zeros * slopes[outcome & ~mask].powi(2)
+        + of_ones * slopes[outcome | mask].powi(2)
+    }
+  }
+
+  fn answer(self, repetitions: Int) -> List<Estimate> {
+    n = F64(repetitions)
+    shares = @corrected.map(count => count / n)
+    probabilities = correction.nearest_distribution(shares)
+
+    // The counts alone would call an outcome that was never seen impossible. With this much more
+    // variance, its interval reaches as far as Wilson's does.
+    unseen = (z * @gain / n).powi(2)
+
+    List.filled_by(shares.size, outcome => {
+      // Only rounding can take this below 0.
+      counting = max(@squares[outcome] - n * shares[outcome].powi(2), 0.0)
+      noise = (counting + unseen + @calibration_variance[outcome]).sqrt() / n
+      Estimate.new(probabilities[outcome], shares[outcome].clamp(0.0, 1.0), noise)
+    })
+  }
+}
+
+fn squared(matrix: Matrix) -> Matrix {
+  [[a, b], [c, d]] = matrix.entries
+  Matrix { entries: [[a * a, b * b], [c * c, d * d]] }
+}
+
+// The largest entry of the matrix for all the bits together.
+fn largest_entry(inverses: [Matrix]) -> F64 {
+  var product = 1.0
+  for inverse in inverses { product *= max(inverse.entries[0][0], inverse.entries[1][1]) }
+  product
+}
