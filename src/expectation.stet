@@ -2,8 +2,10 @@
 //
 // The arithmetic is done on heights: how many billionths each score is above the lowest. That way a
 // large constant term can't round a small one away.
+import ./correction { Matrix }
 import ./counts { Totals }
 import ./estimate { Mean, z }
+import ./pool { CorrectedBatch, Sensitivity }
 import ./scores { Score, Scores }
 
 const billion = 1e9
@@ -26,6 +28,45 @@ pub fn raw_mean(scores: Scores, totals: Totals) -> Mean? {
   var sample = Sample {}
   sample.add(totals.counts.map(count => F64(count)), heights_of(scores))
   sample.mean_score(scores, other_variance: 0.0)
+}
+
+// What a pool adds up to give the corrected mean score. The terms are taken as one score all the
+// way through, which allows for those that rise and fall together.
+pub type ScoreSums {
+  pub readonly scores: Scores,
+  heights: List<F64>,
+  sample: Sample = Sample {},
+  calibration_variance: F64 = 0.0,
+}
+
+pub fn ScoreSums.new(scores: Scores) -> ScoreSums {
+  ScoreSums { scores, heights: heights_of(scores) }
+}
+
+pub ScoreSums is pool.Sums {
+  Answer = Mean
+
+  // Scoring the corrected counts is the same as giving each reading a corrected score.
+  fn add_batch(edit self, batch: CorrectedBatch) {
+    @sample.add(batch.seen, correction.transform(@heights, batch.inverses.map(transposed)))
+  }
+
+  fn add_rate_noise(edit self, bit: Sensitivity) {
+    var by_zeros = 0.0, by_ones = 0.0
+    for outcome, slope in bit.slopes {
+      change = slope * (@heights[outcome] - @heights[outcome ^ bit.mask])
+      if (outcome & bit.mask) == 0 { by_zeros += change } else { by_ones += change }
+    }
+
+    @calibration_variance += bit.of_zeros * by_zeros.powi(2) + bit.of_ones * by_ones.powi(2)
+  }
+
+  fn answer(self, _repetitions: Int) -> Mean { @sample.mean_score(@scores, @calibration_variance) }
+}
+
+fn transposed(matrix: Matrix) -> Matrix {
+  [[a, b], [c, d]] = matrix.entries
+  Matrix { entries: [[a, c], [b, d]] }
 }
 
 // What some repetitions each added to the total height.

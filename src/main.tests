@@ -893,12 +893,81 @@ test "an expectation value is the mean score" {
     post_mixed_batch(fridge, "a")
     parity = expectation_of(ann, "ZZ")
     expect_mean(parity, "raw", 0.3024, about: 0.0095)
+    expect_mean(parity, "corrected", 0.4, about: 0.0134)
 
     energy = expectation_of(ann, "ZZ:2,IZ:-0.5,II")
     expect rounded_at(energy, "raw.value") == 1.4748
+      and rounded_at(energy, "corrected.value") == 1.7
+
+    // The two bits tend to agree, so their sum is noisier than their difference.
+    expect_mean(expectation_of(ann, "ZI,IZ"), "corrected", 0.2, about: 0.0193)
+    expect_mean(expectation_of(ann, "ZI,IZ:-1"), "corrected", -0.2, about: 0.0146)
 
     constant = expectation_of(ann, "ZZ,ZZ:-1,II:3")
-    expect constant.json_at("raw") == `{"value":3,"standard_error":0,"low":3,"high":3}`
+    for kind in ["raw", "corrected"] {
+      expect constant.json_at(kind) == `{"value":3,"standard_error":0,"low":3,"high":3}`
+    }
+  })
+}
+
+test "more batches don't average out the noise of the calibrations that they share" {
+  with_server(() => {
+    Lab { ann, fridge } = calibrated_lab()
+    for id in 0..100 { post_mixed_batch(fridge, "{id}") }
+    parity = expectation_of(ann, "ZZ")
+    expect_mean(parity, "raw", 0.3024, about: 0.00095)
+    expect_mean(parity, "corrected", 0.4, about: 0.00216)
+  })
+}
+
+test "an expectation value above the range becomes its top, and isn't shown as certain" {
+  with_server(() => {
+    Lab { ann, fridge } = calibrated_lab()
+    _ = post_batch(fridge, "a", 1, 10_000, `{"00":5000,"11":5000}`)
+    expect rounded_at(expectation_of(ann, "ZI"), "corrected.value", 5) == -0.09091
+    parity = expectation_of(ann, "ZZ")
+    for kind in ["raw", "corrected"] {
+      expect float_at(parity, "{kind}.value") == 1.0 and float_at(parity, "{kind}.high") == 1.0
+      expect float_at(parity, "{kind}.low") < 1.0
+      expect float_at(parity, "{kind}.standard_error") > 0.0
+    }
+  })
+}
+
+test "one below the range becomes the lowest score that an outcome can have" {
+  with_server(() => {
+    Lab { ann, fridge } = calibrated_lab()
+    _ = post_batch(fridge, "a", 1, 10_000, `{"01":10000}`)
+    reply = expectation_of(ann, "ZZ,ZI,IZ")
+    expect float_at(reply, "corrected.value") == -1.0 and float_at(reply, "corrected.low") == -1.0
+    expect float_at(reply, "corrected.high") > -1.0
+  })
+}
+
+test "a batch is judged on all its bits, whichever the terms are about" {
+  with_server(() => {
+    ann = drifted_lab().ann
+    strict = expectation_of(ann, "ZI")
+    expect strict.json_at("left_out") == ann.get("/experiments/bell/corrected").json_at("left_out")
+    expect rounded_at(strict, "raw.value") == 0.08 and not strict.body.contains("corrected")
+
+    _ = manager().put("/limit", `{"limit":0.05}`)
+    relaxed = expectation_of(ann, "ZI")
+    expect relaxed.int_at("included.batches") == 1 and rounded_at(relaxed, "corrected.value") == 0.0
+  })
+}
+
+test "an expectation value that's read while counts arrive has raw and corrected from one moment" {
+  with_server(() => {
+    Lab { ann, fridge } = calibrated_lab()
+    post_mixed_batch(fridge, "a")
+    earlier = expectation_of(ann, "ZZ").body
+    replies = simulate(only: [], () => tasks.map_index(2, i => match i {
+      0 => expectation_of(ann, "ZZ")
+      else => post_batch(fridge, "b", 1, 500, `{"01":500}`)
+    }))
+
+    expect replies[0].body == earlier or replies[0].body == expectation_of(ann, "ZZ").body
   })
 }
 

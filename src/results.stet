@@ -4,10 +4,10 @@ import json { Json }
 import server/http { Request }
 import server/verbs { Verbs }
 import ./access { Reader }
-import ./bracket { Exclusion, Limit }
-import ./counts { count_of, is_outcome, number_of, Totals, Width }
+import ./bracket { Bracket, Exclusion, Limit }
+import ./counts { count_of, Counts, is_outcome, number_of, Totals, Width }
 import ./estimate { Estimate, Mean }
-import ./expectation { is_in_range }
+import ./expectation { is_in_range, ScoreSums }
 import ./pool { Pool, Source, Sums }
 import ./probabilities { OutcomeSums }
 import ./scores { Scores }
@@ -171,11 +171,7 @@ fn show_corrected(
 fn corrected_results(state: State, experiment: Str, chosen: Selection) -> CorrectedResults {
   // Whatever is pooled is a stored batch, with the calibrations that really were around it.
   claim before Pool.add(_, detector, added, around) {
-    any id: Text {
-      state.batches.row((detector, id)) is some(stored)
-        and stored.counts == added
-        and timeline.is_bracket_of(state, detector, stored.taken_at, around)
-    }
+    is_stored_with(state, detector, added, around)
   }
 
   // No batch is corrected with rates that were measured too long before or after it.
@@ -245,7 +241,14 @@ fn chosen_scores(state: State, experiment: Str, query: TermsQuery) -> Scores {
   )
 }
 
-data ExpectationResults is Json { raw: Mean? }
+data ExpectationResults is Json {
+  limit: Limit,
+  max_age_hours: Int,
+  included: Amount,
+  left_out: Map<Text, Amount>,
+  raw: Mean?,
+  corrected: Mean?,
+}
 
 fn show_expectation(
   _: Reader,
@@ -267,8 +270,33 @@ fn expectation_results(state: State, experiment: Str, scores: Scores) -> Expecta
   claim (result.raw is none) == (repetitions_in(state, own) == 0)
   claim if result.raw is some(mean) { is_in_range(mean, scores) }
 
-  keys = state.batch_keys(experiment)
-  ExpectationResults { raw: expectation.raw_mean(scores, totals_of(state, keys, scores.bits)) }
+  // Whatever the terms are, the batches and their calibrations are those of `corrected_results`.
+  claim before Pool.add(_, detector, added, around) {
+    is_stored_with(state, detector, added, around)
+  }
+
+  claim before Pool<ScoreSums>.finish(pooled) { has_pooled(pooled, state, own) }
+  claim result.limit == state.drift_limit
+    and result.max_age_hours == state.max_age_hours
+    and result.included.is_of(state, with_reason(state, own, none))
+    and has_left_out(result.left_out, state, own)
+
+  claim (result.corrected is none) == (result.included.repetitions == 0)
+  claim if result.corrected is some(mean) { is_in_range(mean, scores) }
+
+  keys = in_pooling_order(state, state.batch_keys(experiment))
+  (pooled, left_out) =
+    pool_batches(state, keys, Selection.whole(scores.bits), ScoreSums.new(scores))
+  proof order_is_ignored(state, keys, own, pooled, left_out)
+
+  ExpectationResults {
+    limit: state.drift_limit,
+    max_age_hours: state.max_age_hours,
+    included: Amount { batches: pooled.batches, repetitions: pooled.repetitions },
+    left_out,
+    raw: expectation.raw_mean(scores, totals_of(state, keys, scores.bits)),
+    corrected: pooled.finish(),
+  }
 }
 
 // The index `in_order` has this order too, but a proof doesn't know that it gives each row once.
@@ -321,6 +349,14 @@ fn pool_batches<T: Sums>(
   }
 
   (pooled, left_out)
+}
+
+spec fn is_stored_with(state: State, detector: Str, batch: Counts, around: Bracket) -> Bool {
+  any id: Text {
+    state.batches.row((detector, id)) is some(stored)
+      and stored.counts == batch
+      and timeline.is_bracket_of(state, detector, stored.taken_at, around)
+  }
 }
 
 // The batches that are left out for this reason. With none, it's those that are included.
