@@ -1285,11 +1285,12 @@ fn DrawnLab.check_raw(self, experiment: Str, chosen: List<Int>? = none) {
   }
 }
 
-fn DrawnLab.check_corrected(self, experiment: Str, chosen: List<Int>? = none) {
+// Checks what the reply says is included and left out, and returns the included batches.
+fn DrawnLab.check_included(self, experiment: Str, reply: Reply) -> List<model.Batch> {
   measured = @model_calibrations()
   by_status = @model_batches(experiment)
     .group_by(batch => model.status(measured, batch, @limit, @max_age_hours))
-  (reply, bits) = @get_on_bits("/experiments/{experiment}/corrected", chosen)
+  expect reply.int_at("max_age_hours") == @max_age_hours
   expect float_at(reply, "limit") == @limit
   for reason in [
     "no_earlier_calibration", "awaiting_calibration", "drifted", "unreadable", "stale",
@@ -1299,6 +1300,13 @@ fn DrawnLab.check_corrected(self, experiment: Str, chosen: List<Int>? = none) {
 
   included = by_status.get("included") else []
   expect_amount(reply, "included.", included)
+  included
+}
+
+fn DrawnLab.check_corrected(self, experiment: Str, chosen: List<Int>? = none) {
+  measured = @model_calibrations()
+  (reply, bits) = @get_on_bits("/experiments/{experiment}/corrected", chosen)
+  included = @check_included(experiment, reply)
   expect (reply.json_at("outcomes") == `{}`) == included.is_empty()
   if included.is_empty() { return }
   expected = model.corrected(
@@ -1309,6 +1317,18 @@ fn DrawnLab.check_corrected(self, experiment: Str, chosen: List<Int>? = none) {
   for place, outcome in model.outcomes(bits.size) {
     expect_estimate(reply, "outcomes.{outcome}", expected[place])
   }
+}
+
+fn DrawnLab.check_expectation(self, experiment: Str, terms: [model.Term]) {
+  reply = @reader.get("/experiments/{experiment}/expectation?terms={model.text_of(terms)}")
+  (own, included) = (@model_batches(experiment), @check_included(experiment, reply))
+  expect reply.body.contains("raw") != own.is_empty()
+  expect reply.body.contains("corrected") != included.is_empty()
+  if own.is_empty() { return }
+  expect_estimate(reply, "raw", model.raw_mean(@bits, terms, own))
+  if included.is_empty() { return }
+  expected = model.corrected_mean(@bits, terms, @model_calibrations(), included)
+  expect_estimate(reply, "corrected", expected)
 }
 
 fn DrawnLab.check_batches(self, experiment: Str) {
@@ -1377,6 +1397,8 @@ test "every result agrees with the model, whatever is uploaded" (seed: Int, bits
         chosen = lab.draw_bits()
         lab.check_raw(experiment, chosen)
         lab.check_corrected(experiment, chosen)
+        terms = model.drawn_terms(edit lab.rng, bits)
+        lab.check_expectation(experiment, terms)
       }
 
       lab.check_drift(lab.draw_time())

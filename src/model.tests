@@ -1,5 +1,6 @@
 // A slow, plain model of the rules in README.md and NOTES.md, for any number of bits. It works on
 // strings and whole matrices, finds slopes by nudging each rate, and uses none of the real code.
+import random
 
 pub data Fraction { misread: Int, trials: Int }
 
@@ -16,6 +17,10 @@ pub fn Batch.repetitions(self) -> Int { @counts.values().sum() }
 fn Expected.standard_error(self) -> F64 { max(@noise, max(@value - @low, @high - @value) / 1.96) }
 
 pub fn Expected.matches(self, value: F64, standard_error: F64, low: F64, high: F64) -> Bool {
+  if @noise == 0.0 {
+    return (value, standard_error, low, high) == (@value, 0.0, @low, @high)
+  }
+
   (value - @value).abs() < 1e-12
     and (standard_error / @standard_error() - 1.0).abs() < 1e-4
     and (low - @low).abs() < 3e-4 * @noise
@@ -201,8 +206,9 @@ fn counting_variances(
   variances.map(variance => variance + (1.96 * gain).powi(2))
 }
 
-fn calibration_variances(bits: Int, calibrations: [Calibration], batches: [Batch]) -> List<F64> {
-  var variances = List.filled(1 << bits, 0.0)
+// For each rate of each calibration, how far one standard error of it would move each true count.
+fn calibration_shifts(bits: Int, calibrations: [Calibration], batches: [Batch]) -> List<List<F64>> {
+  var shifts = List<List<F64>>()
   for calibration in calibrations {
     users = batches.filter(batch => {
       (before, after) = neighbors(calibrations, batch)
@@ -213,14 +219,14 @@ fn calibration_variances(bits: Int, calibrations: [Calibration], batches: [Batch
     for at, rate in calibration.rates {
       nudged = true_counts(bits, calibrations, users, Nudge { calibration, at })
       chance = (F64(rate.misread) + 2.0) / (F64(rate.trials) + 4.0)
-      for truth, edit variance in variances {
-        slope = (nudged[truth] - plain[truth]) / nudge_size
-        variance += slope * slope * chance * (1.0 - chance) / F64(rate.trials)
-      }
+      error = (chance * (1.0 - chance) / F64(rate.trials)).sqrt()
+      shifts.push(
+        List.filled_by(1 << bits, truth => (nudged[truth] - plain[truth]) / nudge_size * error)
+      )
     }
   }
 
-  variances
+  shifts
 }
 
 // Finds by bisection how far to lower every share, so that what's left above 0 adds up to 1.
@@ -243,10 +249,10 @@ pub fn corrected(bits: Int, calibrations: [Calibration], batches: [Batch]) -> Li
   n = F64(batches.sum(batch => batch.repetitions()))
   shares = true_counts(bits, calibrations, batches, none).map(count => count / n)
   from_counting = counting_variances(bits, calibrations, batches, shares)
-  from_calibrations = calibration_variances(bits, calibrations, batches)
+  shifts = calibration_shifts(bits, calibrations, batches)
   values = lowered(shares)
   List.filled_by(values.size, at => {
-    noise = (from_counting[at] + from_calibrations[at]).sqrt() / n
+    noise = (from_counting[at] + shifts.sum(shift => shift[at].powi(2))).sqrt() / n
     center = shares[at].clamp(0.0, 1.0)
     Expected {
       value: values[at],
@@ -269,4 +275,91 @@ pub fn Batch.on_bits(self, bits: [Int]) -> Batch {
 
 pub fn Calibration.on_bits(self, bits: [Int]) -> Calibration {
   Calibration { ..self, rates: bits.flat_map(bit => [@rates[2 * bit], @rates[2 * bit + 1]]) }
+}
+
+pub data Term { pattern: Text, weight: F64 }
+
+// The weights are eighths, so that floats add them exactly.
+pub fn drawn_terms(edit rng: random.Rng, bits: Int) -> List<Term> {
+  List.filled_by(1 + rng.below(5), _ => Term {
+    pattern: List.filled_by(bits, _ => ["I", "Z"][rng.below(2)]).join(""),
+    weight: F64(rng.below(33) - 16) / 8.0,
+  })
+}
+
+pub fn text_of(terms: [Term]) -> Text {
+  terms.map(term => "{term.pattern}:{term.weight}").join(",")
+}
+
+pub fn score(terms: [Term], outcome: Str) -> F64 {
+  terms.sum(term => {
+    var given = term.weight
+    for bit in 0..outcome.size {
+      if term.pattern[bit] == 'Z' and outcome[bit] == '1' { given = -given }
+    }
+
+    given
+  })
+}
+
+fn total_score(bits: Int, terms: [Term], counts: [F64]) -> F64 {
+  var total = 0.0
+  for at, outcome in outcomes(bits) { total += counts[at] * score(terms, outcome) }
+  total
+}
+
+// What one reading adds to the total score, and how often it was seen, which may be never.
+data Reading { adds: F64, count: F64 }
+
+fn mean_of(bits: Int, terms: [Term], readings: [Reading], from_calibrations: F64) -> Expected {
+  n = readings.sum(one => one.count)
+  mean = readings.sum(one => one.count * one.adds) / n
+  squares = readings.map(one => (one.adds - mean).powi(2)).sorted_by(square => -square)
+  from_counting = readings.sum(one => one.count * (one.adds - mean).powi(2))
+  noise = (from_counting + 1.96 * 1.96 * squares[0] + from_calibrations).sqrt() / n
+
+  possible = outcomes(bits).map(outcome => score(terms, outcome)).sorted_by(one => one)
+  (lowest, highest) = (possible[0], possible[possible.size - 1])
+  if lowest == highest {
+    return Expected { value: lowest, noise: 0.0, low: lowest, high: lowest }
+  }
+
+  value = min(max(mean, lowest), highest)
+  Expected {
+    value,
+    noise,
+    low: max(value - 1.96 * noise, lowest),
+    high: min(value + 1.96 * noise, highest),
+  }
+}
+
+pub fn raw_mean(bits: Int, terms: [Term], batches: [Batch]) -> Expected {
+  readings = outcomes(bits).map(outcome => Reading {
+    adds: score(terms, outcome),
+    count: F64(batches.sum(batch => batch.counts.get(outcome) else 0)),
+  })
+
+  mean_of(bits, terms, readings, 0.0)
+}
+
+pub fn corrected_mean(
+  bits: Int,
+  terms: [Term],
+  calibrations: [Calibration],
+  batches: [Batch],
+) -> Expected {
+  var readings = List<Reading>()
+  for batch in batches {
+    added = unmixing(bits, calibrations, batch, none)
+    for read_as, text in outcomes(bits) {
+      readings.push(Reading {
+        adds: total_score(bits, terms, added.map(row => row[read_as])),
+        count: F64(batch.counts.get(text) else 0),
+      })
+    }
+  }
+
+  from_calibrations = calibration_shifts(bits, calibrations, batches)
+    .sum(shift => total_score(bits, terms, shift).powi(2))
+  mean_of(bits, terms, readings, from_calibrations)
 }

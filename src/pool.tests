@@ -1,8 +1,10 @@
 import random
 import ./estimate
+import ./expectation { ScoreSums }
 import ./model
 import ./probabilities { OutcomeSums }
 import ./rates { BitErrors }
+import ./scores { Scores }
 
 fn time(minute: Int) -> Moment { Moment.epoch() + 1m * minute }
 
@@ -28,6 +30,11 @@ fn uniform(minute: Int, bits: Width, misread: Int, trials: Int) -> Snapshot {
 
 fn outcome_pool(bits: Width) -> Pool<OutcomeSums> {
   Pool.new(Selection.whole(bits), OutcomeSums.new(bits))
+}
+
+fn score_pool(bits: Width, terms: Str) -> Pool<ScoreSums> {
+  scores = Scores.parse(terms, bits) else panic("the terms are valid")
+  Pool.new(Selection.whole(bits), ScoreSums.new(scores))
 }
 
 fn finished<T: Sums>(take pool: Pool<T>) -> T.Answer { pool.finish() else panic("it has a batch") }
@@ -100,9 +107,18 @@ fn Layout.snapshot(self, calibration: model.Calibration) -> Snapshot {
   Snapshot { taken_at: calibration.taken_at, bits }
 }
 
+// The other bits are always 0, and the term leaves them out.
+fn Layout.term(self, term: model.Term) -> model.Term {
+  var letters = List.filled(@bits, "I")
+  for bit, place in @places { letters[place] = term.pattern[bit..bit + 1] }
+  model.Term { pattern: letters.join(""), weight: term.weight }
+}
+
 fn compare_with_model(edit rng: random.Rng, layout: Layout) {
   (calibrations, batches) = drawn_lab(edit rng, layout.places.size)
+  terms = model.drawn_terms(edit rng, layout.places.size)
   var pool = outcome_pool(layout.bits)
+  var scored = score_pool(layout.bits, model.text_of(terms.map(term => layout.term(term))))
   for batch in batches {
     (some(before), some(after)) = model.neighbors(calibrations, batch) else panic("it has both")
     :included(around) = bracket.judge(
@@ -115,7 +131,12 @@ fn compare_with_model(edit rng: random.Rng, layout: Layout) {
     var seen = List.filled(1 << layout.bits, 0)
     for text, count in batch.counts { seen[layout.outcome(text)] = count }
     pool.add(batch.detector, counts_of(layout.bits, seen), around)
+    scored.add(batch.detector, counts_of(layout.bits, seen), around)
   }
+
+  mean = finished(scored)
+  expect model.corrected_mean(layout.places.size, terms, calibrations, batches)
+    .matches(mean.value, mean.standard_error, mean.low, mean.high)
 
   estimates = finished(pool)
   expected = model.corrected(layout.places.size, calibrations, batches)
@@ -287,4 +308,87 @@ test "95% intervals hold the truth about 95% of the time" {
 test "they do so too when all 12 bits make mistakes" {
   set_time_limit(5m)
   check_coverage(12, batches: 2, repetitions: 1_000, trials: 1_000)
+}
+
+// Mean scores in the same lab.
+
+fn true_mean(bits: Width, terms: [model.Term]) -> F64 {
+  var mean = 0.0
+  for outcome, chance in true_chances(bits) {
+    mean += chance * model.score(terms, outcome.to_radix(2, bits))
+  }
+
+  mean
+}
+
+// The parity of all the bits, and the sum of their signs, which rise and fall together.
+fn usual_questions(bits: Width) -> List<List<model.Term>> {
+  signs = List.filled_by(bits, bit => model.Term {
+    pattern: "I".repeat(bit) + "Z" + "I".repeat(bits - 1 - bit),
+    weight: 1.0,
+  })
+
+  [[model.Term { pattern: "Z".repeat(bits), weight: 1.0 }], signs]
+}
+
+fn check_mean_coverage(
+  bits: Width,
+  terms: [model.Term],
+  batches: Int,
+  repetitions: Int,
+  trials: Int,
+) {
+  (truth, empty) = (true_mean(bits, terms), score_pool(bits, model.text_of(terms)))
+  var rng = random.new(1), held = 0, within_half = 0
+  for _ in 0..400 {
+    before = simulated_calibration(edit rng, bits, 0, trials)
+    after = simulated_calibration(edit rng, bits, batches + 1, trials)
+    var pool = copy empty
+    for minute in 1..=batches {
+      pool.add("d", simulated_batch(edit rng, bits, repetitions), bracket_of(before, after, minute))
+    }
+
+    found = finished(pool)
+    if found.low <= truth <= found.high { held += 1 }
+    if (found.value - truth).abs() < found.standard_error / 2.0 { within_half += 1 }
+  }
+
+  expect held >= 367
+
+  // A value is kept in range, so it's often close to a truth that's near an end.
+  if truth.abs() < 0.5 * F64(terms.size) { expect within_half < 240 }
+}
+
+test "a mean score's interval holds the truth about 95% of the time" {
+  set_time_limit(120s)
+  (batches, repetitions, trials) =
+    each((20, 200, 150), (2, 300, 3_000), (200, 1, 1_000), (1, 20, 500))
+  bits = each(1, 2, 3, 5)
+  check_mean_coverage(bits, usual_questions(bits)[each(0, 1)], batches, repetitions, trials)
+}
+
+test "so does that of a mean score of 12 bits" {
+  set_time_limit(5m)
+  check_mean_coverage(
+    12,
+    usual_questions(12)[each(0, 1)],
+    batches: 2,
+    repetitions: 300,
+    trials: 1_000,
+  )
+}
+
+// The poor detector reads nine in ten 1s as 0, so ten 1s would all be read as 0 a third of the
+// time.
+test "a mean score allows for what a poor detector didn't see, among many good repetitions" {
+  perfect = [uniform(0, 1, 0, 1 << 40), uniform(2, 1, 0, 1 << 40)]
+  var poor = copy perfect
+  for edit one in poor {
+    one.bits[0].one_as_zero = Rate { misread: 9 << 36, trials: 10 << 36 }
+  }
+
+  var pool = score_pool(1, "Z")
+  pool.add("good", counts_of(1, [990]), bracket_of(perfect[0], perfect[1], 1))
+  pool.add("poor", counts_of(1, [10]), bracket_of(poor[0], poor[1], 1))
+  expect finished(pool).low <= 0.98
 }
