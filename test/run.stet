@@ -26,6 +26,7 @@ data Ignored is Json {}
 data Raw is Json { repetitions: Int }
 data Estimate { value: F64 }
 data Corrected is Json { outcomes: Map<Text, Estimate> }
+data Expectation is Json { raw: Estimate, corrected: Estimate }
 
 fn start() -> exec.Child {
   program = settings.program("PROGRAM") else panic("PROGRAM isn't set")
@@ -56,6 +57,18 @@ fn calibration(taken_at: Moment) -> Calibration {
   })
 
   Calibration { taken_at, runs }
+}
+
+// The last bit is truly 1 half of the time, and is read as 1 in 40% of the repetitions.
+fn check_last_bit(manager: web.Client) {
+  chosen = manager.get_json<Corrected>("/experiments/uniform/corrected?bits=11").outcomes
+  if chosen.size != 2 or (chosen["1"].value - 0.5).abs() > 1e-9 { panic("the last bit is wrong") }
+
+  terms = List.filled(100, "IIIIIIIIIIIZ:-1000.000000000").join(",")
+  mean = manager.get_json<Expectation>("/experiments/uniform/expectation?terms={terms}")
+  if (mean.raw.value + 20_000.0).abs() > 1e-6 or mean.corrected.value.abs() > 1e-6 {
+    panic("the expectation value is wrong")
+  }
 }
 
 fn main() {
@@ -103,5 +116,6 @@ fn main() {
   corrected = manager.get_json<Corrected>("/experiments/uniform/corrected").outcomes
   is_uniform = corrected.all((_, found) => (found.value * F64(outcomes) - 1.0).abs() < 1e-9)
   if corrected.size != outcomes or not is_uniform { panic("the correction is wrong") }
+  check_last_bit(manager)
   if exec.stop(server, :term, 10s) is not :exited(0) { panic("the server didn't stop cleanly") }
 }
