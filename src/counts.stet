@@ -140,19 +140,30 @@ pub fn Totals.narrowed(self, chosen: Selection) -> Totals {
   require chosen.full_width == @bits
 
   claim result.bits == chosen.bits.size and result.repetitions == @repetitions
-  claim every narrow, count in result.counts {
-    count == matching(chosen, narrow, @counts.size).sum(outcome => @counts.get(outcome) else 0)
-  }
+  claim every narrow, count in result.counts { count == sum_matching(@counts, chosen, narrow) }
+  claim if chosen.is_whole() { result.counts == @counts }
 
   var sums = List.filled(outcome_count(chosen.width()), 0)
-  for outcome, count in @counts { sums[chosen.narrow(outcome)] += count }
+  for outcome, count in @counts {
+    invariant every narrow, sum in sums { sum == sum_matching(@counts[..outcome], chosen, narrow) }
+    invariant if chosen.is_whole() {
+      every narrow, sum in sums {
+        sum == if narrow < outcome { @counts[narrow] } else { 0 }
+      }
+    }
+
+    sums[chosen.narrow(outcome)] += count
+  }
+
   Totals { bits: chosen.width(), repetitions: @repetitions, counts: sums }
 }
 
-// The outcomes below `end` that are `narrow` on the chosen bits.
-pub spec fn matching(chosen: Selection, narrow: Int, end: Int) -> [Int] {
-  range_list(0, end)
-    .filter(outcome => spelled_by(chosen.bits, outcome, chosen.full_width) == narrow)
+// The sum over the outcomes that are `narrow` on the chosen bits.
+pub spec fn sum_matching(by_outcome: [Int], chosen: Selection, narrow: Int) -> Int {
+  count = by_outcome.last() else return 0
+  last = by_outcome.size - 1
+  matches = spelled_by(chosen.bits, last, chosen.full_width) == narrow
+  sum_matching(by_outcome[..last], chosen, narrow) + if matches { count } else { 0 }
 }
 
 pub spec fn count_of(tallies: [Tally], outcome: Int) -> Int {

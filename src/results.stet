@@ -58,11 +58,12 @@ fn show_raw(_: Reader, request: Request, experiment: Str, query: BitsQuery) -> R
 
 fn raw_results(state: State, experiment: Str, chosen: Selection) -> RawResults {
   spec own = state.batches_of(experiment)
+  spec full_counts =
+    range_list(0, 1 << chosen.full_width).map(outcome => count_in(state, own, outcome))
   claim result.batches == own.size and result.repetitions == repetitions_in(state, own)
   claim if result.repetitions > 0 { lists_every_outcome(result.outcomes, chosen.width()) }
   claim every text, shown in result.outcomes {
-    shown.count == counts.matching(chosen, number_of(text), 1 << chosen.full_width)
-        .sum(outcome => count_in(state, own, outcome))
+    shown.count == counts.sum_matching(full_counts, chosen, number_of(text))
       and shown.frequency.value == F64(shown.count) / F64(result.repetitions)
   }
 
@@ -73,7 +74,10 @@ fn raw_results(state: State, experiment: Str, chosen: Selection) -> RawResults {
   claim result.outcomes.entry_list().sum(entry => entry.value.count) == result.repetitions
 
   keys = state.batch_keys(experiment)
-  totals = totals_of(state, keys, chosen.full_width).narrowed(chosen)
+  full = totals_of(state, keys, chosen.full_width)
+  prove full.counts == full_counts
+
+  totals = full.narrowed(chosen)
   outcomes = if totals.repetitions == 0 {
     Map<Text, RawOutcome>()
   } else {
@@ -281,6 +285,7 @@ fn expectation_results(state: State, experiment: Str, scores: Scores) -> Expecta
     and result.included.is_of(state, with_reason(state, own, none))
     and has_left_out(result.left_out, state, own)
 
+  claim any Pool<ScoreSums>.finish(_) returned mean { identical(result.corrected, mean) }
   claim (result.corrected is none) == (result.included.repetitions == 0)
   claim if result.corrected is some(mean) { is_in_range(mean, scores) }
 
