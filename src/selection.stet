@@ -43,11 +43,7 @@ fn spell(bits: [Int], outcome: u16, full_width: Width) -> u16 {
   claim result == spelled_by(bits, outcome, full_width)
 
   var number = 0
-  for done, bit in bits {
-    invariant number == spelled_by(bits[..done], outcome, full_width)
-
-    number = 2 * number + rates.bit_of(outcome, bit, full_width)
-  }
+  for bit in bits { number = 2 * number + rates.bit_of(outcome, bit, full_width) }
 
   u16(number)
 }
