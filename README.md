@@ -40,6 +40,38 @@ call $ANN /experiments/rabi/corrected  # and the probability 0.500, from 0.484 t
 call $MANAGER /drift                   # the detector is "steady"
 ```
 
+### Chosen bits and expectation values
+
+```sh
+call $MANAGER /detectors '{"name": "pair", "bits": 2}'
+PAIR=$(key '{"label": "rack 4", "role": "instrument", "detector": "pair"}')
+call $ANN /experiments '{"name": "bell", "bits": 2}'
+for hours in 3 1; do
+  call $PAIR /detectors/pair/calibrations '{"taken_at": "'$(hours_ago $hours)'", "runs": [
+    {"prepared": "00", "repetitions": 10000, "counts": {"00": 9310, "01": 490, "10": 190, "11": 10}},
+    {"prepared": "11", "repetitions": 10000, "counts": {"00": 150, "01": 850, "10": 1350, "11": 7650}}]}'
+done
+call $PAIR /detectors/pair/batches '{"id": "run-1", "experiment": "bell", "taken_at": "'$(hours_ago 2)'",
+  "repetitions": 10000, "counts": {"00": 4106, "01": 1294, "10": 2194, "11": 2406}}'
+
+call $ANN '/experiments/bell/raw?bits=1'          # "1" has the count 3,700
+call $ANN '/experiments/bell/corrected?bits=1,0'  # "01", where bit 1 is 0 and bit 0 is 1, has 0.2
+call $ANN '/experiments/bell/expectation?terms=ZZ'               # raw 0.3024, and corrected 0.4
+call $ANN '/experiments/bell/expectation?terms=ZZ:2,IZ:-0.5,II'  # raw 1.4748, and corrected 1.7
+```
+
+`bits` lists one or more different bits of the experiment. Each outcome then has only those, in the
+order asked, and the results are those that detectors of just those bits would give.
+
+`terms` lists 1 to 100 terms. Each has an `I` or a `Z` for every bit from bit 0, and may have a colon and
+a weight. That's from -1000 to 1000, with up to nine places, and is 1 if it's not given. A term gives an
+outcome its weight if there's an even number of 1s under its `Z`s, and otherwise minus its weight. An
+outcome's score is the sum over the terms. `raw` is the mean score of all the repetitions, and
+`corrected` is the mean score by the included batches' corrected totals.
+
+A batch is judged on all its bits, whichever are asked about, so `included` and `left_out` are always
+those of plain `/corrected`.
+
 ## Routes
 
 | Who | Route | What it does |
@@ -53,8 +85,9 @@ call $MANAGER /drift                   # the detector is "steady"
 | | `POST /detectors/:detector/calibrations` | Records a calibration, whose runs prepare each bit as both 0 and 1 |
 | Researcher or manager | `POST /experiments` | Registers an experiment, which pools batches from any detectors of its width |
 | | `GET /detectors`, `GET /limit`, `GET /max-age`, `GET /experiments`* | Shows those |
-| | `GET /experiments/:experiment/raw` | Gives each outcome's count and frequency, over all the batches |
-| | `GET /experiments/:experiment/corrected` | Gives each outcome's corrected probability, and how much was left out |
+| | `GET /experiments/:experiment/raw?bits=2,0` | Gives each outcome's count and frequency, over all the batches. `bits` is optional |
+| | `GET /experiments/:experiment/corrected?bits=2,0` | Gives each outcome's corrected probability, and how much was left out. `bits` is optional |
+| | `GET /experiments/:experiment/expectation?terms=ZZI:2,IIZ` | Gives the raw and the corrected mean score, and how much was left out |
 | | `GET /experiments/:experiment/batches`* | Lists the batches, each `included` or with the reason why not |
 | | `GET /detectors/:detector/calibrations`* | Lists each bit's two error rates over time, newest first |
 | | `GET /detectors/:detector/batches/:id`, `…/calibrations/:taken_at` | Gives back the counts that were sent |
@@ -62,8 +95,9 @@ call $MANAGER /drift                   # the detector is "steady"
 
 \* These come in pages. Pass `limit`, and a reply's `next` as `cursor`.
 
-An outcome's leftmost character is bit 0. Every frequency, probability and rate has a `value`, a
-`standard_error`, and a 95% interval from `low` to `high`. An error has an `error` code and a `message`.
+An outcome's leftmost character is bit 0. Every frequency, probability, mean score and rate has a
+`value`, a `standard_error`, and a 95% interval from `low` to `high`. An error has an `error` code and a
+`message`.
 
 A new batch or calibration from before 2010 gets 400 `too_early`. A detector's status is `drifting`,
 `unreadable`, `too_few_calibrations`, `overdue` or `steady`. An `overdue` one hasn't been calibrated
@@ -91,8 +125,20 @@ Step 4 can lower a rare outcome's `value` by far more than its noise, even to 0.
 built around the total from step 3, and then stretched to hold the value. A `standard_error` is never
 less than the noise, and is raised until 1.96 of them reach from the value to both ends of the interval.
 
+Chosen bits and expectation values both start from the totals of step 3. Chosen bits are summed, and
+only then lowered. An expectation value is never lowered, but it's kept in the range from the lowest
+score of any possible outcome to the highest, and its interval is built around it. That covers the same
+noise, and allows for terms that rise and fall together, and for scores that happened not to be seen.
+
 ## What to watch for
 
+- **Don't sum the full results by hand.** Noise leaves some outcomes' totals below 0, and step 4 raises
+  them at the others' expense. A sum of the full results keeps that shift, which is large when there are
+  many bits and few repetitions. With `bits` or `terms`, the noise cancels first, so they can differ from
+  such a sum. At 12 bits and 4,000 repetitions, a parity of 0.80 came out as 0.57 by hand.
+- **Keeping a value in range biases one that's near an end.** Noise can carry it away from that end, but
+  not past it, so a true parity of 1 comes out below 1 on average. The same goes for a probability near 0
+  or 1. Report the interval, and pool batches in one experiment instead of averaging such values.
 - **Nothing warns of crosstalk.** Bits are taken not to disturb each other. When one bit's error rate
   went from 2% to 6% while its neighbor was 1, an impossible outcome showed as 2.0% to 2.3%.
 - **Small calibrations disagree by chance,** and the limit makes no allowance for that. A steady 5-bit
@@ -114,8 +160,8 @@ Proved:
   reading an upload back.
 - **Nothing new is from before 2010.** No route stores a batch or a calibration with an earlier time.
 - **Raw totals add up.** Each outcome's count is the sum over the experiment's batches, each once and
-  no others. The counts add up to those batches' repetitions, and a frequency is its count divided by
-  that total.
+  no others. On chosen bits, it's the sum of those over the outcomes that match. Either way, the counts
+  add up to those batches' repetitions, and a frequency is its count divided by that total.
 - **Error rates are the calibration's own.** Each stored rate is the share of the repetitions that
   prepared a bit one way in which it was read the other way.
 - **The right batches are corrected.** Each of the experiment's batches is pooled once if its own
@@ -124,8 +170,12 @@ Proved:
   counted under the first reason that's true of them, and `included` and `left_out` together come to
   the raw totals. Working out the product for the cutoff of 0.001 is only tested, and so is the
   arithmetic that's then done on the pooled batches.
-- **No probability is negative,** and every interval lies within 0 and 1 and holds its value. That a
+- **No choice of bits or terms changes which batches are corrected,** or `included` and `left_out`.
+- **No probability is negative,** and its interval lies within 0 and 1 and holds its value. That a
   value is at most 1 is checked on every call.
+- **An expectation value stays in range.** Its interval holds it, and lies between the lowest and the
+  highest score of any outcome. Working out each outcome's score from the terms is only tested, and so
+  is the mean.
 - **Error bars cover the interval.** A value, give or take 1.96 standard errors, covers its whole
   interval. That the interval is wide enough is only tested.
 - **Who may write.** Every route that records counts refuses anyone but that detector's instrument.
@@ -150,10 +200,14 @@ Only tested:
   million good ones within 0.005 of the truth.
 - Corrected probabilities add up to 1. They, their errors and their intervals match a slow model
   (src/model.tests) at 1 to 5 bits, and at 6 to 12 bits when up to three of them make mistakes.
-- On drawn uploads of 1 to 4 bits, the server's raw and corrected results, error rates, batch statuses
-  and view of drift match that model, and so do the results' and the rates' intervals.
+  So do corrected expectation values, for drawn terms on the bits that make mistakes.
+- On drawn uploads of 1 to 4 bits, the server's raw and corrected results, on all the bits and on chosen
+  ones, its expectation values, error rates, batch statuses and view of drift match that model, and so do
+  their intervals.
+- Reading `bits` and `terms`, and that an expectation value's error is 0 only if all outcomes score the same.
 - In simulated labs of 1, 2, 3, 5 and 12 bits, 95% intervals hold the truth about 95% of the time or more.
+  That's tried for each outcome, for the parity of all the bits, and for the sum of each bit's `Z`.
 - Who may read what, and that only the manager can tell that a key was issued.
 
 All data is held in memory. The largest experiment that's allowed, 50,000 batches that each have all
-4,096 outcomes of 12 bits, took 1.4 GB, and 11 s to correct.
+4,096 outcomes of 12 bits, took 1.4 GB, and 11 s to correct. An expectation value of 100 terms took 15 s.
