@@ -1,7 +1,11 @@
 # Notes
 
 ## Open questions about the spec
-None.
+- Should a corrected probability allow for outcomes that its poorest detector didn't see? It allows for
+  the average detector, which takes all batches to have the same true chances. Pool 990 perfect readings
+  of 0 with ten 0s from a detector that misses nine in ten 1s, and "1" has a `high` of 0.004. Yet if those
+  ten were all truly 1, for a truth of 0.01, they'd read that way a third of the time. `/expectation` goes
+  by the poorest, and gives 0.038. Doing so in `/corrected` would widen today's replies.
 
 ## Rules that must always hold
 1. Counts that were accepted are never changed or lost.
