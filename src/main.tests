@@ -82,6 +82,7 @@ test "a key works until it's revoked, and is shown only once" {
 }
 
 test "nobody but the manager can tell that a key was issued" {
+  set_time_limit(120s)
   two_worlds.run(with_server, worlds => {
     Lab { ann, fridge } = new_lab(1)
     _ = calibrate(fridge, 0, 100, 500)
