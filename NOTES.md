@@ -1,11 +1,10 @@
 # Notes
 
 ## Open questions about the spec
-- Should a corrected probability allow for outcomes that its poorest detector didn't see? It allows for
-  the average detector, which takes all batches to have the same true chances. Pool 990 perfect readings
-  of 0 with ten 0s from a detector that misses nine in ten 1s, and "1" has a `high` of 0.004. Yet if those
-  ten were all truly 1, for a truth of 0.01, they'd read that way a third of the time. `/expectation` goes
-  by the poorest, and gives 0.038. Doing so in `/corrected` would widen today's replies.
+- Should a `drift_limit` above the lab's limit let more batches in? The ticket allows 0 to 1, and says that
+  batches are judged by it. But SPEC.md and rule 3 keep a batch beyond the lab's limit out of corrected
+  totals, and the ticket doesn't lift that, or have such a case. So the lab's limit is applied instead, and
+  trying a looser one still takes the manager. A yes would change that sentence of SPEC.md, and rule 3.
 
 ## Rules that must always hold
 1. Counts that were accepted are never changed or lost.
@@ -13,13 +12,17 @@
    sent twice counts once. Raw totals count every accepted batch, and `included` and `left_out` together
    come to them.
 3. No batch is in corrected totals unless the calibrations before and after it are both within the
-   maximum age of it, are readable, and agree within the lab's limit.
+   maximum age of it, are readable, and agree within the lab's limit, and within the read's
+   `drift_limit` if it has one.
 4. Corrected probabilities, on all the bits or on chosen ones, are never negative, and they add up to 1.
 5. A result never looks more certain than its batches and calibrations allow.
 6. Only a detector's own instrument can post its counts, and only the manager can change the limit
    or the maximum age.
 7. An expectation value and its interval never leave the range of possible scores.
 8. No choice of bits or terms changes which batches are corrected.
+9. A read with `drift_limit` changes no later reply, for anyone.
+10. With the same `drift_limit`, `/corrected`, `/expectation` and `/batches` agree on which batches are
+    included, and rule 2 still holds.
 
 ## Other rules
 - The lab shares its data: every researcher can read every experiment and calibration.
@@ -62,6 +65,9 @@
   `/expectation`. An unknown experiment gets 404, whatever its `bits` or `terms`.
 - A bit number has no sign or leading zero, so `bits=01` gets 400. A weight has no exponent, and a tenth
   place gets 400 even if it's 0.
+- A `drift_limit` that's empty, malformed, out of range or given twice gets 400 `bad_request`, naming the
+  field, after an unknown experiment's 404 and a bad `bits` or `terms`. A seventh place gets 400 even if
+  it's 0. As in a weight, `.5` and `1.` are allowed. Routes that don't take it ignore it.
 - Names and batch ids are 1 to 64 letters, digits, `-`, `_` or `.`, don't begin with `.`, and are
   case-sensitive. Detectors and experiments can't be changed or removed.
 - A batch or a run has up to 1,000,000,000 repetitions, a calibration up to 4,096 runs, and an upload
