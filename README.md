@@ -139,6 +139,10 @@ noise, and allows for terms that rise and fall together, and for scores that hap
 - **Keeping a value in range biases one that's near an end.** Noise can carry it away from that end, but
   not past it, so a true parity of 1 comes out below 1 on average. The same goes for a probability near 0
   or 1. Report the interval, and pool batches in one experiment instead of averaging such values.
+- **An experiment's batches are taken to have the same true chances.** So `/corrected` allows for outcomes
+  that weren't seen by the average detector. `/expectation` goes by the poorest, and can be wider when one
+  detector is much poorer than the rest. Pool 990 perfect readings of 0 with ten 0s from a detector that
+  misses nine in ten 1s, and the chance of a 1 has a `high` of 0.004 in the first, and 0.038 in the second.
 - **Nothing warns of crosstalk.** Bits are taken not to disturb each other. When one bit's error rate
   went from 2% to 6% while its neighbor was 1, an impossible outcome showed as 2.0% to 2.3%.
 - **Small calibrations disagree by chance,** and the limit makes no allowance for that. A steady 5-bit
