@@ -114,7 +114,7 @@ fn list(_: Reader, request: Request, experiment: Str, paging: Paging) -> BatchPa
     _ = state.experiment(experiment)
     rows = state.batches.all_by(it => it.in_order).under(experiment)
     page = rows.page(paging.cursor, paging.limit, ((detector, id), batch) => {
-      status = match timeline.verdict_at(state, detector, batch.taken_at) {
+      status = match timeline.verdict_at(state, detector, batch.taken_at, state.drift_limit) {
         :included(_) => "included"
         :left_out(reason) => reason.name
       }

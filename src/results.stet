@@ -168,14 +168,21 @@ fn show_corrected(
   query: BitsQuery,
 ) -> CorrectedResults {
   database.read(request, state => {
-    corrected_results(state, experiment, chosen_bits(state, experiment, query))
+    corrected_results(state, experiment, chosen_bits(state, experiment, query), state.drift_limit)
   })
 }
 
-fn corrected_results(state: State, experiment: Str, chosen: Selection) -> CorrectedResults {
+fn corrected_results(
+  state: State,
+  experiment: Str,
+  chosen: Selection,
+  limit: Limit,
+) -> CorrectedResults {
+  proved require limit <= state.drift_limit
+
   // Whatever is pooled is a stored batch, with the calibrations that really were around it.
   claim before Pool.add(_, detector, added, around) {
-    is_stored_with(state, detector, added, around)
+    is_stored_with(state, limit, detector, added, around)
   }
 
   // No batch is corrected with rates that were measured too long before or after it.
@@ -187,7 +194,7 @@ fn corrected_results(state: State, experiment: Str, chosen: Selection) -> Correc
   // The batches that have no reason to be left out are each pooled once, and no others are.
   spec own = state.batches_of(experiment)
   claim before Pool<OutcomeSums>.finish(pooled) {
-    has_pooled(pooled, state, own) and pooled.chosen == chosen
+    has_pooled(pooled, state, limit, own) and pooled.chosen == chosen
   }
 
   claim any Pool<OutcomeSums>.finish(_) returned estimates {
@@ -197,10 +204,10 @@ fn corrected_results(state: State, experiment: Str, chosen: Selection) -> Correc
   claim if result.included.repetitions > 0 { lists_every_outcome(result.outcomes, chosen.width()) }
 
   // None of this depends on which bits were chosen.
-  claim result.limit == state.drift_limit
+  claim result.limit == limit
     and result.max_age_hours == state.max_age_hours
-    and result.included.is_of(state, with_reason(state, own, none))
-    and has_left_out(result.left_out, state, own)
+    and result.included.is_of(state, with_reason(state, limit, own, none))
+    and has_left_out(result.left_out, state, limit, own)
 
   // Together, what's included and what's left out come to the totals that `raw_results` gives.
   claim result.included.batches + batches_left_out(result.left_out) == own.size
@@ -209,19 +216,13 @@ fn corrected_results(state: State, experiment: Str, chosen: Selection) -> Correc
 
   bits = chosen.width()
   keys = in_pooling_order(state, state.batch_keys(experiment))
-  (pooled, left_out) = pool_batches(state, keys, chosen, OutcomeSums.new(bits))
-  proof order_is_ignored(state, keys, own, pooled, left_out)
+  (pooled, left_out) = pool_batches(state, limit, keys, chosen, OutcomeSums.new(bits))
+  proof order_is_ignored(state, limit, keys, own, pooled, left_out)
 
   included = Amount { batches: pooled.batches, repetitions: pooled.repetitions }
   outcomes =
     pooled.finish().map(estimates => by_outcome(bits, estimates)) else Map<Text, Estimate>()
-  CorrectedResults {
-    limit: state.drift_limit,
-    max_age_hours: state.max_age_hours,
-    included,
-    left_out,
-    outcomes,
-  }
+  CorrectedResults { limit, max_age_hours: state.max_age_hours, included, left_out, outcomes }
 }
 
 // `bits` is only read so that it can be refused.
@@ -261,11 +262,23 @@ fn show_expectation(
   query: TermsQuery,
 ) -> ExpectationResults {
   database.read(request, state => {
-    expectation_results(state, experiment, chosen_scores(state, experiment, query))
+    expectation_results(
+      state,
+      experiment,
+      chosen_scores(state, experiment, query),
+      state.drift_limit,
+    )
   })
 }
 
-fn expectation_results(state: State, experiment: Str, scores: Scores) -> ExpectationResults {
+fn expectation_results(
+  state: State,
+  experiment: Str,
+  scores: Scores,
+  limit: Limit,
+) -> ExpectationResults {
+  proved require limit <= state.drift_limit
+
   spec own = state.batches_of(experiment)
   claim before expectation.raw_mean(_, totals) {
     every outcome, count in totals.counts { count == count_in(state, own, outcome) }
@@ -276,14 +289,14 @@ fn expectation_results(state: State, experiment: Str, scores: Scores) -> Expecta
 
   // Whatever the terms are, the batches and their calibrations are those of `corrected_results`.
   claim before Pool.add(_, detector, added, around) {
-    is_stored_with(state, detector, added, around)
+    is_stored_with(state, limit, detector, added, around)
   }
 
-  claim before Pool<ScoreSums>.finish(pooled) { has_pooled(pooled, state, own) }
-  claim result.limit == state.drift_limit
+  claim before Pool<ScoreSums>.finish(pooled) { has_pooled(pooled, state, limit, own) }
+  claim result.limit == limit
     and result.max_age_hours == state.max_age_hours
-    and result.included.is_of(state, with_reason(state, own, none))
-    and has_left_out(result.left_out, state, own)
+    and result.included.is_of(state, with_reason(state, limit, own, none))
+    and has_left_out(result.left_out, state, limit, own)
 
   claim any Pool<ScoreSums>.finish(_) returned mean { identical(result.corrected, mean) }
   claim (result.corrected is none) == (result.included.repetitions == 0)
@@ -291,11 +304,11 @@ fn expectation_results(state: State, experiment: Str, scores: Scores) -> Expecta
 
   keys = in_pooling_order(state, state.batch_keys(experiment))
   (pooled, left_out) =
-    pool_batches(state, keys, Selection.whole(scores.bits), ScoreSums.new(scores))
-  proof order_is_ignored(state, keys, own, pooled, left_out)
+    pool_batches(state, limit, keys, Selection.whole(scores.bits), ScoreSums.new(scores))
+  proof order_is_ignored(state, limit, keys, own, pooled, left_out)
 
   ExpectationResults {
-    limit: state.drift_limit,
+    limit,
     max_age_hours: state.max_age_hours,
     included: Amount { batches: pooled.batches, repetitions: pooled.repetitions },
     left_out,
@@ -317,33 +330,36 @@ fn in_pooling_order(state: State, keys: [BatchKey]) -> List<BatchKey> {
 
 fn pool_batches<T: Sums>(
   state: State,
+  limit: Limit,
   keys: [BatchKey],
   chosen: Selection,
   take sums: T,
 ) -> (Pool<T>, Map<Text, Amount>) {
+  proved require limit <= state.drift_limit
+
   claim result.0.chosen == chosen
-  claim has_pooled(result.0, state, keys) and has_left_out(result.1, state, keys)
+  claim has_pooled(result.0, state, limit, keys) and has_left_out(result.1, state, limit, keys)
   claim result.0.batches + batches_left_out(result.1) == keys.size
   claim result.0.repetitions + repetitions_left_out(result.1) == repetitions_in(state, keys)
 
   var pooled = Pool.new(chosen, sums)
   var left_out = Map.of(Exclusion.all, reason => (Text(reason.name), Amount {}))
   for done, key in keys {
-    spec good = with_reason(state, keys[..done], none)
+    spec good = with_reason(state, limit, keys[..done], none)
 
     invariant identical(
       pooled.sources.map(source => some(source)),
       good.map(each => source_of(state, each)),
     )
     invariant pooled.batches == good.size and pooled.repetitions == repetitions_in(state, good)
-    invariant has_left_out(left_out, state, keys[..done])
+    invariant has_left_out(left_out, state, limit, keys[..done])
     invariant pooled.batches + batches_left_out(left_out) == done
     invariant pooled.repetitions + repetitions_left_out(left_out)
       == repetitions_in(state, keys[..done])
 
     (detector, _) = key
     batch = state.batches.get(key) else panic("the key is from the index")
-    match timeline.verdict_at(state, detector, batch.taken_at) {
+    match timeline.verdict_at(state, detector, batch.taken_at, limit) {
       :included(around) => pooled.add(detector, batch.counts, around)
       :left_out(reason) => {
         edit amount = left_out[reason.name]
@@ -356,21 +372,32 @@ fn pool_batches<T: Sums>(
   (pooled, left_out)
 }
 
-spec fn is_stored_with(state: State, detector: Str, batch: Counts, around: Bracket) -> Bool {
+spec fn is_stored_with(
+  state: State,
+  limit: Limit,
+  detector: Str,
+  batch: Counts,
+  around: Bracket,
+) -> Bool {
   any id: Text {
     state.batches.row((detector, id)) is some(stored)
       and stored.counts == batch
-      and timeline.is_bracket_of(state, detector, stored.taken_at, around)
+      and timeline.is_bracket_of(state, detector, stored.taken_at, limit, around)
   }
 }
 
 // The batches that are left out for this reason. With none, it's those that are included.
-spec fn with_reason(state: State, keys: [BatchKey], reason: Exclusion?) -> [BatchKey] {
-  keys.filter(key => reason_for(state, key) == reason)
+spec fn with_reason(
+  state: State,
+  limit: Limit,
+  keys: [BatchKey],
+  reason: Exclusion?,
+) -> [BatchKey] {
+  keys.filter(key => reason_for(state, limit, key) == reason)
 }
 
-spec fn reason_for(state: State, key: BatchKey) -> Exclusion? {
-  timeline.reason_at(state, key.0, (try state.batches.row(key)).taken_at)
+spec fn reason_for(state: State, limit: Limit, key: BatchKey) -> Exclusion? {
+  timeline.reason_at(state, key.0, (try state.batches.row(key)).taken_at, limit)
 }
 
 spec fn source_of(state: State, key: BatchKey) -> Source? {
@@ -382,17 +409,22 @@ spec fn Amount.is_of(self, state: State, keys: [BatchKey]) -> Bool {
   @batches == keys.size and @repetitions == repetitions_in(state, keys)
 }
 
-spec fn has_pooled<T: Sums>(pooled: Pool<T>, state: State, keys: [BatchKey]) -> Bool {
-  good = with_reason(state, keys, none)
+spec fn has_pooled<T: Sums>(pooled: Pool<T>, state: State, limit: Limit, keys: [BatchKey]) -> Bool {
+  good = with_reason(state, limit, keys, none)
   is_permutation(pooled.sources.map(source => some(source)), good.map(key => source_of(state, key)))
     and pooled.batches == good.size
     and pooled.repetitions == repetitions_in(state, good)
 }
 
-spec fn has_left_out(left_out: Map<Text, Amount>, state: State, keys: [BatchKey]) -> Bool {
+spec fn has_left_out(
+  left_out: Map<Text, Amount>,
+  state: State,
+  limit: Limit,
+  keys: [BatchKey],
+) -> Bool {
   every reason: Exclusion {
     left_out.get(reason.name) is some(amount)
-      and amount.is_of(state, with_reason(state, keys, reason))
+      and amount.is_of(state, with_reason(state, limit, keys, reason))
   }
 }
 

@@ -1,19 +1,21 @@
 // Finding a detector's calibrations by time.
-import ./bracket { Bracket, Exclusion, Snapshot, Verdict }
+import ./bracket { Bracket, Exclusion, Limit, Snapshot, Verdict }
 import ./rates { BitErrors }
 import ./state { State }
 
 // A calibration that was taken at the batch's own moment counts as before it.
-pub fn verdict_at(state: State, detector: Str, batch_time: Moment) -> Verdict {
-  claim if result is :included(around) { is_bracket_of(state, detector, batch_time, around) }
+pub fn verdict_at(state: State, detector: Str, batch_time: Moment, limit: Limit) -> Verdict {
+  proved require limit <= state.drift_limit
+
+  claim if result is :included(around) { is_bracket_of(state, detector, batch_time, limit, around) }
   claim match result {
-    :included(_) => reason_at(state, detector, batch_time) is none
-    :left_out(reason) => reason_at(state, detector, batch_time) == reason
+    :included(_) => reason_at(state, detector, batch_time, limit) is none
+    :left_out(reason) => reason_at(state, detector, batch_time, limit) == reason
   }
 
   // No good batch is left out.
   claim every around: Bracket {
-    if is_bracket_of(state, detector, batch_time, around) { result is :included(_) }
+    if is_bracket_of(state, detector, batch_time, limit, around) { result is :included(_) }
   }
 
   before = last_through(state, detector, batch_time)
@@ -22,7 +24,7 @@ pub fn verdict_at(state: State, detector: Str, batch_time: Moment) -> Verdict {
     are_nearest(state, detector, batch_time, earlier, later)
   }
 
-  bracket.judge(before, after, batch_time, state.drift_limit, state.max_age())
+  bracket.judge(before, after, batch_time, limit, state.max_age())
 }
 
 fn last_through(state: State, detector: Str, end: Moment) -> Snapshot? {
@@ -64,14 +66,15 @@ spec fn is_recorded(state: State, detector: Str, calibration: Snapshot) -> Bool 
   state.error_rates.row((detector, calibration.taken_at)) == calibration.bits
 }
 
-// The bracket has the lab's limit and maximum age, and this detector's nearest calibrations.
+// The bracket has this limit, the lab's maximum age, and this detector's nearest calibrations.
 pub spec fn is_bracket_of(
   state: State,
   detector: Str,
   batch_time: Moment,
+  limit: Limit,
   around: Bracket,
 ) -> Bool {
-  around.limit == state.drift_limit
+  around.limit == limit
     and around.max_age == state.max_age()
     and around.batch_time == batch_time
     and are_nearest(state, detector, batch_time, around.before, around.after)
@@ -94,23 +97,29 @@ spec fn are_nearest(
 }
 
 // The first reason for leaving a batch out that's true, if any is.
-pub spec fn reason_at(state: State, detector: Str, batch_time: Moment) -> Exclusion? {
+pub spec fn reason_at(state: State, detector: Str, batch_time: Moment, limit: Limit) -> Exclusion? {
   opaque
-  if is_true_reason(state, detector, batch_time, :no_earlier_calibration) {
+  if is_true_reason(state, detector, batch_time, limit, :no_earlier_calibration) {
     return :no_earlier_calibration
   }
 
-  if is_true_reason(state, detector, batch_time, :awaiting_calibration) {
+  if is_true_reason(state, detector, batch_time, limit, :awaiting_calibration) {
     return :awaiting_calibration
   }
 
-  if is_true_reason(state, detector, batch_time, :drifted) { return :drifted }
-  if is_true_reason(state, detector, batch_time, :unreadable) { return :unreadable }
-  if is_true_reason(state, detector, batch_time, :stale) { return :stale }
+  if is_true_reason(state, detector, batch_time, limit, :drifted) { return :drifted }
+  if is_true_reason(state, detector, batch_time, limit, :unreadable) { return :unreadable }
+  if is_true_reason(state, detector, batch_time, limit, :stale) { return :stale }
   none
 }
 
-spec fn is_true_reason(state: State, detector: Str, batch_time: Moment, reason: Exclusion) -> Bool {
+spec fn is_true_reason(
+  state: State,
+  detector: Str,
+  batch_time: Moment,
+  limit: Limit,
+  reason: Exclusion,
+) -> Bool {
   match reason {
     :no_earlier_calibration => every time: Moment {
       if time <= batch_time { state.error_rates.row((detector, time)) is none }
@@ -121,7 +130,7 @@ spec fn is_true_reason(state: State, detector: Str, batch_time: Moment, reason: 
     :drifted => any before: Snapshot {
       any after: Snapshot {
         are_nearest(state, detector, batch_time, before, after)
-          and not bracket.agree(before, after, state.drift_limit)
+          and not bracket.agree(before, after, limit)
       }
     }
     :unreadable => any before: Snapshot {

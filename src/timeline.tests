@@ -22,7 +22,7 @@ test "a batch is judged by its own detector's nearest calibrations" (
   }
 
   own = calibrated.filter(((detector, _)) => detector == place).map(((_, at)) => at)
-  verdict = verdict_at(state, place.name, time(hour))
+  verdict = verdict_at(state, place.name, time(hour), state.drift_limit)
   match (own.filter(at => at <= hour).max(), own.filter(at => at > hour).min()) {
     (none, _) => expect verdict is :left_out(:no_earlier_calibration)
     (_, none) => expect verdict is :left_out(:awaiting_calibration)

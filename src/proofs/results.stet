@@ -3,32 +3,49 @@ part of results
 
 proof fn order_is_ignored<T: Sums>(
   state: State,
+  limit: Limit,
   a: [BatchKey],
   b: [BatchKey],
   pooled: Pool<T>,
   left_out: Map<Text, Amount>,
 ) {
-  require is_permutation(a, b), has_pooled(pooled, state, a), has_left_out(left_out, state, a)
+  require is_permutation(a, b),
+    has_pooled(pooled, state, limit, a),
+    has_left_out(left_out, state, limit, a)
 
-  claim has_pooled(pooled, state, b) and has_left_out(left_out, state, b)
+  claim has_pooled(pooled, state, limit, b) and has_left_out(left_out, state, limit, b)
 
   prove every reason: Exclusion {
-    are_same_batches(state, with_reason(state, a, reason), with_reason(state, b, reason))
+    are_same_batches(
+      state,
+      with_reason(state, limit, a, reason),
+      with_reason(state, limit, b, reason),
+    )
   } by {
-    same_with_reason(state, a, b, reason)
+    same_with_reason(state, limit, a, b, reason)
   }
 
   permutation_map(
-    with_reason(state, a, none),
-    with_reason(state, b, none),
+    with_reason(state, limit, a, none),
+    with_reason(state, limit, b, none),
     key => source_of(state, key),
   )
 }
 
-proof fn same_with_reason(state: State, a: [BatchKey], b: [BatchKey], reason: Exclusion?) {
+proof fn same_with_reason(
+  state: State,
+  limit: Limit,
+  a: [BatchKey],
+  b: [BatchKey],
+  reason: Exclusion?,
+) {
   require is_permutation(a, b)
 
-  claim are_same_batches(state, with_reason(state, a, reason), with_reason(state, b, reason))
+  claim are_same_batches(
+    state,
+    with_reason(state, limit, a, reason),
+    with_reason(state, limit, b, reason),
+  )
 }
 
 spec fn are_same_batches(state: State, a: [BatchKey], b: [BatchKey]) -> Bool {
