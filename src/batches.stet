@@ -1,11 +1,12 @@
 // The routes that record batches of outcome counts, and read them back.
 import error
 import json { Json }
-import server/http { Request, Response }
+import server/http { Later, Request, Response }
 import server/verbs { Verbs }
 import ./access { Instrument, Reader }
 import ./counts { Count, is_well_formed, Repetitions }
 import ./experiments { Paging }
+import ./read_limit { LimitQuery }
 import ./state { Batch, database, earliest_time, Name, State }
 import ./timeline
 import ./uploads { Saved }
@@ -109,12 +110,19 @@ fn show(_: Reader, request: Request, detector: Str, id: Str) -> BatchView {
 data BatchSummary { detector: Text, id: Text, taken_at: Moment, repetitions: Int, status: Text }
 data BatchPage is Json { batches: List<BatchSummary>, next: Text? }
 
-fn list(_: Reader, request: Request, experiment: Str, paging: Paging) -> BatchPage {
+fn list(
+  _: Reader,
+  request: Request,
+  experiment: Str,
+  paging: Paging,
+  asked: Later<LimitQuery>,
+) -> BatchPage {
   database.read(request, state => {
     _ = state.experiment(experiment)
+    drift_limit = read_limit.applied(state.drift_limit, asked.read())
     rows = state.batches.all_by(it => it.in_order).under(experiment)
     page = rows.page(paging.cursor, paging.limit, ((detector, id), batch) => {
-      status = match timeline.verdict_at(state, detector, batch.taken_at, state.drift_limit) {
+      status = match timeline.verdict_at(state, detector, batch.taken_at, drift_limit) {
         :included(_) => "included"
         :left_out(reason) => reason.name
       }

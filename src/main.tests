@@ -413,8 +413,8 @@ test "whatever fails, an acknowledged maximum age is kept" {
   })
 }
 
-fn batch_statuses(reader: TestClient) -> List<Text> {
-  listed = reader.get("/experiments/bell/batches")
+fn batch_statuses(reader: TestClient, query: Str = "") -> List<Text> {
+  listed = reader.get("/experiments/bell/batches{query}")
   List.filled_by(listed.int_at("batches.size"), i => listed.text_at("batches.{i}.status"))
 }
 
@@ -1008,6 +1008,69 @@ test "an expectation value needs one valid list of terms and no bits, with or wi
     for query in ["", "?terms=ZZ"] {
       expect ann.get("/experiments/other/expectation{query}").status() == 404
     }
+  })
+}
+
+// Another limit on one read.
+
+// The calibrations around batches a, b, c and d differ by 0, 0.01, 0.02 and 0.03. In the first
+// three, the true chances of a 1 are 0.5, 0.6 and 0.7.
+fn creeping_lab() -> Lab {
+  lab = new_lab(1)
+  for step, misread in [200, 200, 300, 500, 800] {
+    _ = calibrate(lab.fridge, 4 * step, misread, 1_000)
+  }
+
+  for step, (id, ones) in [("a", 4_600), ("b", 5_500), ("c", 6_420), ("d", 7_000)] {
+    _ = post_batch(lab.fridge, id, 4 * step + 2, 10_000, "\{\"0\":{10_000 - ones},\"1\":{ones}}")
+  }
+
+  lab
+}
+
+test "each page of batches goes by its own request's limit" {
+  with_server(() => {
+    ann = creeping_lab().ann
+    query = "?drift_limit=0.01&limit=2"
+    expect batch_statuses(ann, query) == ["included", "included"]
+    cursor = ann.get("/experiments/bell/batches{query}").text_at("next")
+    expect batch_statuses(ann, "{query}&cursor={cursor}") == ["drifted", "drifted"]
+    expect batch_statuses(ann, "?limit=2&cursor={cursor}") == ["included", "drifted"]
+  })
+}
+
+test "a looser limit lets in no batch that's beyond the lab's" {
+  with_server(() => {
+    ann = creeping_lab().ann
+    for reader in [ann, manager()] {
+      for limit in ["0.020001", "0.03", "1"] {
+        expect batch_statuses(reader, "?drift_limit={limit}")
+          == ["included", "included", "included", "drifted"]
+      }
+    }
+
+    _ = manager().put("/limit", `{"limit":0.05}`)
+    expect batch_statuses(ann, "?drift_limit=0.03")[3] == "included"
+    expect batch_statuses(ann, "?drift_limit=0.029999")[3] == "drifted"
+  })
+}
+
+test "a bad drift_limit is refused, after an instrument and an unknown experiment" {
+  route = "batches?"
+  with_server(() => {
+    Lab { ann, fridge } = creeping_lab()
+    _ = ann.post("/experiments", `{"name":"empty","bits":1}`)
+    for rest in [
+      "", "=", "=x", "=NaN", "=-0.01", "=%2B0.01", "=1e-2", "=0.0100000", "=1.5", "=%FF",
+      "=0.01&drift_limit=0.01", "=&drift_limit=0.01",
+    ] {
+      query = "{route}drift_limit{rest}"
+      expect_bad_field(ann.get("/experiments/bell/{query}"), "drift_limit")
+      expect_bad_field(ann.get("/experiments/empty/{query}"), "drift_limit")
+      expect ann.get("/experiments/other/{query}").status() == 404
+    }
+
+    expect fridge.get("/experiments/bell/{route}drift_limit=0.01").status() == 403
   })
 }
 
