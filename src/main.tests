@@ -1028,6 +1028,77 @@ fn creeping_lab() -> Lab {
   lab
 }
 
+fn corrected_within(reader: TestClient, limit: Str) -> Reply {
+  reader.get("/experiments/bell/corrected?drift_limit={limit}")
+}
+
+test "corrected results follow a read's own limit, which isn't saved" {
+  with_server(() => {
+    ann = creeping_lab().ann
+    plain = ann.get("/experiments/bell/corrected")
+    expect plain.int_at("included.batches") == 3 and plain.int_at("left_out.drifted.batches") == 1
+    expect rounded_at(plain, "outcomes.1.value") == 0.6
+    expect corrected_within(ann, "0.02").body == plain.body
+
+    stricter = corrected_within(ann, "0.01")
+    expect float_at(stricter, "limit") == 0.01 and rounded_at(stricter, "outcomes.1.value") == 0.55
+    for amount in ["included", "left_out.drifted"] {
+      expect stricter.json_at(amount) == `{"batches":2,"repetitions":20000}`
+    }
+
+    for limit in ["0.009999", "0"] {
+      reply = corrected_within(ann, limit)
+      expect reply.int_at("included.batches") == 1 and rounded_at(reply, "outcomes.1.value") == 0.5
+      expect rounded_at(reply, "outcomes.1.standard_error", 6) == 0.005822
+    }
+
+    for _ in 0..2 {
+      expect float_at(ann.get("/limit"), "limit") == 0.02
+      expect ann.get("/experiments/bell/corrected").body == plain.body
+      kill()
+      start([])
+    }
+  })
+}
+
+test "a corrected expectation value follows a read's own limit, and a raw one doesn't" {
+  with_server(() => {
+    ann = creeping_lab().ann
+    for (query, corrected) in [("", -0.2), ("&drift_limit=0.01", -0.1), ("&drift_limit=0", 0.0)] {
+      reply = expectation_of(ann, "Z{query}")
+      expect rounded_at(reply, "corrected.value") == corrected
+      expect rounded_at(reply, "raw.value") == -0.176
+    }
+  })
+}
+
+test "drift beyond a read's own limit is reported before age" {
+  with_server(() => {
+    ann = creeping_lab().ann
+    _ = manager().put("/max-age", `{"hours":1}`)
+    for (query, stale, drifted) in [("", 3, 1), ("?drift_limit=0.01", 2, 2)] {
+      reply = ann.get("/experiments/bell/corrected{query}")
+      expect reply.int_at("left_out.stale.batches") == stale
+      expect reply.int_at("left_out.drifted.batches") == drifted
+      expect reply.json_at("outcomes") == `{}`
+    }
+  })
+}
+
+test "a read's own limit applies to all of a batch's bits, whichever are chosen" {
+  with_server(() => {
+    Lab { ann, fridge } = new_lab(2)
+    calibrate_two_bits(fridge, 0)
+    post_mixed_batch(fridge, "a")
+    calibrate_two_bits(fridge, 2, zeros: `{"00":9212,"01":588,"10":188,"11":12}`)
+    allowed = corrected_within(ann, "0.01&bits=0")
+    expect ["0", "1"].map(outcome => rounded_at(allowed, "outcomes.{outcome}.value")) == [0.5, 0.5]
+
+    strict = corrected_within(ann, "0.005&bits=0")
+    expect strict.int_at("left_out.drifted.batches") == 1 and strict.json_at("outcomes") == `{}`
+  })
+}
+
 test "each page of batches goes by its own request's limit" {
   with_server(() => {
     ann = creeping_lab().ann
@@ -1046,6 +1117,10 @@ test "a looser limit lets in no batch that's beyond the lab's" {
       for limit in ["0.020001", "0.03", "1"] {
         expect batch_statuses(reader, "?drift_limit={limit}")
           == ["included", "included", "included", "drifted"]
+        for route in ["corrected?", "expectation?terms=Z&"] {
+          expect reader.get("/experiments/bell/{route}drift_limit={limit}").body
+            == reader.get("/experiments/bell/{route}").body
+        }
       }
     }
 
@@ -1056,7 +1131,7 @@ test "a looser limit lets in no batch that's beyond the lab's" {
 }
 
 test "a bad drift_limit is refused, after an instrument and an unknown experiment" {
-  route = "batches?"
+  route = each("batches?", "corrected?", "expectation?terms=Z&")
   with_server(() => {
     Lab { ann, fridge } = creeping_lab()
     _ = ann.post("/experiments", `{"name":"empty","bits":1}`)
@@ -1071,6 +1146,22 @@ test "a bad drift_limit is refused, after an instrument and an unknown experimen
     }
 
     expect fridge.get("/experiments/bell/{route}drift_limit=0.01").status() == 403
+  })
+}
+
+test "other routes ignore drift_limit" {
+  with_server(() => {
+    _ = creeping_lab()
+    for path in [
+      "/experiments/bell/raw?", "/experiments?", "/limit?", "/detectors/fridge/calibrations?",
+      "/drift?since=2027-02-28T00:00:00Z&",
+    ] {
+      plain = manager().get(path)
+      expect plain.status() == 200
+      for limit in ["x", "0"] {
+        expect manager().get("{path}drift_limit={limit}").body == plain.body
+      }
+    }
   })
 }
 

@@ -1,7 +1,7 @@
 // The routes that show an experiment's results. They're worked out from the raw counts each time.
 import error
 import json { Json }
-import server/http { Request }
+import server/http { Later, Request }
 import server/verbs { Verbs }
 import ./access { Reader }
 import ./bracket { Bracket, Exclusion, Limit }
@@ -10,6 +10,7 @@ import ./estimate { Estimate, Mean }
 import ./expectation { is_in_range, ScoreSums }
 import ./pool { Pool, Source, Sums }
 import ./probabilities { OutcomeSums }
+import ./read_limit { LimitQuery }
 import ./scores { Scores }
 import ./selection { Selection }
 import ./state { BatchKey, database, State }
@@ -166,9 +167,12 @@ fn show_corrected(
   request: Request,
   experiment: Str,
   query: BitsQuery,
+  asked: Later<LimitQuery>,
 ) -> CorrectedResults {
   database.read(request, state => {
-    corrected_results(state, experiment, chosen_bits(state, experiment, query), state.drift_limit)
+    chosen = chosen_bits(state, experiment, query)
+    limit = read_limit.applied(state.drift_limit, asked.read())
+    corrected_results(state, experiment, chosen, limit)
   })
 }
 
@@ -260,14 +264,12 @@ fn show_expectation(
   request: Request,
   experiment: Str,
   query: TermsQuery,
+  asked: Later<LimitQuery>,
 ) -> ExpectationResults {
   database.read(request, state => {
-    expectation_results(
-      state,
-      experiment,
-      chosen_scores(state, experiment, query),
-      state.drift_limit,
-    )
+    scores = chosen_scores(state, experiment, query)
+    limit = read_limit.applied(state.drift_limit, asked.read())
+    expectation_results(state, experiment, scores, limit)
   })
 }
 
