@@ -1165,6 +1165,24 @@ test "other routes ignore drift_limit" {
   })
 }
 
+test "reads with different limits at once each get their own, while the manager changes the lab's" {
+  with_server(() => {
+    ann = creeping_lab().ann
+    replies = simulate(only: [], () => tasks.map_index(4, i => match i {
+      0 => corrected_within(ann, "0")
+      1 => expectation_of(ann, "Z&drift_limit=0.015")
+      2 => ann.get("/experiments/bell/corrected")
+      else => manager().put("/limit", `{"limit":0.005}`)
+    }))
+
+    found = replies[..3].map(reply => (reply.json_at("limit"), reply.int_at("included.batches")))
+    expect found[0] == ("0.000000", 1)
+    expect found[1] == ("0.015000", 2) or found[1] == ("0.005000", 1)
+    expect found[2] == ("0.020000", 3) or found[2] == ("0.005000", 1)
+    expect float_at(ann.get("/limit"), "limit") == 0.005
+  })
+}
+
 // The lab shares all of its data, so the next two tests are about roles. They find each route by
 // themselves, and start from the requests that work here.
 fn set_up_group(name: Str) -> Customer {
@@ -1181,6 +1199,8 @@ fn set_up_group(name: Str) -> Customer {
   _ = researcher.get("/detectors/{detector}/calibrations/{at(0)}")
   for results in [
     "raw?bits=0", "corrected?bits=0", "expectation?terms=Z", "expectation?terms=I:2",
+    "corrected?drift_limit=0.01", "expectation?terms=Z&drift_limit=0.01",
+    "batches?drift_limit=0.01",
   ] {
     _ = researcher.get("/experiments/{name}/{results}")
   }
@@ -1255,6 +1275,7 @@ data DrawnLab {
   reader: TestClient,
   instruments: List<TestClient>,
   limit: F64 = 0.02,
+  asked_limit: F64? = none,  // what the reader sends as `drift_limit`
   max_age_hours: Int = 168,
   batches: Map<(Text, Text), SentBatch> = Map(),
   calibrations: Map<(Text, Moment), SentCalibration> = Map(),
@@ -1418,10 +1439,17 @@ fn expect_amount(reply: Reply, prefix: Str, counted: [model.Batch]) {
   expect reply.int_at("{prefix}repetitions") == counted.sum(batch => batch.repetitions())
 }
 
+fn DrawnLab.get_results(self, path: Str) -> Reply {
+  asked = @asked_limit else return @reader.get(path)
+  @reader.get("{path}{if path.has('?') { "&" } else { "?" }}drift_limit={asked}")
+}
+
+fn DrawnLab.applied_limit(self) -> F64 { model.applied_limit(@limit, @asked_limit) }
+
 // Returns the reply, and the bits that it should be about.
 fn DrawnLab.get_on_bits(self, path: Str, chosen: List<Int>?) -> (Reply, List<Int>) {
-  bits = chosen else return (@reader.get(path), List.filled_by(@bits, bit => Int(bit)))
-  (@reader.get("{path}?bits={bits.map(bit => "{bit}").join(",")}"), bits)
+  bits = chosen else return (@get_results(path), List.filled_by(@bits, bit => Int(bit)))
+  (@get_results("{path}?bits={bits.map(bit => "{bit}").join(",")}"), bits)
 }
 
 fn DrawnLab.check_raw(self, experiment: Str, chosen: List<Int>? = none) {
@@ -1444,9 +1472,9 @@ fn DrawnLab.check_raw(self, experiment: Str, chosen: List<Int>? = none) {
 fn DrawnLab.check_included(self, experiment: Str, reply: Reply) -> List<model.Batch> {
   measured = @model_calibrations()
   by_status = @model_batches(experiment)
-    .group_by(batch => model.status(measured, batch, @limit, @max_age_hours))
+    .group_by(batch => model.status(measured, batch, @applied_limit(), @max_age_hours))
   expect reply.int_at("max_age_hours") == @max_age_hours
-  expect float_at(reply, "limit") == @limit
+  expect float_at(reply, "limit") == @applied_limit()
   for reason in [
     "no_earlier_calibration", "awaiting_calibration", "drifted", "unreadable", "stale",
   ] {
@@ -1475,7 +1503,7 @@ fn DrawnLab.check_corrected(self, experiment: Str, chosen: List<Int>? = none) {
 }
 
 fn DrawnLab.check_expectation(self, experiment: Str, terms: [model.Term]) {
-  reply = @reader.get("/experiments/{experiment}/expectation?terms={model.text_of(terms)}")
+  reply = @get_results("/experiments/{experiment}/expectation?terms={model.text_of(terms)}")
   (own, included) = (@model_batches(experiment), @check_included(experiment, reply))
   expect reply.body.contains("raw") != own.is_empty()
   expect reply.body.contains("corrected") != included.is_empty()
@@ -1491,7 +1519,7 @@ fn DrawnLab.check_batches(self, experiment: Str) {
   own = @batches.entry_list()
     .filter(entry => entry.value.experiment == experiment)
     .sorted_by(entry => (entry.key.0, entry.value.taken_at, entry.value.id))
-  listed = @reader.get("/experiments/{experiment}/batches")
+  listed = @get_results("/experiments/{experiment}/batches")
   expect listed.int_at("batches.size") == own.size
   for place, entry in own {
     ((detector, id), sent) = (entry.key, entry.value)
@@ -1499,7 +1527,7 @@ fn DrawnLab.check_batches(self, experiment: Str) {
     expect listed.text_at("batches.{place}.id") == id
     expect listed.int_at("batches.{place}.repetitions") == sent.repetitions
     expect listed.text_at("batches.{place}.status")
-      == model.status(measured, batch, @limit, @max_age_hours)
+      == model.status(measured, batch, @applied_limit(), @max_age_hours)
     expect json.try_decode<SentBatch>(@reader.get("/detectors/{detector}/batches/{id}").body)
       == sent
   }
@@ -1538,6 +1566,19 @@ fn DrawnLab.check_drift(self, since: Moment) {
   }
 }
 
+// The reads that come after these show whether they left anything behind.
+fn DrawnLab.check_another_limit(edit self) {
+  @asked_limit = [0.0, 0.01, 0.02, 0.039999, 0.04, 0.2, 1.0][@rng.below(7)]
+  experiment = drawn_experiments[@rng.below(2)]
+  chosen = @draw_bits()
+  terms = model.drawn_terms(edit @rng, @bits)
+  @check_raw(experiment, chosen)
+  @check_corrected(experiment, chosen)
+  @check_expectation(experiment, terms)
+  @check_batches(experiment)
+  @asked_limit = none
+}
+
 type DrawnWidth = Int where 1 <= it <= 4
 
 test "every result agrees with the model, whatever is uploaded" (seed: Int, bits: DrawnWidth) {
@@ -1546,6 +1587,7 @@ test "every result agrees with the model, whatever is uploaded" (seed: Int, bits
     var lab = DrawnLab.new(seed, bits)
     for _ in 0..4 {
       for _ in 0..15 { lab.take_step() }
+      lab.check_another_limit()
       for experiment in drawn_experiments {
         lab.check_raw(experiment)
         lab.check_corrected(experiment)

@@ -56,6 +56,11 @@ pub fn Calibration.is_unreadable(self) -> Bool {
 
 fn hours_between(a: Moment, b: Moment) -> F64 { F64((a - b).micros().abs()) / 3.6e9 }
 
+// A batch has to pass the read's own limit, if it has one, as well as the lab's.
+pub fn applied_limit(lab_limit: F64, asked: F64?) -> F64 {
+  if asked is some(own) and own < lab_limit { own } else { lab_limit }
+}
+
 pub fn status(calibrations: [Calibration], batch: Batch, limit: F64, max_age_hours: Int) -> Text {
   match neighbors(calibrations, batch) {
     (none, _) => "no_earlier_calibration"
