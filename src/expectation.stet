@@ -5,7 +5,7 @@
 import ./correction { Matrix }
 import ./counts { Totals }
 import ./estimate { Mean, z }
-import ./pool { CorrectedBatch, Sensitivity }
+import ./pool { CorrectedBatch, Pool, Sensitivity }
 import ./scores { Score, Scores }
 
 const billion = 1e9
@@ -28,6 +28,12 @@ pub fn raw_mean(scores: Scores, totals: Totals) -> Mean? {
   var sample = Sample {}
   sample.add(totals.counts.map(count => F64(count)), heights_of(scores))
   sample.mean_score(scores, other_variance: 0.0)
+}
+
+pub fn corrected_mean(take pooled: Pool<ScoreSums>) -> Mean? {
+  claim if result is some(mean) { is_in_range(mean, (old pooled).sums.scores) }
+
+  pooled.finish()
 }
 
 // What a pool adds up to give the corrected mean score. The terms are taken as one score all the

@@ -32,7 +32,7 @@ pub type Pool<T: Sums> {
   pub readonly batches: Int = 0,
   pub readonly repetitions: Int = 0,
   pub readonly sources: ProofOnly<List<Source>> = proof_only([]),
-  sums: T,
+  pub readonly sums: T,
   // the calibrations that a later batch may use, which are two at most
   in_use: List<Influence> = [],
   latest: (Text, Moment)? = none,  // the last batch's detector and time

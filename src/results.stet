@@ -189,6 +189,11 @@ fn corrected_results(
     is_stored_with(state, limit, detector, added, around)
   }
 
+  // Whatever limit the read has, no batch is corrected across more drift than the lab allows.
+  claim before Pool.add(_, _, _, around) {
+    bracket.agree(around.before, around.after, state.drift_limit)
+  }
+
   // No batch is corrected with rates that were measured too long before or after it.
   claim before Pool.add(_, _, _, around) {
     (around.before.taken_at - around.batch_time).abs() <= 1h * state.max_age_hours
@@ -294,6 +299,10 @@ fn expectation_results(
     is_stored_with(state, limit, detector, added, around)
   }
 
+  claim before Pool.add(_, _, _, around) {
+    bracket.agree(around.before, around.after, state.drift_limit)
+  }
+
   claim before Pool<ScoreSums>.finish(pooled) { has_pooled(pooled, state, limit, own) }
   claim result.limit == limit
     and result.max_age_hours == state.max_age_hours
@@ -308,6 +317,7 @@ fn expectation_results(
   (pooled, left_out) =
     pool_batches(state, limit, keys, Selection.whole(scores.bits), ScoreSums.new(scores))
   proof order_is_ignored(state, limit, keys, own, pooled, left_out)
+  prove pooled.sums.scores == scores
 
   ExpectationResults {
     limit,
@@ -315,7 +325,7 @@ fn expectation_results(
     included: Amount { batches: pooled.batches, repetitions: pooled.repetitions },
     left_out,
     raw: expectation.raw_mean(scores, totals_of(state, keys, scores.bits)),
-    corrected: pooled.finish(),
+    corrected: expectation.corrected_mean(pooled),
   }
 }
 
