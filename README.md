@@ -70,7 +70,32 @@ outcome's score is the sum over the terms. `raw` is the mean score of all the re
 `corrected` is the mean score by the included batches' corrected totals.
 
 A batch is judged on all its bits, whichever are asked about, so `included` and `left_out` are always
-those of plain `/corrected`.
+those of `/corrected` without `bits`.
+
+### Trying another limit
+
+`/corrected`, `/expectation` and an experiment's `/batches` take `drift_limit`, to show how much a result
+depends on the limit. Here a second batch comes before a calibration in which a rate has risen by 0.01.
+
+```sh
+call $FRIDGE /detectors/fridge/batches '{"id": "run-2", "experiment": "rabi",
+  "taken_at": "'$(hours_ago 0.5)'", "repetitions": 5000, "counts": {"0": 2250, "1": 2750}}'
+call $FRIDGE /detectors/fridge/calibrations '{"taken_at": "'$(hours_ago 0)'", "runs": [
+  {"prepared": "0", "repetitions": 10000, "counts": {"0": 9700, "1": 300}},
+  {"prepared": "1", "repetitions": 10000, "counts": {"0": 1000, "1": 9000}}]}'
+
+call $ANN /experiments/rabi/corrected                      # both are included, and "1" has 0.55
+call $ANN '/experiments/rabi/corrected?drift_limit=0.005'  # one is included, and "1" has 0.5
+call $ANN '/experiments/rabi/batches?drift_limit=0.005'    # run-2 is "drifted"
+```
+
+It's a number from 0 to 1, with up to six places, and no sign or exponent. It applies to that one read,
+and nothing is saved. It goes with `bits`, `terms` and paging, and changes no raw value. On `/batches`,
+`limit` is still the size of a page, so send `drift_limit` with each page.
+
+**It can only tighten the lab's limit.** A batch that's beyond the lab's limit is never in corrected totals,
+so if `drift_limit` is above that, the lab's is applied. A reply's `limit` is the one that was applied.
+Check it before you conclude that a looser limit makes no difference.
 
 ## Routes
 
@@ -86,14 +111,16 @@ those of plain `/corrected`.
 | Researcher or manager | `POST /experiments` | Registers an experiment, which pools batches from any detectors of its width |
 | | `GET /detectors`, `GET /limit`, `GET /max-age`, `GET /experiments`* | Shows those |
 | | `GET /experiments/:experiment/raw?bits=2,0` | Gives each outcome's count and frequency, over all the batches. `bits` is optional |
-| | `GET /experiments/:experiment/corrected?bits=2,0` | Gives each outcome's corrected probability, and how much was left out. `bits` is optional |
-| | `GET /experiments/:experiment/expectation?terms=ZZI:2,IIZ` | Gives the raw and the corrected mean score, and how much was left out |
-| | `GET /experiments/:experiment/batches`* | Lists the batches, each `included` or with the reason why not |
+| | `GET /experiments/:experiment/corrected?bits=2,0`† | Gives each outcome's corrected probability, and how much was left out. `bits` is optional |
+| | `GET /experiments/:experiment/expectation?terms=ZZI:2,IIZ`† | Gives the raw and the corrected mean score, and how much was left out |
+| | `GET /experiments/:experiment/batches`*† | Lists the batches, each `included` or with the reason why not |
 | | `GET /detectors/:detector/calibrations`* | Lists each bit's two error rates over time, newest first |
 | | `GET /detectors/:detector/batches/:id`, `…/calibrations/:taken_at` | Gives back the counts that were sent |
 | Anyone | `GET /healthz` | Says that the server is up |
 
 \* These come in pages. Pass `limit`, and a reply's `next` as `cursor`.
+
+† These take `drift_limit`.
 
 An outcome's leftmost character is bit 0. Every frequency, probability, mean score and rate has a
 `value`, a `standard_error`, and a 95% interval from `low` to `high`. An error has an `error` code and a
@@ -169,11 +196,14 @@ Proved:
 - **Error rates are the calibration's own.** Each stored rate is the share of the repetitions that
   prepared a bit one way in which it was read the other way.
 - **The right batches are corrected.** Each of the experiment's batches is pooled once if its own
-  detector's nearest calibrations, before and after it, agree within the lab's current limit, are
-  readable, and are within its current maximum age of the batch. No other batch is pooled. The rest are
-  counted under the first reason that's true of them, and `included` and `left_out` together come to
+  detector's nearest calibrations, before and after it, agree within the limit that's applied, are
+  readable, and are within the lab's current maximum age of the batch. No other batch is pooled. The rest
+  are counted under the first reason that's true of them, and `included` and `left_out` together come to
   the raw totals. Working out the product for the cutoff of 0.001 is only tested, and so is the
   arithmetic that's then done on the pooled batches.
+- **The limit that's applied** is the stricter of the lab's current one and the read's `drift_limit`, if it
+  has one. Whatever that is, no batch is pooled whose calibrations disagree beyond the lab's limit. Reading
+  the number is only tested.
 - **No choice of bits or terms changes which batches are corrected,** or `included` and `left_out`.
 - **No probability is negative,** and its interval lies within 0 and 1 and holds its value. That a
   value is at most 1 is checked on every call.
@@ -194,6 +224,8 @@ Proved:
   `overdue` when its latest calibration is more than the maximum age behind the clock, and otherwise
   `steady`. No other detector is either. The rest of the manager's view is only tested.
 
+Checked by the compiler: no `GET` route saves anything.
+
 Checked on every write, and not proved: the quotas, and that the caller's key hasn't been revoked.
 
 Only tested:
@@ -207,7 +239,9 @@ Only tested:
   So do corrected expectation values, for drawn terms on the bits that make mistakes.
 - On drawn uploads of 1 to 4 bits, the server's raw and corrected results, on all the bits and on chosen
   ones, its expectation values, error rates, batch statuses and view of drift match that model, and so do
-  their intervals.
+  their intervals. That's tried with and without a `drift_limit`.
+- With the same `drift_limit`, the three routes agree on which batches are included. It changes no later
+  reply, and reads with different ones at the same time each get their own.
 - Reading `bits` and `terms`, and that an expectation value's error is 0 only if all outcomes score the same.
 - In simulated labs of 1, 2, 3, 5 and 12 bits, 95% intervals hold the truth about 95% of the time or more.
   That's tried for each outcome, for the parity of all the bits, and for the sum of each bit's `Z`.
