@@ -179,50 +179,49 @@ noise, and allows for terms that rise and fall together, and for scores that hap
 
 ## What's proved, and what's tested
 
-The proofs take the store's word for what its tables do. They start once a request's JSON has been
-read and its caller is known, and stop before the reply is written, so it's only tested that a route
-passes on the right values. They don't rule out a panic, which would fail that one request.
+Four gaps apply to all the proofs:
+- They start once a request has been read and its caller is known, and stop before the reply is written.
+  So it's only tested that a route reads its JSON, `bits`, `terms` and `drift_limit` rightly, finds whose
+  key was sent, and passes on the right values.
+- **The arithmetic of correcting is only tested,** as are expectation values and the width of every
+  interval. What's proved is which batches go in, and that the answers stay in range.
+- Where a rule says "readable", the cutoff of 0.1 for each bit is proved. The cutoff of 0.001 for their
+  product is only tested.
+- They trust the store's tables, and don't rule out a panic, which would fail that one request.
 
 Proved:
 - **Nothing is altered.** No route changes or removes a recorded batch or calibration.
 - **Uploads are stored as sent.** An accepted batch or calibration has the time, the repetitions and
-  each outcome's count that were sent. A new one passes its checks exactly when it's valid, though a
-  quota or the disk can still refuse it. That a repeat gets 200 and not 409 is only tested, and so is
-  reading an upload back.
+  each outcome's count that were sent. A new one is accepted exactly when it's valid, unless a quota or
+  the disk refuses it. That a repeat gets 200 and not 409 is only tested, and so is reading an upload back.
 - **Nothing new is from before 2010.** No route stores a batch or a calibration with an earlier time.
 - **Raw totals add up.** Each outcome's count is the sum over the experiment's batches, each once and
-  no others. On chosen bits, it's the sum of those over the outcomes that match. Either way, the counts
-  add up to those batches' repetitions, and a frequency is its count divided by that total.
-- **Error rates are the calibration's own.** Each stored rate is the share of the repetitions that
-  prepared a bit one way in which it was read the other way.
-- **The right batches are corrected.** Each of the experiment's batches is pooled once if its own
-  detector's nearest calibrations, before and after it, agree within the limit that's applied, are
-  readable, and are within the lab's current maximum age of the batch. No other batch is pooled. The rest
-  are counted under the first reason that's true of them, and `included` and `left_out` together come to
-  the raw totals. Working out the product for the cutoff of 0.001 is only tested, and so is the
-  arithmetic that's then done on the pooled batches.
-- **The limit that's applied** is the stricter of the lab's current one and the read's `drift_limit`, if it
-  has one. Whatever that is, no batch is pooled whose calibrations disagree beyond the lab's limit. Reading
-  the number is only tested.
+  no others. On chosen bits, it's the sum over the outcomes that match. Either way, the counts add up to
+  those batches' repetitions, and a frequency is its count divided by that total.
+- **Error rates are the calibration's own.** Each stored rate is the share of misreadings among the
+  repetitions that prepared that bit as 0, or as 1.
+- **The right batches are corrected.** A batch is included, once, exactly when its detector's nearest
+  calibrations before and after it agree within the limit, are readable, and are within the maximum age
+  of it. Each of the rest is counted under the first reason that's true of it. `included` and `left_out`
+  together come to the raw totals. The statuses that `/batches` lists are only tested.
+- **A read can only tighten the limit.** It goes by the stricter of the lab's limit and its own
+  `drift_limit`. No read includes a batch whose calibrations disagree beyond the lab's limit.
 - **No choice of bits or terms changes which batches are corrected,** or `included` and `left_out`.
-- **No probability is negative,** and its interval lies within 0 and 1 and holds its value. That a
-  value is at most 1 is checked on every call.
+- **No probability is negative.** Its interval holds its value, and lies within 0 and 1. That a value is
+  at most 1 is checked on every call.
 - **An expectation value stays in range.** Its interval holds it, and lies between the lowest and the
-  highest score of any outcome. Working out each outcome's score from the terms is only tested, and so
-  is the mean.
-- **Error bars cover the interval.** A value, give or take 1.96 standard errors, covers its whole
-  interval. That the interval is wide enough is only tested.
-- **Who may write.** Every route that records counts refuses anyone but that detector's instrument.
-  Every route that changes the limit, the maximum age, the detectors or the keys refuses anyone without
-  the manager's role, which sign-in gives only for a manager's token. Finding whose key was sent is
-  only tested.
+  highest score of any outcome. Working out those scores from the terms is only tested.
+- **A standard error matches its interval.** A value, give or take 1.96 standard errors, covers its whole
+  interval. That doesn't say that either is wide enough.
+- **Who may write.** Only a detector's own instrument can record its counts. Only a manager's token can
+  change the limit, the maximum age, the detectors or the keys.
 - **Widths match.** A stored batch has as many bits as its detector and its experiment.
-- **Drift shows.** A detector is `drifting` exactly when some two of the calibrations that are
-  compared disagree beyond the limit. Those are its own, and include all that came after `since`.
-  Which earlier ones are added is only tested.
-- **Neglect shows.** If at least two are compared, and they all agree and are readable, the detector is
-  `overdue` when its latest calibration is more than the maximum age behind the clock, and otherwise
-  `steady`. No other detector is either. The rest of the manager's view is only tested.
+- **Drift shows.** `/drift` compares all of a detector's calibrations after `since`, and up to two earlier
+  ones. The detector is `drifting` exactly when some two of those disagree beyond the lab's limit. The choice
+  of earlier ones is only tested.
+- **Neglect shows.** A detector is `steady` or `overdue` exactly when at least two calibrations are
+  compared, and they all agree and are readable. It's `overdue` if the latest is older than the maximum
+  age. The rest of `/drift` is only tested.
 
 Checked by the compiler: no `GET` route saves anything.
 
@@ -242,9 +241,11 @@ Only tested:
   their intervals. That's tried with and without a `drift_limit`.
 - With the same `drift_limit`, the three routes agree on which batches are included. It changes no later
   reply, and reads with different ones at the same time each get their own.
-- Reading `bits` and `terms`, and that an expectation value's error is 0 only if all outcomes score the same.
-- In simulated labs of 1, 2, 3, 5 and 12 bits, 95% intervals hold the truth about 95% of the time or more.
-  That's tried for each outcome, for the parity of all the bits, and for the sum of each bit's `Z`.
+- An expectation value's error is 0 only if all outcomes score the same.
+- In simulated labs with one good detector of 1, 2, 3, 5 or 12 bits, 95% intervals hold the truth about 95%
+  of the time or more. That's tried for each outcome, for the parity of all the bits, and for the sum of each
+  bit's `Z`. **It isn't true of `/corrected` when a few repetitions come from a much poorer detector than the
+  rest.** In one such setup, intervals held the truth 60 times in 100 (bug 1 in REVIEWS.md).
 - Who may read what, and that only the manager can tell that a key was issued.
 
 All data is held in memory. The largest experiment that's allowed, 50,000 batches that each have all
