@@ -1183,6 +1183,82 @@ test "reads with different limits at once each get their own, while the manager 
   })
 }
 
+// Intervals that pool unlike detectors, or very many calibrations.
+
+fn run_of(prepared: Str, seen: [(Text, Int)]) -> SentRun {
+  counts = Map.of_pairs(seen)
+  SentRun { prepared, repetitions: counts.values().sum(), counts }
+}
+
+fn send_calibration(instrument: TestClient, minute: Int, runs: [SentRun]) {
+  sent = SentCalibration { taken_at: model.start_of_2010 + 1m * minute, runs }
+  expect instrument.post("/detectors/{instrument.name}/calibrations", json.encode(sent)).status()
+    == 201
+}
+
+fn send_batch(instrument: TestClient, minute: Int, seen: [(Text, Int)]) {
+  counts = Map.of_pairs(seen)
+  sent = SentBatch {
+    id: "{minute}",
+    experiment: "bell",
+    taken_at: model.start_of_2010 + 1m * minute,
+    repetitions: counts.values().sum(),
+    counts,
+  }
+
+  expect instrument.post("/detectors/{instrument.name}/batches", json.encode(sent)).status() == 201
+}
+
+// The interval holds the truth, and reaches no further from it than `within`.
+fn expect_interval(reply: Reply, path: Str, truth: F64, within: F64) {
+  (low, high) = (float_at(reply, "{path}.low"), float_at(reply, "{path}.high"))
+  expect truth - within <= low <= truth <= high <= truth + within
+}
+
+// The poor detector misses nine in ten 1s, so its batch has no "111" more than a third of the time.
+test "a few repetitions from a poor detector don't make a good one's result sure and wrong" {
+  with_server(() => {
+    (lab, poor) = (new_lab(3), new_instrument("poor", 3))
+    Lab { ann, fridge } = lab
+    zeros = run_of("000", [("000", 1_000_000)])
+    ones = run_of("111", [
+      ("000", 729_000),
+      ("001", 81_000),
+      ("010", 81_000),
+      ("100", 81_000),
+      ("011", 9_000),
+      ("101", 9_000),
+      ("110", 9_000),
+      ("111", 1_000),
+    ])
+    for minute in [0, 120] {
+      send_calibration(fridge, minute, [zeros, run_of("111", [("111", 1_000_000)])])
+      send_calibration(poor, minute, [zeros, ones])
+    }
+
+    send_batch(fridge, 60, [("000", 50_000), ("111", 50_000)])
+    alone = ann.get("/experiments/bell/corrected")
+    expect ["low", "value", "high"].map(field => rounded_at(alone, "outcomes.111.{field}", 3))
+      == [0.497, 0.5, 0.503]
+
+    send_batch(poor, 60, [
+      ("000", 1_730),
+      ("001", 81),
+      ("010", 81),
+      ("100", 81),
+      ("011", 9),
+      ("101", 9),
+      ("110", 9),
+    ])
+    for query in ["", "?bits=2,1,0"] {
+      pooled = ann.get("/experiments/bell/corrected{query}")
+      expect pooled.int_at("included.batches") == 2
+      expect rounded_at(pooled, "outcomes.111.value", 4) == 0.4854
+      expect_interval(pooled, "outcomes.111", truth: 0.5, within: 0.06)
+    }
+  })
+}
+
 // The lab shares all of its data, so the next two tests are about roles. They find each route by
 // themselves, and start from the requests that work here.
 fn set_up_group(name: Str) -> Customer {
