@@ -392,3 +392,117 @@ test "a mean score allows for what a poor detector didn't see, among many good r
   pool.add("poor", counts_of(1, [10]), bracket_of(poor[0], poor[1], 1))
   expect finished(pool).low <= 0.98
 }
+
+// Whole experiments, on any detectors. Their state is all 1s with the chance `ones`, or else all
+// 0s.
+
+// A steady detector whose bits are alike. There's a calibration between each two of its batches.
+data Detector { zero_as_one: F64, one_as_zero: F64, trials: Int, batches: Int, repetitions: Int }
+data Experiment { bits: Width, ones: F64, limit: bracket.Limit, detectors: List<Detector> }
+
+// This skips from one success to the next, unless there are so many that a bell curve will do.
+fn successes(edit rng: random.Rng, trials: Int, chance: F64) -> Int {
+  if chance > 0.5 { return trials - successes(edit rng, trials, 1.0 - chance) }
+  mean = F64(trials) * chance
+  if mean == 0.0 { return 0 }
+  if mean > 200.0 {
+    return (mean + rng.normal() * (mean * (1.0 - chance)).sqrt()).round().to_int_clamped(0, trials)
+  }
+
+  var found = 0, tried = 0.0
+  loop {
+    tried += ((1.0 - rng.float()).ln() / (1.0 - chance).ln()).floor() + 1.0
+    if tried > F64(trials) { return found }
+    found += 1
+  }
+}
+
+fn Detector.calibrate(self, edit rng: random.Rng, bits: Width, minute: Int) -> Snapshot {
+  measured = List.filled_by(bits, _ => BitErrors {
+    zero_as_one: Rate { misread: successes(edit rng, @trials, @zero_as_one), trials: @trials },
+    one_as_zero: Rate { misread: successes(edit rng, @trials, @one_as_zero), trials: @trials },
+  })
+
+  Snapshot { taken_at: time(minute), bits: measured }
+}
+
+fn Detector.measure(self, edit rng: random.Rng, bits: Width, ones: F64) -> Counts {
+  var seen = List.filled(1 << bits, 0)
+  seen[seen.size - 1] = successes(edit rng, @repetitions, ones)
+  seen[0] = @repetitions - seen[seen.size - 1]
+  for bit in 0..bits {
+    mask = 1 << bit
+    for outcome in 0..seen.size {
+      if (outcome & mask) != 0 { continue }
+      raised = successes(edit rng, seen[outcome], @zero_as_one)
+        - successes(edit rng, seen[outcome | mask], @one_as_zero)
+      seen[outcome] -= raised
+      seen[outcome | mask] += raised
+    }
+  }
+
+  counts_of(bits, seen)
+}
+
+// The chance of all 1s, and the parity of all the bits.
+data Findings { ones: estimate.Estimate, parity: estimate.Mean }
+
+// Returns none if every batch was left out.
+fn Experiment.run(self, edit rng: random.Rng) -> Findings? {
+  var pool = outcome_pool(@bits), scored = score_pool(@bits, "Z".repeat(@bits))
+  for place, detector in @detectors {
+    var before = detector.calibrate(edit rng, @bits, 0)
+    for batch in 0..detector.batches {
+      after = detector.calibrate(edit rng, @bits, 2 * batch + 2)
+      if bracket.judge(before, after, time(2 * batch + 1), @limit, forever) is :included(around) {
+        seen = detector.measure(edit rng, @bits, @ones)
+        pool.add(place.zero_pad(4), seen, around)
+        scored.add(place.zero_pad(4), seen, around)
+      }
+
+      before = after
+    }
+  }
+
+  Findings { ones: (try pool.finish())[(1 << @bits) - 1], parity: try scored.finish() }
+}
+
+// Runs it in that many labs. Each interval has to hold the truth in nine in ten of those that have
+// a result, and most have to have one.
+fn Experiment.check_coverage(self, edit rng: random.Rng, labs: Int) -> List<Findings> {
+  found = List.filled_by(labs, _ => @run(edit rng)).filter_map(lab => lab)
+  parity = if @bits % 2 == 0 { 1.0 } else { 1.0 - 2.0 * @ones }
+  expect found.size > labs / 2
+  expect 10 * found.count(lab => lab.ones.low <= @ones <= lab.ones.high) >= 9 * found.size
+  expect 10 * found.count(lab => lab.parity.low <= parity <= lab.parity.high) >= 9 * found.size
+  found
+}
+
+fn one_batch(one_as_zero: F64, repetitions: Int) -> Detector {
+  Detector { zero_as_one: 0.01, one_as_zero, trials: 1_000_000, batches: 1, repetitions }
+}
+
+test "intervals hold the truth when 500 poor repetitions of 8 bits join 20,000 good ones" {
+  set_time_limit(120s)
+  var rng = random.new(1)
+  detectors = [one_batch(0.03, 20_000), one_batch(0.5, 500)]
+  _ = Experiment { bits: 8, ones: 0.5, limit: 0.02, detectors }.check_coverage(edit rng, labs: 400)
+}
+
+// A detector that sees all 1s rightly once in `odds` times posts about that many repetitions, so
+// it often sees none.
+test "they hold it whichever detectors are pooled" {
+  set_time_limit(120s)
+  var rng = random.new(each(0..30))
+  bits = 1 + rng.below(6)
+  var detectors: List<Detector> = [one_batch(0.03, 1_000 * 10.pow(rng.below(4)))]
+  for _ in 0..=rng.below(3) {
+    odds = min(500.0, 8.0.powi(bits)).pow(0.5 + 0.5 * rng.float())
+    repetitions = (odds * 4.0 * rng.float()).to_int_clamped(1, 2_000)
+    detectors.push(one_batch(1.0 - odds.pow(-1.0 / F64(bits)), repetitions))
+  }
+
+  rng.shuffle(edit detectors)
+  ones = [0.1, 0.5, 0.9][rng.below(3)]
+  _ = Experiment { bits, ones, limit: 0.02, detectors }.check_coverage(edit rng, labs: 200)
+}
