@@ -166,10 +166,11 @@ noise, and allows for terms that rise and fall together, and for scores that hap
 - **Keeping a value in range biases one that's near an end.** Noise can carry it away from that end, but
   not past it, so a true parity of 1 comes out below 1 on average. The same goes for a probability near 0
   or 1. Report the interval, and pool batches in one experiment instead of averaging such values.
-- **An experiment's batches are taken to have the same true chances.** So `/corrected` allows for outcomes
-  that weren't seen by the average detector. `/expectation` goes by the poorest, and can be wider when one
-  detector is much poorer than the rest. Pool 990 perfect readings of 0 with ten 0s from a detector that
-  misses nine in ten 1s, and the chance of a 1 has a `high` of 0.004 in the first, and 0.038 in the second.
+- **An experiment's batches are taken to have the same true chances.** Intervals aren't tested otherwise.
+- **A few poor repetitions widen every interval.** Both routes allow for outcomes that weren't seen by the
+  poorest detector, however little it posted. Pool 990 perfect readings of 0 with ten 0s from a detector that
+  misses nine in ten 1s, and the chance of a 1 has a `high` of 0.038, and not 0.004. So give a much poorer
+  detector an experiment of its own.
 - **Nothing warns of crosstalk.** Bits are taken not to disturb each other. When one bit's error rate
   went from 2% to 6% while its neighbor was 1, an impossible outcome showed as 2.0% to 2.3%.
 - **Small calibrations disagree by chance,** and the limit makes no allowance for that. A steady 5-bit
@@ -244,8 +245,9 @@ Only tested:
 - An expectation value's error is 0 only if all outcomes score the same.
 - In simulated labs with one good detector of 1, 2, 3, 5 or 12 bits, 95% intervals hold the truth about 95%
   of the time or more. That's tried for each outcome, for the parity of all the bits, and for the sum of each
-  bit's `Z`. **It isn't true of `/corrected` when a few repetitions come from a much poorer detector than the
-  rest.** In one such setup, intervals held the truth 60 times in 100 (bug 1 in REVIEWS.md).
+  bit's `Z`.
+- In simulated labs that pool a good detector with up to three poor ones, they hold it in at least nine labs
+  in ten. That's tried for the chance of all 1s, and for the parity.
 - Who may read what, and that only the manager can tell that a key was issued.
 
 All data is held in memory. The largest experiment that's allowed, 50,000 batches that each have all

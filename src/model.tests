@@ -185,18 +185,16 @@ fn true_counts(
   totals
 }
 
-// This includes the allowance for outcomes that were never seen.
+// This includes the allowance for outcomes that the poorest detector never saw.
 fn counting_variances(
   bits: Int,
   calibrations: [Calibration],
   batches: [Batch],
   shares: [F64],
 ) -> List<F64> {
-  n = F64(batches.sum(batch => batch.repetitions()))
-  var variances = List.filled(1 << bits, 0.0), gain = 0.0
+  var variances = List.filled(1 << bits, 0.0), largest = 0.0
   for batch in batches {
     added = unmixing(bits, calibrations, batch, none)
-    var largest = 0.0
     for read_as, text in outcomes(bits) {
       count = F64(batch.counts.get(text) else 0)
       for truth, edit variance in variances {
@@ -204,11 +202,9 @@ fn counting_variances(
         largest = max(largest, added[truth][read_as])
       }
     }
-
-    gain += largest * F64(batch.repetitions()) / n
   }
 
-  variances.map(variance => variance + (1.96 * gain).powi(2))
+  variances.map(variance => variance + (1.96 * largest).powi(2))
 }
 
 // For each rate of each calibration, how far one standard error of it would move each true count.

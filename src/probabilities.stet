@@ -7,8 +7,8 @@ import ./pool { add_scaled, CorrectedBatch, Sensitivity, zeros }
 // The lists have an entry for each outcome.
 pub type OutcomeSums {
   corrected: List<F64>,  // the sum of what each repetition adds to the outcome
-  squares: List<F64>,  // the sum of the squares of the same
-  gain: F64 = 0.0,  // the sum, over the repetitions, of the most that one could add to any outcome
+  squares: List<F64>,    // the sum of the squares of the same
+  gain: F64 = 0.0,       // the most that one repetition of any batch could add to any outcome
   calibration_variance: List<F64>,
 }
 
@@ -22,7 +22,7 @@ pub OutcomeSums is pool.Sums {
   fn add_batch(edit self, batch: CorrectedBatch) {
     add_scaled(edit @corrected, batch.corrected, 1.0)
     add_scaled(edit @squares, correction.transform(batch.seen, batch.inverses.map(squared)), 1.0)
-    @gain += F64(batch.repetitions) * largest_entry(batch.inverses)
+    @gain = max(@gain, largest_entry(batch.inverses))
   }
 
   fn add_rate_noise(edit self, bit: Sensitivity) {
@@ -39,8 +39,9 @@ pub OutcomeSums is pool.Sums {
     probabilities = correction.nearest_distribution(shares)
 
     // The counts alone would call an outcome that was never seen impossible. With this much more
-    // variance, its interval reaches as far as Wilson's does.
-    unseen = (z * @gain / n).powi(2)
+    // variance, its interval reaches as far as Wilson's does, even if it's the poorest detector
+    // that happened not to see it.
+    unseen = (z * @gain).powi(2)
 
     List.filled_by(shares.size, outcome => {
       // Only rounding can take this below 0.
