@@ -1259,6 +1259,104 @@ test "a few repetitions from a poor detector don't make a good one's result sure
   })
 }
 
+// One bit, with calibrations an hour apart and a batch midway between each two. Calibrations have
+// `trials` repetitions a run, and misread 1s as often as the entries of `ones_misread` say, in
+// turn.
+data LongExperiment {
+  batches: Int,
+  seen: List<(Text, Int)>,
+  trials: Int,
+  zeros_misread: Int,
+  ones_misread: List<Int>,
+}
+
+fn LongExperiment.send(self, instrument: TestClient) {
+  for hour in 0..=@batches {
+    misread = @ones_misread[hour % @ones_misread.size]
+    send_calibration(instrument, 60 * hour, [
+      run_of("0", [("0", @trials - @zeros_misread), ("1", @zeros_misread)]),
+      run_of("1", [("0", misread), ("1", @trials - misread)]),
+    ])
+    if hour < @batches { send_batch(instrument, 60 * hour + 30, @seen) }
+  }
+}
+
+// The true chance of a 1 is 0.9. `value` and `z` are rounded.
+fn expect_nine_tenths(
+  reader: TestClient,
+  query: Str,
+  included: Int,
+  value: F64,
+  z: F64,
+  within: F64,
+) {
+  corrected = reader.get("/experiments/bell/corrected?{query}")
+  expect corrected.int_at("included.batches") == included
+  expect rounded_at(corrected, "outcomes.1.value", 4) == value
+  expect_interval(corrected, "outcomes.1", truth: 0.9, within)
+
+  mean = expectation_of(reader, "Z&{query}")
+  expect rounded_at(mean, "corrected.value", 4) == z
+  expect_interval(mean, "corrected", truth: -0.8, within: 2.0 * within)
+}
+
+test "a long experiment holds the truth when a steady detector loses batches by chance" {
+  set_time_limit(5m)
+  with_server(() => {
+    Lab { ann, fridge } = new_lab(1)
+    LongExperiment {
+      batches: 2_000,
+      seen: [("0", 1_180), ("1", 8_820)],
+      trials: 100,
+      zeros_misread: 0,
+      ones_misread: [1, 2, 3, 1, 2, 3, 2, 1, 0, 5],
+    }.send(fridge)
+
+    expect_nine_tenths(ann, "", included: 1_600, value: 0.8983, z: -0.7966, within: 0.02)
+    expect_nine_tenths(
+      ann,
+      "drift_limit=0.01",
+      included: 1_400,
+      value: 0.8981,
+      z: -0.7962,
+      within: 0.02,
+    )
+  })
+}
+
+test "a long experiment on a poor bit holds the truth with no batch left out" {
+  set_time_limit(5m)
+  with_server(() => {
+    Lab { ann, fridge } = new_lab(1)
+    _ = manager().put("/limit", `{"limit":0.1}`)
+    LongExperiment {
+      batches: 4_000,
+      seen: [("0", 365), ("1", 635)],
+      trials: 100,
+      zeros_misread: 5,
+      ones_misread: [25, 25, 35, 35],
+    }.send(fridge)
+
+    expect_nine_tenths(ann, "", included: 4_000, value: 0.9027, z: -0.8054, within: 0.02)
+  })
+}
+
+test "a long experiment keeps the precision that large calibrations earn" {
+  set_time_limit(5m)
+  with_server(() => {
+    Lab { ann, fridge } = new_lab(1)
+    LongExperiment {
+      batches: 2_000,
+      seen: [("0", 1_180), ("1", 8_820)],
+      trials: 10_000,
+      zeros_misread: 0,
+      ones_misread: [200],
+    }.send(fridge)
+
+    expect_nine_tenths(ann, "", included: 2_000, value: 0.9, z: -0.8, within: 0.0005)
+  })
+}
+
 // The lab shares all of its data, so the next two tests are about roles. They find each route by
 // themselves, and start from the requests that work here.
 fn set_up_group(name: Str) -> Customer {
