@@ -506,3 +506,56 @@ test "they hold it whichever detectors are pooled" {
   ones = [0.1, 0.5, 0.9][rng.below(3)]
   _ = Experiment { bits, ones, limit: 0.02, detectors }.check_coverage(edit rng, labs: 200)
 }
+
+test "they hold it over 2,000 batches with small calibrations, and still say something" {
+  set_time_limit(5m)
+  var rng = random.new(1)
+  detector = Detector {
+    zero_as_one: 0.02,
+    one_as_zero: 0.05,
+    trials: 100,
+    batches: 2_000,
+    repetitions: 1_000,
+  }
+
+  found = Experiment {
+    bits: 2,
+    ones: 0.5,
+    limit: each(0.02, 0.01),
+    detectors: [detector],
+  }.check_coverage(edit rng, labs: 40)
+
+  expect found.count(lab => lab.parity.low > 0.93) > 20
+}
+
+// The batches are so large, and the calibrations so many, that little is left of any error that
+// averages out. The batches are from one detector, or each from its own.
+fn long_experiment(
+  edit rng: random.Rng,
+  bits: Width,
+  limit: bracket.Limit,
+  detector: Detector,
+) -> Experiment {
+  detectors = if rng.chance(0.7) {
+    List.filled(1, detector)
+  } else {
+    List.filled(detector.batches, Detector { ..detector, batches: 1 })
+  }
+
+  Experiment { bits, ones: [0.1, 0.5, 0.9][rng.below(3)], limit, detectors }
+}
+
+test "they hold it however many calibrations are pooled, whatever their size and the limit" {
+  set_time_limit(5m)
+  var rng = random.new(each(0..30))
+  (zero_as_one, one_as_zero) =
+    [(0.0, 0.01), (0.02, 0.05), (0.1, 0.02), (0.05, 0.3), (0.25, 0.25)][rng.below(5)]
+  trials = [5, 20, 100, 300][rng.below(4)]
+  detector = Detector { zero_as_one, one_as_zero, trials, batches: 800, repetitions: 1_000_000 }
+  limits: List<bracket.Limit> = [0, 0.01, 0.02, 0.1, 1]
+  choice = rng.below(5)
+
+  // With more bits, a tight limit would let no batch in.
+  bits = if choice < 3 { 1 } else { 1 + rng.below(3) }
+  _ = long_experiment(edit rng, bits, limits[choice], detector).check_coverage(edit rng, labs: 20)
+}
