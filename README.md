@@ -140,13 +140,24 @@ within the maximum age, which is 168 hours until it's set.
 3. The corrected counts are added up, so each batch weighs as much as its repetitions.
 4. The total becomes the nearest distribution that has no negative probability.
 
-For each bit, take 1 less its two error rates. A calibration is too poor if any of those is below
+A bit's contrast is 1 less its two error rates. A calibration is too poor if any contrast is below
 0.1, or if their product is below 0.001. A poor detector within those cutoffs can still widen an
 experiment's intervals.
 
-A raw interval is Wilson's. A corrected one covers the counting noise of the batches and, to first
-order, of the calibrations, allowing for batches that share a calibration. It doesn't cover crosstalk
-between bits, mistakes in preparing a calibration's state, or rates that wander between calibrations.
+A raw interval is Wilson's. A corrected one reaches 1.96 times its noise to each side. That noise has
+these parts, whose squares are added:
+
+- **Counting noise** of the batches and, to first order, of the calibrations, allowing for batches that
+  share a calibration.
+- **What wasn't seen.** This is 1.96 times the most that one repetition from the poorest included batch
+  could move the result.
+- **Bias in the rates,** which doesn't shrink however many calibrations or detectors are pooled. The limit
+  favors calibrations with the likeliest counts, and inverting a noisy rate overshoots on average. So each
+  rate is taken to be off by 1 / (3 × repetitions × contrast), all in the direction that does most harm.
+  The repetitions are those that measured it in the smaller of a batch's two calibrations.
+
+It doesn't cover crosstalk between bits, mistakes in preparing a calibration's state, or rates that wander
+between calibrations.
 
 Step 4 can lower a rare outcome's `value` by far more than its noise, even to 0. So the interval is
 built around the total from step 3, and then stretched to hold the value. A `standard_error` is never
@@ -175,6 +186,9 @@ noise, and allows for terms that rise and fall together, and for scores that hap
   went from 2% to 6% while its neighbor was 1, an impossible outcome showed as 2.0% to 2.3%.
 - **Small calibrations disagree by chance,** and the limit makes no allowance for that. A steady 5-bit
   detector, with rates of 2% and 5%, lost 10 of 48 batches at 1,024 repetitions a run, and none at 4,096.
+- **Small calibrations cap the precision.** The allowance for bias is a bound, and no value is adjusted by
+  it. With 100 repetitions a run, a good bit's probability is known to about 0.007 either way, however long
+  the experiment runs. With 10,000, the cap is a hundred times finer.
 - **An instrument that runs wild can fill memory.** Calibrations have no quota, and any instrument may
   post to any experiment of its width. The manager stops it by revoking its key.
 
@@ -246,8 +260,9 @@ Only tested:
 - In simulated labs with one good detector of 1, 2, 3, 5 or 12 bits, 95% intervals hold the truth about 95%
   of the time or more. That's tried for each outcome, for the parity of all the bits, and for the sum of each
   bit's `Z`.
-- In simulated labs that pool a good detector with up to three poor ones, they hold it in at least nine labs
-  in ten. That's tried for the chance of all 1s, and for the parity.
+- They hold it in at least nine simulated labs in ten when a good detector is pooled with up to three poor
+  ones, and when 800 to 2,000 batches each have small calibrations of their own, at limits from 0 to 1. That's
+  tried for the chance of all 1s, and for the parity.
 - Who may read what, and that only the manager can tell that a key was issued.
 
 All data is held in memory. The largest experiment that's allowed, 50,000 batches that each have all

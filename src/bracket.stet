@@ -103,10 +103,7 @@ const least_contrast = 0.001 - 1e-15
 // This is 1 for a perfect detector, and 0 if any bit is a coin toss.
 fn Snapshot.contrast(self) -> F64 {
   var product = 1.0
-  for errors in @bits {
-    product *= 1.0 - errors.zero_as_one.float() - errors.one_as_zero.float()
-  }
-
+  for errors in @bits { product *= errors.contrast() }
   product
 }
 

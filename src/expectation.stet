@@ -43,6 +43,7 @@ pub type ScoreSums {
   heights: List<F64>,
   sample: Sample = Sample {},
   calibration_variance: F64 = 0.0,
+  calibration_bias: F64 = 0.0,
 }
 
 pub fn ScoreSums.new(scores: Scores) -> ScoreSums {
@@ -65,9 +66,12 @@ pub ScoreSums is pool.Sums {
     }
 
     @calibration_variance += bit.of_zeros * by_zeros.powi(2) + bit.of_ones * by_ones.powi(2)
+    @calibration_bias += bit.bias.of_zeros * by_zeros.abs() + bit.bias.of_ones * by_ones.abs()
   }
 
-  fn answer(self, _repetitions: Int) -> Mean { @sample.mean_score(@scores, @calibration_variance) }
+  fn answer(self, _repetitions: Int) -> Mean {
+    @sample.mean_score(@scores, @calibration_variance + @calibration_bias.powi(2))
+  }
 }
 
 fn transposed(matrix: Matrix) -> Matrix {

@@ -207,9 +207,29 @@ fn counting_variances(
   variances.map(variance => variance + (1.96 * largest).powi(2))
 }
 
-// For each rate of each calibration, how far one standard error of it would move each true count.
-fn calibration_shifts(bits: Int, calibrations: [Calibration], batches: [Batch]) -> List<List<F64>> {
-  var shifts = List<List<F64>>()
+// One rate of one calibration. `slopes` is how fast each true count moves with it.
+data Doubt { slopes: List<F64>, standard_error: F64, bias: F64 }
+
+fn Fraction.standard_error(self) -> F64 {
+  chance = (F64(@misread) + 2.0) / (F64(@trials) + 4.0)
+  (chance * (1.0 - chance) / F64(@trials)).sqrt()
+}
+
+// The allowance for one of its rates, given the two calibrations around a batch that it corrects.
+fn Calibration.bias(self, at: Int, pair: [Calibration]) -> F64 {
+  sizes = pair.map(one => one.rates[at].trials).sorted()
+  contrast = 1.0 - @rates.chunks(2).list()[at / 2].sum(rate => rate.float())
+  1.0 / 3.0 / F64(sizes[0]) / contrast
+}
+
+// The variance that the calibrations give a total of the true counts.
+fn variance_from(doubts: [Doubt], total: fn([F64]) -> F64) -> F64 {
+  doubts.sum(one => (total(one.slopes) * one.standard_error).powi(2))
+    + doubts.sum(one => total(one.slopes).abs() * one.bias).powi(2)
+}
+
+fn calibration_doubts(bits: Int, calibrations: [Calibration], batches: [Batch]) -> List<Doubt> {
+  var doubts = List<Doubt>()
   for calibration in calibrations {
     users = batches.filter(batch => {
       (before, after) = neighbors(calibrations, batch)
@@ -219,15 +239,18 @@ fn calibration_shifts(bits: Int, calibrations: [Calibration], batches: [Batch]) 
     plain = true_counts(bits, calibrations, users, none)
     for at, rate in calibration.rates {
       nudged = true_counts(bits, calibrations, users, Nudge { calibration, at })
-      chance = (F64(rate.misread) + 2.0) / (F64(rate.trials) + 4.0)
-      error = (chance * (1.0 - chance) / F64(rate.trials)).sqrt()
-      shifts.push(
-        List.filled_by(1 << bits, truth => (nudged[truth] - plain[truth]) / nudge_size * error)
-      )
+      var bias = 0.0
+      for batch in users {
+        (some(before), some(after)) = neighbors(calibrations, batch) else panic("it's included")
+        bias = max(bias, calibration.bias(at, [before, after]))
+      }
+
+      slopes = List.filled_by(1 << bits, truth => (nudged[truth] - plain[truth]) / nudge_size)
+      doubts.push(Doubt { slopes, standard_error: rate.standard_error(), bias })
     }
   }
 
-  shifts
+  doubts
 }
 
 // Finds by bisection how far to lower every share, so that what's left above 0 adds up to 1.
@@ -250,10 +273,10 @@ pub fn corrected(bits: Int, calibrations: [Calibration], batches: [Batch]) -> Li
   n = F64(batches.sum(batch => batch.repetitions()))
   shares = true_counts(bits, calibrations, batches, none).map(count => count / n)
   from_counting = counting_variances(bits, calibrations, batches, shares)
-  shifts = calibration_shifts(bits, calibrations, batches)
+  doubts = calibration_doubts(bits, calibrations, batches)
   values = lowered(shares)
   List.filled_by(values.size, at => {
-    noise = (from_counting[at] + shifts.sum(shift => shift[at].powi(2))).sqrt() / n
+    noise = (from_counting[at] + variance_from(doubts, counts => counts[at])).sqrt() / n
     center = shares[at].clamp(0.0, 1.0)
     Expected {
       value: values[at],
@@ -360,7 +383,6 @@ pub fn corrected_mean(
     }
   }
 
-  from_calibrations = calibration_shifts(bits, calibrations, batches)
-    .sum(shift => total_score(bits, terms, shift).powi(2))
-  mean_of(bits, terms, readings, from_calibrations)
+  doubts = calibration_doubts(bits, calibrations, batches)
+  mean_of(bits, terms, readings, variance_from(doubts, counts => total_score(bits, terms, counts)))
 }

@@ -4,9 +4,11 @@
 // be negative until the end, since raising each batch's to 0 would inflate rare outcomes however
 // many batches there were.
 //
-// The uncertainty has two parts: the counting noise of the batches, and that of the calibrations. A
-// calibration's error is shared by all the batches that use it, so it doesn't average out among
-// them. Its effect on those batches is added up first, and only then squared.
+// The uncertainty has three parts: the counting noise of the batches, that of the calibrations, and
+// the calibrations' bias. A calibration's noise is shared by all the batches that use it, so it
+// doesn't average out among them. Its effect on those batches is added up first, and only then
+// squared. Bias doesn't average out at all, so all of it is added up before it's squared.
+import ./bias { Bias }
 import ./bracket { Bracket, Snapshot }
 import ./correction { Confusion, Matrix }
 import ./counts { Counts, Width }
@@ -43,10 +45,15 @@ pub type Pool<T: Sums> {
 // Take two outcomes that differ in one bit. Raising that bit's zero_as_one by a small amount moves
 // that amount times `slopes[bit][the outcome with the 0]` from one of them to the other. The same
 // goes for one_as_zero and the outcome with the 1.
-type Influence { detector: Text, calibration: Snapshot, slopes: List<List<F64>> }
+type Influence {
+  detector: Text,
+  calibration: Snapshot,
+  slopes: List<List<F64>>,
+  biases: List<Bias>,
+}
 
 // One bit's part of an Influence. `of_zeros` and `of_ones` are the variances of its two rates.
-pub data Sensitivity { mask: Int, slopes: [F64], of_zeros: F64, of_ones: F64 }
+pub data Sensitivity { mask: Int, slopes: [F64], of_zeros: F64, of_ones: F64, bias: Bias }
 
 pub fn Pool.new(chosen: Selection, take sums: T) -> Pool<T> {
   claim result.chosen == chosen
@@ -84,8 +91,10 @@ pub fn Pool.add(edit self, detector: Str, batch: Counts, around: Bracket) {
 
   @settle_before(detector, around.before.taken_at)
   weight = correction.progress(around)
-  @influence(detector, around.before).add(corrected, confusions, 1.0 - weight)
-  @influence(detector, around.after).add(corrected, confusions, weight)
+  earlier = @chosen.pick(bias.allowances(around.before, around.after))
+  later = @chosen.pick(bias.allowances(around.after, around.before))
+  @influence(detector, around.before).add(corrected, confusions, earlier, 1.0 - weight)
+  @influence(detector, around.after).add(corrected, confusions, later, weight)
 
   @batches += 1
   @repetitions += batch.repetitions
@@ -119,15 +128,23 @@ fn Pool.influence(edit self, detector: Str, calibration: Snapshot) -> edit Influ
     detector,
     calibration: Snapshot { taken_at: calibration.taken_at, bits: @chosen.pick(calibration.bits) },
     slopes: List.filled(bits, zeros(bits)),
+    biases: List.filled(bits, Bias {}),
   })
 
   @in_use[@in_use.size - 1]
 }
 
 // `weight` is this calibration's share in the batch's rates.
-fn Influence.add(edit self, corrected: [F64], confusions: [Confusion], weight: F64) {
+fn Influence.add(
+  edit self,
+  corrected: [F64],
+  confusions: [Confusion],
+  biases: [Bias],
+  weight: F64,
+) {
   for bit, confusion in confusions {
     add_scaled(edit @slopes[bit], corrected, weight / confusion.contrast())
+    @biases[bit] = @biases[bit].larger(biases[bit])
   }
 }
 
@@ -138,6 +155,7 @@ fn Influence.settle(self, edit sums: any Sums) {
       slopes: @slopes[bit],
       of_zeros: variance_of(errors.zero_as_one),
       of_ones: variance_of(errors.one_as_zero),
+      bias: @biases[bit],
     })
   }
 }

@@ -10,10 +10,16 @@ pub type OutcomeSums {
   squares: List<F64>,    // the sum of the squares of the same
   gain: F64 = 0.0,       // the most that one repetition of any batch could add to any outcome
   calibration_variance: List<F64>,
+  calibration_bias: List<F64>,
 }
 
 pub fn OutcomeSums.new(bits: Width) -> OutcomeSums {
-  OutcomeSums { corrected: zeros(bits), squares: zeros(bits), calibration_variance: zeros(bits) }
+  OutcomeSums {
+    corrected: zeros(bits),
+    squares: zeros(bits),
+    calibration_variance: zeros(bits),
+    calibration_bias: zeros(bits),
+  }
 }
 
 pub OutcomeSums is pool.Sums {
@@ -26,10 +32,11 @@ pub OutcomeSums is pool.Sums {
   }
 
   fn add_rate_noise(edit self, bit: Sensitivity) {
-    Sensitivity { mask, slopes, of_zeros, of_ones } = bit
+    Sensitivity { mask, slopes, of_zeros, of_ones, bias } = bit
     for outcome, edit variance in @calibration_variance {
-      variance += of_zeros * slopes[outcome & ~mask].powi(2)
-        + of_ones * slopes[outcome | mask].powi(2)
+      (by_zeros, by_ones) = (slopes[outcome & ~mask], slopes[outcome | mask])
+      variance += of_zeros * by_zeros.powi(2) + of_ones * by_ones.powi(2)
+      @calibration_bias[outcome] += bias.of_zeros * by_zeros.abs() + bias.of_ones * by_ones.abs()
     }
   }
 
@@ -46,7 +53,8 @@ pub OutcomeSums is pool.Sums {
     List.filled_by(shares.size, outcome => {
       // Only rounding can take this below 0.
       counting = max(@squares[outcome] - n * shares[outcome].powi(2), 0.0)
-      noise = (counting + unseen + @calibration_variance[outcome]).sqrt() / n
+      from_calibrations = @calibration_variance[outcome] + @calibration_bias[outcome].powi(2)
+      noise = (counting + unseen + from_calibrations).sqrt() / n
       Estimate.new(probabilities[outcome], shares[outcome].clamp(0.0, 1.0), noise)
     })
   }

@@ -24,6 +24,9 @@ pub fn BitErrors.rate(self, kind: Misreading) -> Rate {
   }
 }
 
+// This is 1 for a perfect bit, and 0 for a coin toss.
+pub fn BitErrors.contrast(self) -> F64 { 1.0 - @zero_as_one.float() - @one_as_zero.float() }
+
 // Returns none unless each bit was prepared as 0 in some run, and as 1 in another.
 pub fn measure(bits: Width, runs: [Run]) -> List<BitErrors>? {
   require runs.size <= max_runs
