@@ -1259,23 +1259,23 @@ test "a few repetitions from a poor detector don't make a good one's result sure
   })
 }
 
-// One bit, with calibrations an hour apart and a batch midway between each two. Calibrations have
-// `trials` repetitions a run, and misread 1s as often as the entries of `ones_misread` say, in
-// turn.
+// One bit, with calibrations an hour apart and a batch midway between each two. The calibrations
+// take their repetitions a run from `trials` in turn, and their mistakes from `ones_misread`.
 data LongExperiment {
   batches: Int,
   seen: List<(Text, Int)>,
-  trials: Int,
+  trials: List<Int>,
   zeros_misread: Int,
   ones_misread: List<Int>,
 }
 
 fn LongExperiment.send(self, instrument: TestClient) {
   for hour in 0..=@batches {
+    trials = @trials[hour % @trials.size]
     misread = @ones_misread[hour % @ones_misread.size]
     send_calibration(instrument, 60 * hour, [
-      run_of("0", [("0", @trials - @zeros_misread), ("1", @zeros_misread)]),
-      run_of("1", [("0", misread), ("1", @trials - misread)]),
+      run_of("0", [("0", trials - @zeros_misread), ("1", @zeros_misread)]),
+      run_of("1", [("0", misread), ("1", trials - misread)]),
     ])
     if hour < @batches { send_batch(instrument, 60 * hour + 30, @seen) }
   }
@@ -1307,7 +1307,7 @@ test "a long experiment holds the truth when a steady detector loses batches by 
     LongExperiment {
       batches: 2_000,
       seen: [("0", 1_180), ("1", 8_820)],
-      trials: 100,
+      trials: [100],
       zeros_misread: 0,
       ones_misread: [1, 2, 3, 1, 2, 3, 2, 1, 0, 5],
     }.send(fridge)
@@ -1332,7 +1332,7 @@ test "a long experiment on a poor bit holds the truth with no batch left out" {
     LongExperiment {
       batches: 4_000,
       seen: [("0", 365), ("1", 635)],
-      trials: 100,
+      trials: [100],
       zeros_misread: 5,
       ones_misread: [25, 25, 35, 35],
     }.send(fridge)
@@ -1348,12 +1348,45 @@ test "a long experiment keeps the precision that large calibrations earn" {
     LongExperiment {
       batches: 2_000,
       seen: [("0", 1_180), ("1", 8_820)],
-      trials: 10_000,
+      trials: [10_000],
       zeros_misread: 0,
       ones_misread: [200],
     }.send(fridge)
 
     expect_nine_tenths(ann, "", included: 2_000, value: 0.9, z: -0.8, within: 0.0005)
+  })
+}
+
+// Both rates are truly 45%, which is just readable. Only the calibrations that flatter it are kept.
+test "a long experiment holds the truth when a steady detector is often unreadable by chance" {
+  with_server(() => {
+    Lab { ann, fridge } = new_lab(1)
+    _ = manager().put("/limit", `{"limit":0.1}`)
+    LongExperiment {
+      batches: 200,
+      seen: [("0", 460_000), ("1", 540_000)],
+      trials: [1_000],
+      zeros_misread: 450,
+      ones_misread: [435, 435, 465, 465],
+    }.send(fridge)
+
+    expect_nine_tenths(ann, "", included: 50, value: 0.7826, z: -0.5652, within: 0.5)
+  })
+}
+
+// The true rate is 1.5%. Calibrations of 100 and 101 agree exactly only if neither saw a mistake.
+test "a long experiment holds the truth when a limit is finer than its calibrations can match" {
+  with_server(() => {
+    Lab { ann, fridge } = new_lab(1)
+    LongExperiment {
+      batches: 200,
+      seen: [("0", 113_500), ("1", 886_500)],
+      trials: [100, 101],
+      zeros_misread: 0,
+      ones_misread: [0, 0, 3, 3],
+    }.send(fridge)
+
+    expect_nine_tenths(ann, "drift_limit=0", included: 50, value: 0.8865, z: -0.773, within: 0.06)
   })
 }
 
