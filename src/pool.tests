@@ -397,7 +397,15 @@ test "a mean score allows for what a poor detector didn't see, among many good r
 // 0s.
 
 // A steady detector whose bits are alike. There's a calibration between each two of its batches.
-data Detector { zero_as_one: F64, one_as_zero: F64, trials: Int, batches: Int, repetitions: Int }
+data Detector {
+  zero_as_one: F64,
+  one_as_zero: F64,
+  trials: Int,
+  batches: Int,
+  repetitions: Int,
+  extra_trials: Int = 0,  // Every other calibration has this many more.
+}
+
 data Experiment { bits: Width, ones: F64, limit: bracket.Limit, detectors: List<Detector> }
 
 // This skips from one success to the next, unless there are so many that a bell curve will do.
@@ -418,9 +426,10 @@ fn successes(edit rng: random.Rng, trials: Int, chance: F64) -> Int {
 }
 
 fn Detector.calibrate(self, edit rng: random.Rng, bits: Width, minute: Int) -> Snapshot {
+  trials = @trials + (if minute % 4 == 0 { 0 } else { @extra_trials })
   measured = List.filled_by(bits, _ => BitErrors {
-    zero_as_one: Rate { misread: successes(edit rng, @trials, @zero_as_one), trials: @trials },
-    one_as_zero: Rate { misread: successes(edit rng, @trials, @one_as_zero), trials: @trials },
+    zero_as_one: Rate { misread: successes(edit rng, trials, @zero_as_one), trials },
+    one_as_zero: Rate { misread: successes(edit rng, trials, @one_as_zero), trials },
   })
 
   Snapshot { taken_at: time(minute), bits: measured }
@@ -558,4 +567,42 @@ test "they hold it however many calibrations are pooled, whatever their size and
   // With more bits, a tight limit would let no batch in.
   bits = if choice < 3 { 1 } else { 1 + rng.below(3) }
   _ = long_experiment(edit rng, bits, limits[choice], detector).check_coverage(edit rng, labs: 20)
+}
+
+// Up to 3 bits, the cutoff that matters is each bit's. With more, it's that of their product.
+test "they hold it for a detector on either side of a cutoff" {
+  set_time_limit(5m)
+  var rng = random.new(each(0..20))
+  bits = 1 + rng.below(5)
+  trials = [300, 3_000, 100_000][rng.below(3)]
+  cutoff = max(0.1, 0.001.pow(1.0 / F64(bits)))
+  contrast = cutoff + (2.0 * rng.float() - 0.3) / (2.0 * F64(trials * bits)).sqrt()
+  zero_as_one = (1.0 - contrast) * rng.float()
+  detector = Detector {
+    zero_as_one,
+    one_as_zero: 1.0 - contrast - zero_as_one,
+    trials,
+    batches: 300,
+    repetitions: 1_000_000_000,
+  }
+
+  _ = long_experiment(edit rng, bits, limit: 1, detector).check_coverage(edit rng, labs: 20)
+}
+
+test "they hold it when calibrations differ in size, however tight the limit" {
+  set_time_limit(5m)
+  var rng = random.new(each(0..30))
+  trials = [30, 100, 1_000][rng.below(3)]
+  detector = Detector {
+    zero_as_one: 0.0,
+    one_as_zero: 2.0 * rng.float() / F64(trials),
+    trials,
+    extra_trials: [1, 1 + rng.below(trials), 9 * trials][rng.below(3)],
+    batches: 1_000,
+    repetitions: 1_000_000_000,
+  }
+
+  limits: List<bracket.Limit> = [0, 0.0001, 0.001, 0.01, 0.02]
+  _ = long_experiment(edit rng, 1, limits[rng.below(5)], detector)
+    .check_coverage(edit rng, labs: 20)
 }
