@@ -58,7 +58,7 @@
 - Results list no outcomes while there are no batches to work them out from. `/expectation` then leaves
   out `raw` or `corrected`.
 - Results on chosen bits are those that detectors of just those bits would give, with the same rates and
-  included batches.
+  included batches. Only the allowance for a calibration near the cutoff of 0.001 looks at the other bits.
 - An expectation value's error is 0 only if all possible outcomes score the same.
 - A `bits` that's empty, malformed, given twice, or has a repeated or unknown bit gets 400 `bad_request`,
   naming the field. So does a `terms` that's missing, given twice or malformed, and any `bits` on

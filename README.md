@@ -61,7 +61,8 @@ call $ANN '/experiments/bell/expectation?terms=ZZ:2,IZ:-0.5,II'  # raw 1.4748, a
 ```
 
 `bits` lists one or more different bits of the experiment. Each outcome then has only those, in the
-order asked, and the results are those that detectors of just those bits would give.
+order asked, and the results are those that detectors of just those bits would give. But intervals are
+wider if all of a detector's bits together are nearly too poor to read.
 
 `terms` lists 1 to 100 terms. Each has an `I` or a `Z` for every bit from bit 0, and may have a colon and
 a weight. That's from -1000 to 1000, with up to nine places, and is 1 if it's not given. A term gives an
@@ -155,6 +156,11 @@ these parts, whose squares are added:
   favors calibrations with the likeliest counts, and inverting a noisy rate overshoots on average. So each
   rate is taken to be off by 1 / (3 × repetitions × contrast), all in the direction that does most harm.
   The repetitions are those that measured it in the smaller of a batch's two calibrations.
+
+  Where a calibration needs luck to let a batch in, a rate's own standard error is added to that. One such
+  case is a calibration that would miss the bit's cutoff, or the product's, if every rate were a standard
+  error higher. The other is a limit that's less than one misreading in the larger calibration, unless its
+  repetitions are a multiple of the smaller's.
 
 It doesn't cover crosstalk between bits, mistakes in preparing a calibration's state, or rates that wander
 between calibrations.
@@ -261,8 +267,8 @@ Only tested:
   of the time or more. That's tried for each outcome, for the parity of all the bits, and for the sum of each
   bit's `Z`.
 - They hold it in at least nine simulated labs in ten when a good detector is pooled with up to three poor
-  ones, and when 800 to 2,000 batches each have small calibrations of their own, at limits from 0 to 1. That's
-  tried for the chance of all 1s, and for the parity.
+  ones, and when 800 to 2,000 batches each have small calibrations of their own, at limits from 0 to 1. They
+  do so too near a cutoff, and with calibrations of two sizes. That's tried for the chance of all 1s, and for the parity.
 - Who may read what, and that only the manager can tell that a key was issued.
 
 All data is held in memory. The largest experiment that's allowed, 50,000 batches that each have all

@@ -1,10 +1,13 @@
 // How far a calibration's rates may be off in a way that more calibrations don't average out.
 //
-// A limit favors the likeliest counts of mistakes, which are up to 0.3 of a mistake from the mean
-// count. And correcting divides by a bit's contrast, so noise in a rate adds more than it takes
+// A limit favors the likeliest counts of mistakes, which shifts their mean by up to 0.3 of a
+// mistake. And correcting divides by a bit's contrast, so noise in a rate adds more than it takes
 // away, by up to a quarter of a mistake over the contrast. The two mostly pull against each other,
 // so a third of a mistake over the contrast covers both.
-import ./bracket { Snapshot }
+//
+// Where a calibration needs luck to let a batch in, those that do so all err the same way. Then its
+// noise counts as bias too.
+import ./bracket { Limit, Snapshot }
 import ./rates { Rate }
 
 // The allowances for one bit's zero_as_one and one_as_zero.
@@ -15,20 +18,27 @@ pub fn Bias.larger(self, other: Bias) -> Bias {
 }
 
 // Each bit's allowances for `own`, when it and `other` let a batch in.
-pub fn allowances(own: Snapshot, other: Snapshot) -> List<Bias> {
+pub fn allowances(own: Snapshot, other: Snapshot, limit: Limit) -> List<Bias> {
   require own.bits.size == other.bits.size
 
+  near_cutoff = own.bits_near_cutoff()
   List.filled_by(own.bits.size, bit => {
     (errors, others) = (own.bits[bit], other.bits[bit])
+    (contrast, is_near) = (errors.contrast(), near_cutoff[bit])
     Bias {
-      of_zeros: allowance(errors.zero_as_one, others.zero_as_one, errors.contrast()),
-      of_ones: allowance(errors.one_as_zero, others.one_as_zero, errors.contrast()),
+      of_zeros: allowance(errors.zero_as_one, others.zero_as_one, limit, contrast, is_near),
+      of_ones: allowance(errors.one_as_zero, others.one_as_zero, limit, contrast, is_near),
     }
   })
 }
 
-// A limit pulls both rates toward one that the smaller calibration can show, so it goes by that
-// one.
-fn allowance(own: Rate, other: Rate, contrast: F64) -> F64 {
-  1.0 / (3.0 * F64(min(own.trials, other.trials)) * contrast)
+fn allowance(own: Rate, other: Rate, limit: Limit, contrast: F64, is_near_cutoff: Bool) -> F64 {
+  (fewer, more) = (min(own.trials, other.trials), max(own.trials, other.trials))
+
+  // A limit pulls both rates toward one that the smaller calibration can show.
+  usual = 1.0 / (3.0 * F64(fewer) * contrast)
+
+  // Such a limit rules some rates out altogether. Out of 100 and 101, only 0 can match exactly.
+  is_too_fine = i128(limit.units) * more < 1_000_000 and more % fewer != 0
+  if is_near_cutoff or is_too_fine { usual + own.variance().sqrt() } else { usual }
 }

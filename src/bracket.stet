@@ -107,6 +107,19 @@ fn Snapshot.contrast(self) -> F64 {
   product
 }
 
+// For each bit, whether a cutoff that it counts toward would be missed if every rate were one
+// standard error higher.
+pub fn Snapshot.bits_near_cutoff(self) -> List<Bool> {
+  lowered = @bits.map(errors => {
+    errors.contrast() - errors.zero_as_one.variance().sqrt() - errors.one_as_zero.variance().sqrt()
+  })
+
+  // One bit that's below its own cutoff doesn't put the others in doubt.
+  var product = 1.0
+  for contrast in lowered { product *= max(contrast, 0.1) }
+  lowered.map(contrast => contrast < 0.1 or product < least_contrast)
+}
+
 pub spec fn agree(a: Snapshot, b: Snapshot, limit: Limit) -> Bool {
   a.bits.size == b.bits.size and every bit in 0..a.bits.size {
     rises_at_most(a.bits[bit].zero_as_one, b.bits[bit].zero_as_one, limit)

@@ -1703,6 +1703,7 @@ fn DrawnLab.check_corrected(self, experiment: Str, chosen: List<Int>? = none) {
     bits.size,
     measured.map(one => one.on_bits(bits)),
     included.map(batch => batch.on_bits(bits)),
+    @applied_limit(),
   )
   for place, outcome in model.outcomes(bits.size) {
     expect_estimate(reply, "outcomes.{outcome}", expected[place])
@@ -1717,7 +1718,7 @@ fn DrawnLab.check_expectation(self, experiment: Str, terms: [model.Term]) {
   if own.is_empty() { return }
   expect_estimate(reply, "raw", model.raw_mean(@bits, terms, own))
   if included.is_empty() { return }
-  expected = model.corrected_mean(@bits, terms, @model_calibrations(), included)
+  expected = model.corrected_mean(@bits, terms, @model_calibrations(), included, @applied_limit())
   expect_estimate(reply, "corrected", expected)
 }
 

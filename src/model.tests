@@ -4,8 +4,15 @@ import random
 
 pub data Fraction { misread: Int, trials: Int }
 
-// `rates` has zero_as_one and then one_as_zero, for each bit in turn.
-pub data Calibration { detector: Text, taken_at: Moment, rates: List<Fraction> }
+// `rates` has zero_as_one and then one_as_zero, for each bit in turn. `other_rates` has the same
+// for any bits that weren't chosen.
+pub data Calibration {
+  detector: Text,
+  taken_at: Moment,
+  rates: List<Fraction>,
+  other_rates: List<Fraction> = [],
+}
+
 pub data Batch { detector: Text, taken_at: Moment, counts: Map<Text, Int> }
 pub data Expected { value: F64, noise: F64, low: F64, high: F64 }
 
@@ -216,10 +223,18 @@ fn Fraction.standard_error(self) -> F64 {
 }
 
 // The allowance for one of its rates, given the two calibrations around a batch that it corrects.
-fn Calibration.bias(self, at: Int, pair: [Calibration]) -> F64 {
+pub fn Calibration.bias(self, at: Int, pair: [Calibration], limit: F64) -> F64 {
   sizes = pair.map(one => one.rates[at].trials).sorted()
   contrast = 1.0 - @rates.chunks(2).list()[at / 2].sum(rate => rate.float())
-  1.0 / 3.0 / F64(sizes[0]) / contrast
+  is_too_fine = limit < 1.0 / F64(sizes[1]) - rounding and sizes[1] % sizes[0] > 0
+  from_luck = if is_too_fine or @is_near_cutoff(at / 2) { @rates[at].standard_error() } else { 0.0 }
+  1.0 / 3.0 / F64(sizes[0]) / contrast + from_luck
+}
+
+fn Calibration.is_near_cutoff(self, bit: Int) -> Bool {
+  raised = (@rates + @other_rates).map(rate => rate.float() + rate.standard_error())
+  sums = raised.chunks(2).map(pair => pair[0] + pair[1])
+  sums[bit] > 0.9 or sums.sum(sum => (1.0 - min(sum, 0.9)).log10()) < -3.0 - rounding
 }
 
 // The variance that the calibrations give a total of the true counts.
@@ -228,7 +243,12 @@ fn variance_from(doubts: [Doubt], total: fn([F64]) -> F64) -> F64 {
     + doubts.sum(one => total(one.slopes).abs() * one.bias).powi(2)
 }
 
-fn calibration_doubts(bits: Int, calibrations: [Calibration], batches: [Batch]) -> List<Doubt> {
+fn calibration_doubts(
+  bits: Int,
+  calibrations: [Calibration],
+  batches: [Batch],
+  limit: F64,
+) -> List<Doubt> {
   var doubts = List<Doubt>()
   for calibration in calibrations {
     users = batches.filter(batch => {
@@ -242,7 +262,7 @@ fn calibration_doubts(bits: Int, calibrations: [Calibration], batches: [Batch]) 
       var bias = 0.0
       for batch in users {
         (some(before), some(after)) = neighbors(calibrations, batch) else panic("it's included")
-        bias = max(bias, calibration.bias(at, [before, after]))
+        bias = max(bias, calibration.bias(at, [before, after], limit))
       }
 
       slopes = List.filled_by(1 << bits, truth => (nudged[truth] - plain[truth]) / nudge_size)
@@ -269,11 +289,16 @@ fn lowered(shares: [F64]) -> List<F64> {
 }
 
 // Each outcome's corrected probability. Every batch needs a calibration on either side.
-pub fn corrected(bits: Int, calibrations: [Calibration], batches: [Batch]) -> List<Expected> {
+pub fn corrected(
+  bits: Int,
+  calibrations: [Calibration],
+  batches: [Batch],
+  limit: F64,
+) -> List<Expected> {
   n = F64(batches.sum(batch => batch.repetitions()))
   shares = true_counts(bits, calibrations, batches, none).map(count => count / n)
   from_counting = counting_variances(bits, calibrations, batches, shares)
-  doubts = calibration_doubts(bits, calibrations, batches)
+  doubts = calibration_doubts(bits, calibrations, batches, limit)
   values = lowered(shares)
   List.filled_by(values.size, at => {
     noise = (from_counting[at] + variance_from(doubts, counts => counts[at])).sqrt() / n
@@ -298,7 +323,12 @@ pub fn Batch.on_bits(self, bits: [Int]) -> Batch {
 }
 
 pub fn Calibration.on_bits(self, bits: [Int]) -> Calibration {
-  Calibration { ..self, rates: bits.flat_map(bit => [@rates[2 * bit], @rates[2 * bit + 1]]) }
+  others = List.filled_by(@rates.size / 2, bit => Int(bit)).filter(bit => not bits.has(bit))
+  Calibration { ..self, rates: @rates_of(bits), other_rates: @rates_of(others) }
+}
+
+fn Calibration.rates_of(self, bits: [Int]) -> List<Fraction> {
+  bits.flat_map(bit => [@rates[2 * bit], @rates[2 * bit + 1]])
 }
 
 pub data Term { pattern: Text, weight: F64 }
@@ -371,6 +401,7 @@ pub fn corrected_mean(
   terms: [Term],
   calibrations: [Calibration],
   batches: [Batch],
+  limit: F64,
 ) -> Expected {
   var readings = List<Reading>()
   for batch in batches {
@@ -383,6 +414,6 @@ pub fn corrected_mean(
     }
   }
 
-  doubts = calibration_doubts(bits, calibrations, batches)
+  doubts = calibration_doubts(bits, calibrations, batches, limit)
   mean_of(bits, terms, readings, variance_from(doubts, counts => total_score(bits, terms, counts)))
 }

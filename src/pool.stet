@@ -12,7 +12,6 @@ import ./bias { Bias }
 import ./bracket { Bracket, Snapshot }
 import ./correction { Confusion, Matrix }
 import ./counts { Counts, Width }
-import ./rates { Rate }
 import ./selection { Selection }
 
 // A batch that was pooled, as a proof remembers it.
@@ -91,8 +90,8 @@ pub fn Pool.add(edit self, detector: Str, batch: Counts, around: Bracket) {
 
   @settle_before(detector, around.before.taken_at)
   weight = correction.progress(around)
-  earlier = @chosen.pick(bias.allowances(around.before, around.after))
-  later = @chosen.pick(bias.allowances(around.after, around.before))
+  earlier = @chosen.pick(bias.allowances(around.before, around.after, around.limit))
+  later = @chosen.pick(bias.allowances(around.after, around.before, around.limit))
   @influence(detector, around.before).add(corrected, confusions, earlier, 1.0 - weight)
   @influence(detector, around.after).add(corrected, confusions, later, weight)
 
@@ -153,18 +152,11 @@ fn Influence.settle(self, edit sums: any Sums) {
     sums.add_rate_noise(Sensitivity {
       mask: counts.mask_of(bit, @calibration.bits.size),
       slopes: @slopes[bit],
-      of_zeros: variance_of(errors.zero_as_one),
-      of_ones: variance_of(errors.one_as_zero),
+      of_zeros: errors.zero_as_one.variance(),
+      of_ones: errors.one_as_zero.variance(),
       bias: @biases[bit],
     })
   }
-}
-
-// This counts two more mistakes and two more right readings, as Agresti and Coull do, so that a
-// calibration that happened to see no mistake isn't taken to be exact.
-fn variance_of(rate: Rate) -> F64 {
-  padded = F64(rate.misread + 2) / F64(rate.trials + 4)
-  padded * (1.0 - padded) / F64(rate.trials)
 }
 
 pub fn add_scaled(edit sums: [F64], values: [F64], scale: F64) {

@@ -3,7 +3,7 @@ import ./estimate
 import ./expectation { ScoreSums }
 import ./model
 import ./probabilities { OutcomeSums }
-import ./rates { BitErrors }
+import ./rates { BitErrors, Rate }
 import ./scores { Scores }
 
 fn time(minute: Int) -> Moment { Moment.epoch() + 1m * minute }
@@ -135,11 +135,11 @@ fn compare_with_model(edit rng: random.Rng, layout: Layout) {
   }
 
   mean = finished(scored)
-  expect model.corrected_mean(layout.places.size, terms, calibrations, batches)
+  expect model.corrected_mean(layout.places.size, terms, calibrations, batches, limit: 1.0)
     .matches(mean.value, mean.standard_error, mean.low, mean.high)
 
   estimates = finished(pool)
-  expected = model.corrected(layout.places.size, calibrations, batches)
+  expected = model.corrected(layout.places.size, calibrations, batches, limit: 1.0)
   for at, text in model.outcomes(layout.places.size) {
     found = estimates[layout.outcome(text)]
     expect expected[at].matches(found.value, found.standard_error, found.low, found.high)
@@ -206,6 +206,28 @@ test "at any width, a calibration is readable exactly when the model says so" {
   for _ in 0..2_000 {
     calibration = drawn_calibration(edit rng, bits, 0)
     expect Layout.whole(bits).snapshot(calibration).is_readable() != calibration.is_unreadable()
+  }
+}
+
+test "at any width, size and limit, the allowances for bias are the model's" {
+  bits = each(1..=12)
+  var rng = random.new(bits)
+  layout = Layout.whole(bits)
+  limits: List<bracket.Limit> = [0, 0.000499, 0.0005, 0.000999, 0.001, 1]
+  for _ in 0..300 {
+    own = drawn_calibration(edit rng, bits, 0)
+    if own.is_unreadable() { continue }
+    trials = [30, 500, 999, 1_000, 1_500, 2_000, 2_001][rng.below(7)]
+    other = model.Calibration {
+      ..own,
+      rates: own.rates.map(_ => model.Fraction { misread: 0, trials }),
+    }
+
+    limit = limits[rng.below(limits.size)]
+    found = bias.allowances(layout.snapshot(own), layout.snapshot(other), limit)
+    for at, allowance in found.flat_map(bit => [bit.of_zeros, bit.of_ones]) {
+      expect (allowance - own.bias(at, [own, other], F64(limit.units) / 1e6)).abs() < 1e-12
+    }
   }
 }
 

@@ -14,6 +14,13 @@ pub data Rate { misread: Int, trials: Trials } where 0 <= misread <= trials
 
 pub fn Rate.float(self) -> F64 { F64(@misread) / F64(@trials) }
 
+// This counts two more mistakes and two more right readings, as Agresti and Coull do, so that a
+// calibration that happened to see no mistake isn't taken to be exact.
+pub fn Rate.variance(self) -> F64 {
+  padded = F64(@misread + 2) / F64(@trials + 4)
+  padded * (1.0 - padded) / F64(@trials)
+}
+
 pub type Misreading = zero_as_one | one_as_zero
 pub data BitErrors { zero_as_one: Rate, one_as_zero: Rate }
 
