@@ -1390,6 +1390,63 @@ test "a long experiment holds the truth when a limit is finer than its calibrati
   })
 }
 
+// Options that a route doesn't take.
+
+test "a mistyped option is refused, and the first is named" {
+  with_server(() => {
+    ann = creeping_lab().ann
+    for (query, field) in [
+      ("corrected?drift-limit=0", "drift-limit"),
+      ("corrected?limit=0.005", "limit"),
+      ("corrected?bits=0&detector=good&x=1", "detector"),
+      ("raw?Bits=0", "Bits"),
+      ("expectation?terms=Z&x", "x"),
+      ("batches?bits=0", "bits"),
+      ("corrected?drift+limit%3D0", "drift limit=0"),
+      ("corrected?%zz=%FF", "%zz"),
+      ("corrected??bits=0", "?bits"),
+    ] {
+      expect_bad_field(ann.get("/experiments/bell/{query}"), field)
+    }
+
+    expect refusal(ann.get("/experiments/bell/corrected?=0")) == (400, "bad_request")
+    for query in ["corrected?", "corrected?bits=0&", "corrected?&&%62its=0", "raw?drift_limit=x"] {
+      expect ann.get("/experiments/bell/{query}").status() == 200
+    }
+  })
+}
+
+test "every other refusal comes before that of a mistyped option, and other routes ignore one" {
+  with_server(() => {
+    Lab { ann, fridge } = creeping_lab()
+    for (query, field) in [
+      ("raw?x=1&bits=1", "bits"),
+      ("corrected?x=1&bits=1", "bits"),
+      ("corrected?x=1&drift_limit=2", "drift_limit"),
+      ("expectation?x=1", "terms"),
+      ("expectation?x=1&terms=Z&bits=0", "bits"),
+      ("expectation?x=1&terms=Z&drift_limit=2", "drift_limit"),
+      ("batches?x=1&limit=0", "limit"),
+      ("batches?x=1&drift_limit=2", "drift_limit"),
+    ] {
+      expect_bad_field(ann.get("/experiments/bell/{query}"), field)
+    }
+
+    for route in ["raw", "corrected", "expectation", "batches"] {
+      expect ann.get("/experiments/other/{route}?x=1").status() == 404
+      expect fridge.get("/experiments/bell/{route}?x=1").status() == 403
+      expect anonymous().get("/experiments/bell/{route}?x=1").status() == 401
+    }
+
+    for path in [
+      "/drift", "/experiments", "/limit", "/detectors/fridge/batches/a",
+      "/detectors/fridge/calibrations",
+    ] {
+      expect manager().get("{path}?x=1").status() == 200
+    }
+  })
+}
+
 // The lab shares all of its data, so the next two tests are about roles. They find each route by
 // themselves, and start from the requests that work here.
 fn set_up_group(name: Str) -> Customer {
