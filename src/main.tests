@@ -1447,6 +1447,63 @@ test "every other refusal comes before that of a mistyped option, and other rout
   })
 }
 
+// Each has a valid value, so only its name can be wrong for a route.
+const known_options: List<(Text, Text)> = [
+  ("bits", "0"),
+  ("drift_limit", "0.01"),
+  ("limit", "2"),
+  ("cursor", ""),
+  ("since", "x"),
+  ("terms", "Z"),
+]
+
+// A name that's known, nearly known or anything at all, with or without a value.
+fn drawn_option(edit rng: random.Rng, any_name: Str) -> (Text, Text) {
+  (name, value) = known_options[rng.below(known_options.size)]
+  if rng.chance(0.7) { return (name, "{name}={value}") }
+  odd = [
+    name.upper_ascii(),
+    name + "s",
+    name[1..],
+    name + "[]",
+    " " + name,
+    "x" + any_name,
+  ][rng.below(6)]
+  (odd, odd.percent_encode() + ["", "=", "={value}"][rng.below(3)])
+}
+
+test "a read succeeds exactly when its route takes all of its options" (seed: Int, any_name: Text) {
+  with_server(() => {
+    ann = new_lab(1).ann
+    var rng = random.new(seed)
+    for (route, names) in [
+      ("raw?", "bits drift_limit"),
+      ("corrected?", "bits drift_limit"),
+      ("expectation?terms=Z&", "drift_limit"),
+      ("batches?", "cursor limit drift_limit"),
+    ] {
+      for _ in 0..5 {
+        var sent = Map<Text, Text>()
+        for _ in 0..rng.below(4) {
+          (name, option) = drawn_option(edit rng, any_name)
+          sent[name] = option
+        }
+
+        reply = ann.get("/experiments/bell/{route}{sent.values().join(["&", "&&"][rng.below(2)])}")
+        var refused = sent.keys().filter(name => not names.words().has(name))
+
+        // A second `terms`, or any `bits` beside it, is refused as a bad value, which comes first.
+        if route.contains("terms") { refused.sort_by(name => (name != "bits", name != "terms")) }
+        if refused.first() is some(name) {
+          expect_bad_field(reply, name)
+        } else {
+          expect reply.status() == 200
+        }
+      }
+    }
+  })
+}
+
 // The lab shares all of its data, so the next two tests are about roles. They find each route by
 // themselves, and start from the requests that work here.
 fn set_up_group(name: Str) -> Customer {
