@@ -23,6 +23,8 @@
 9. A read with `drift_limit` changes no later reply, for anyone.
 10. With the same `drift_limit`, `/corrected`, `/expectation` and `/batches` agree on which batches are
     included, and rule 2 still holds.
+11. Apart from `drift_limit` on `/raw`, no read of an experiment's results or batches succeeds with an
+    option that it doesn't take.
 
 ## Other rules
 - The lab shares its data: every researcher can read every experiment and calibration.
@@ -68,6 +70,10 @@
 - A `drift_limit` that's empty, malformed, out of range or given twice gets 400 `bad_request`, naming the
   field, after an unknown experiment's 404 and a bad `bits` or `terms`. A seventh place gets 400 even if
   it's 0. As in a weight, `.5` and `1.` are allowed. Routes that don't take it ignore it.
+- On an experiment's four reads, a query name that the route doesn't take is refused even if it has no value,
+  but only after every other refusal. Of several, the first is named. Names are case-sensitive, and are
+  compared and named as decoded. A bare `?` or a spare `&` names nothing, but `=1` has an empty name, and is
+  refused. Other routes ignore names that they don't take.
 - Names and batch ids are 1 to 64 letters, digits, `-`, `_` or `.`, don't begin with `.`, and are
   case-sensitive. Detectors and experiments can't be changed or removed.
 - A batch or a run has up to 1,000,000,000 repetitions, a calibration up to 4,096 runs, and an upload

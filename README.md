@@ -123,6 +123,9 @@ Check it before you conclude that a looser limit makes no difference.
 
 † These take `drift_limit`.
 
+On an experiment's `/raw`, `/corrected`, `/expectation` and `/batches`, a query name that the route doesn't
+take gets 400 `bad_request`, with that name as the `field`. But `/raw` ignores `drift_limit`.
+
 An outcome's leftmost character is bit 0. Every frequency, probability, mean score and rate has a
 `value`, a `standard_error`, and a 95% interval from `low` to `high`. An error has an `error` code and a
 `message`.
@@ -262,6 +265,7 @@ Only tested:
   their intervals. That's tried with and without a `drift_limit`.
 - With the same `drift_limit`, the three routes agree on which batches are included. It changes no later
   reply, and reads with different ones at the same time each get their own.
+- A read of an experiment's results or batches is refused if it has an option that the route doesn't take.
 - An expectation value's error is 0 only if all outcomes score the same.
 - In simulated labs with one good detector of 1, 2, 3, 5 or 12 bits, 95% intervals hold the truth about 95%
   of the time or more. That's tried for each outcome, for the parity of all the bits, and for the sum of each

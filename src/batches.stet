@@ -6,6 +6,7 @@ import server/verbs { Verbs }
 import ./access { Instrument, Reader }
 import ./counts { Count, is_well_formed, Repetitions }
 import ./experiments { Paging }
+import ./query_names
 import ./read_limit { LimitQuery }
 import ./state { Batch, database, earliest_time, Name, State }
 import ./timeline
@@ -120,6 +121,7 @@ fn list(
   database.read(request, state => {
     _ = state.experiment(experiment)
     drift_limit = read_limit.applied(state.drift_limit, asked.read())
+    query_names.refuse_others(request, ["cursor", "limit", "drift_limit"])
     rows = state.batches.all_by(it => it.in_order).under(experiment)
     page = rows.page(paging.cursor, paging.limit, ((detector, id), batch) => {
       status = match timeline.verdict_at(state, detector, batch.taken_at, drift_limit) {

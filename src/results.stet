@@ -10,6 +10,7 @@ import ./estimate { Estimate, Mean }
 import ./expectation { is_in_range, ScoreSums }
 import ./pool { Pool, Source, Sums }
 import ./probabilities { OutcomeSums }
+import ./query_names
 import ./read_limit { LimitQuery }
 import ./scores { Scores }
 import ./selection { Selection }
@@ -53,7 +54,11 @@ data RawResults is Json { batches: Int, repetitions: Int, outcomes: Map<Text, Ra
 
 fn show_raw(_: Reader, request: Request, experiment: Str, query: BitsQuery) -> RawResults {
   database.read(request, state => {
-    raw_results(state, experiment, chosen_bits(state, experiment, query))
+    chosen = chosen_bits(state, experiment, query)
+
+    // `drift_limit` changes no raw value, so one query can serve for both kinds of results.
+    query_names.refuse_others(request, ["bits", "drift_limit"])
+    raw_results(state, experiment, chosen)
   })
 }
 
@@ -172,6 +177,7 @@ fn show_corrected(
   database.read(request, state => {
     chosen = chosen_bits(state, experiment, query)
     limit = read_limit.applied(state.drift_limit, asked.read())
+    query_names.refuse_others(request, ["bits", "drift_limit"])
     corrected_results(state, experiment, chosen, limit)
   })
 }
@@ -274,6 +280,7 @@ fn show_expectation(
   database.read(request, state => {
     scores = chosen_scores(state, experiment, query)
     limit = read_limit.applied(state.drift_limit, asked.read())
+    query_names.refuse_others(request, ["terms", "drift_limit"])
     expectation_results(state, experiment, scores, limit)
   })
 }
