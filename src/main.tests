@@ -1130,6 +1130,27 @@ test "a looser limit lets in no batch that's beyond the lab's" {
   })
 }
 
+test "a page of batches says which limit was applied, even if it's empty" {
+  with_server(() => {
+    Lab { ann, fridge } = new_lab(1)
+    list = "/experiments/bell/batches"
+    expect float_at(ann.get(list), "drift_limit") == 0.02
+    expect float_at(ann.get("{list}?drift_limit=0"), "drift_limit") == 0.0
+
+    for (hour, misread) in [(0, 200), (2, 500)] { _ = calibrate(fridge, hour, misread, 1_000) }
+    _ = post_example_batch(fridge, "a", at(1))
+    plain = ann.get(list)
+    expect float_at(plain, "drift_limit") == 0.02 and plain.text_at("batches.0.status") == "drifted"
+    expect ann.get("{list}?drift_limit=0.03").body == plain.body
+    expect float_at(ann.get("{list}?drift_limit=0.005&limit=1"), "drift_limit") == 0.005
+
+    _ = manager().put("/limit", `{"limit":0.05}`)
+    relaxed = ann.get("{list}?drift_limit=0.03")
+    expect float_at(relaxed, "drift_limit") == 0.03
+    expect relaxed.text_at("batches.0.status") == "included"
+  })
+}
+
 test "a bad drift_limit is refused, after an instrument and an unknown experiment" {
   route = each("batches?", "corrected?", "expectation?terms=Z&")
   with_server(() => {
