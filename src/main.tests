@@ -9,6 +9,7 @@ import server/scenarios {
 }
 import server/two_worlds
 import ./model
+import ./bracket
 
 with scenarios
 
@@ -1151,6 +1152,24 @@ test "a page of batches says which limit was applied, even if it's empty" {
   })
 }
 
+test "the three routes report the same limit on every page, and never one above the lab's" (
+  lab_limit: bracket.Limit,
+  asked: bracket.Limit?,
+) {
+  with_server(() => {
+    ann = creeping_lab().ann
+    expect manager().put("/limit", "\{\"limit\":{lab_limit}}").status() == 200
+    query = if asked is some(limit) { "drift_limit={limit}" } else { "" }
+    reported = ann.get("/experiments/bell/corrected?{query}").json_at("limit")
+    expect json.decode<bracket.Limit>(reported) <= lab_limit
+    expect expectation_of(ann, "Z&{query}").json_at("limit") == reported
+
+    first = ann.get("/experiments/bell/batches?limit=3&{query}")
+    last = ann.get("/experiments/bell/batches?cursor={first.text_at("next")}&{query}")
+    for page in [first, last] { expect page.json_at("drift_limit") == reported }
+  })
+}
+
 test "a bad drift_limit is refused, after an instrument and an unknown experiment" {
   route = each("batches?", "corrected?", "expectation?terms=Z&")
   with_server(() => {
@@ -1864,6 +1883,7 @@ fn DrawnLab.check_batches(self, experiment: Str) {
     .sorted_by(entry => (entry.key.0, entry.value.taken_at, entry.value.id))
   listed = @get_results("/experiments/{experiment}/batches")
   expect listed.int_at("batches.size") == own.size
+  expect float_at(listed, "drift_limit") == @applied_limit()
   for place, entry in own {
     ((detector, id), sent) = (entry.key, entry.value)
     batch = model.Batch { detector, taken_at: sent.taken_at, counts: sent.counts }
