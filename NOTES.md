@@ -25,6 +25,8 @@
     included, and rule 2 still holds.
 11. Apart from `drift_limit` on `/raw`, no read of an experiment's results or batches succeeds with an
     option that it doesn't take.
+12. For the same request and data, `/corrected`, `/expectation` and `/batches` report the same applied
+    limit, and it's never above the lab's.
 
 ## Other rules
 - The lab shares its data: every researcher can read every experiment and calibration.

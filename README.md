@@ -95,8 +95,9 @@ and nothing is saved. It goes with `bits`, `terms` and paging, and changes no ra
 `limit` is still the size of a page, so send `drift_limit` with each page.
 
 **It can only tighten the lab's limit.** A batch that's beyond the lab's limit is never in corrected totals,
-so if `drift_limit` is above that, the lab's is applied. A reply's `limit` is the one that was applied.
-Check it before you conclude that a looser limit makes no difference.
+so if `drift_limit` is above that, the lab's is applied. Every reply gives the one that was applied, as
+`limit`, or on `/batches` as `drift_limit`. Check it before you conclude that a looser limit makes no
+difference.
 
 ## Routes
 
@@ -263,8 +264,8 @@ Only tested:
 - On drawn uploads of 1 to 4 bits, the server's raw and corrected results, on all the bits and on chosen
   ones, its expectation values, error rates, batch statuses and view of drift match that model, and so do
   their intervals. That's tried with and without a `drift_limit`.
-- With the same `drift_limit`, the three routes agree on which batches are included. It changes no later
-  reply, and reads with different ones at the same time each get their own.
+- With the same `drift_limit`, the three routes report the same limit, and agree on which batches are
+  included. It changes no later reply, and reads with different ones at the same time each get their own.
 - A read of an experiment's results or batches is refused if it has an option that the route doesn't take.
 - An expectation value's error is 0 only if all outcomes score the same.
 - In simulated labs with one good detector of 1, 2, 3, 5 or 12 bits, 95% intervals hold the truth about 95%

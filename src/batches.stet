@@ -4,6 +4,7 @@ import json { Json }
 import server/http { Later, Request, Response }
 import server/verbs { Verbs }
 import ./access { Instrument, Reader }
+import ./bracket { Limit }
 import ./counts { Count, is_well_formed, Repetitions }
 import ./experiments { Paging }
 import ./query_names
@@ -109,7 +110,9 @@ fn show(_: Reader, request: Request, detector: Str, id: Str) -> BatchView {
 
 // `status` is "included", or else why the batch is left out of corrected totals.
 data BatchSummary { detector: Text, id: Text, taken_at: Moment, repetitions: Int, status: Text }
-data BatchPage is Json { batches: List<BatchSummary>, next: Text? }
+
+// `drift_limit` is the one that was applied, which may be stricter than the one asked for.
+data BatchPage is Json { drift_limit: Limit, batches: List<BatchSummary>, next: Text? }
 
 fn list(
   _: Reader,
@@ -138,6 +141,6 @@ fn list(
       }
     })
 
-    BatchPage { batches: page.items, next: page.next }
+    BatchPage { drift_limit, batches: page.items, next: page.next }
   })
 }
