@@ -1,10 +1,7 @@
 # Notes
 
 ## Open questions about the spec
-- Should a `drift_limit` above the lab's limit let more batches in? The ticket allows 0 to 1, and says that
-  batches are judged by it. But SPEC.md and rule 3 keep a batch beyond the lab's limit out of corrected
-  totals, and the ticket doesn't lift that, or have such a case. So the lab's limit is applied instead, and
-  trying a looser one still takes the manager. A yes would change that sentence of SPEC.md, and rule 3.
+None.
 
 ## Rules that must always hold
 1. Counts that were accepted are never changed or lost.
@@ -15,7 +12,8 @@
    maximum age of it, are readable, and agree within the lab's limit, and within the read's
    `drift_limit` if it has one.
 4. Corrected probabilities, on all the bits or on chosen ones, are never negative, and they add up to 1.
-5. A result never looks more certain than its batches and calibrations allow.
+5. A result never looks more certain than its batches and calibrations allow, however many batches or
+   detectors it pools.
 6. Only a detector's own instrument can post its counts, and only the manager can change the limit
    or the maximum age.
 7. An expectation value and its interval never leave the range of possible scores.
@@ -66,7 +64,9 @@
 - An expectation value's error is 0 only if all possible outcomes score the same.
 - A `bits` that's empty, malformed, given twice, or has a repeated or unknown bit gets 400 `bad_request`,
   naming the field. So does a `terms` that's missing, given twice or malformed, and any `bits` on
-  `/expectation`. An unknown experiment gets 404, whatever its `bits` or `terms`.
+  `/expectation`. An unknown experiment gets 404 first.
+- A query that can't be decoded, like `bits=%FF`, may get 400 ahead of an unknown experiment's 404.
+- A malformed `cursor` gives the first page.
 - A bit number has no sign or leading zero, so `bits=01` gets 400. A weight has no exponent, and a tenth
   place gets 400 even if it's 0.
 - A `drift_limit` that's empty, malformed, out of range or given twice gets 400 `bad_request`, naming the

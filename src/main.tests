@@ -1111,6 +1111,14 @@ test "each page of batches goes by its own request's limit" {
   })
 }
 
+test "a malformed cursor gives the first page" {
+  with_server(() => {
+    ann = creeping_lab().ann
+    first = "/experiments/bell/batches?limit=2"
+    expect ann.get("{first}&cursor=nonsense").body == ann.get(first).body
+  })
+}
+
 test "a looser limit lets in no batch that's beyond the lab's" {
   with_server(() => {
     ann = creeping_lab().ann
