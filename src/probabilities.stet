@@ -33,10 +33,18 @@ pub OutcomeSums is pool.Sums {
 
   fn add_rate_noise(edit self, bit: Sensitivity) {
     Sensitivity { mask, slopes, of_zeros, of_ones, bias } = bit
-    for outcome, edit variance in @calibration_variance {
-      (by_zeros, by_ones) = (slopes[outcome & ~mask], slopes[outcome | mask])
-      variance += of_zeros * by_zeros.powi(2) + of_ones * by_ones.powi(2)
-      @calibration_bias[outcome] += bias.of_zeros * by_zeros.abs() + bias.of_ones * by_ones.abs()
+
+    // Two outcomes that differ only in this bit are moved by the same amount.
+    for start in 0..slopes.size by 2 * mask {
+      for at in start..start + mask {
+        (by_zeros, by_ones) = (slopes[at], slopes[at + mask])
+        variance = of_zeros * by_zeros.powi(2) + of_ones * by_ones.powi(2)
+        shift = bias.of_zeros * by_zeros.abs() + bias.of_ones * by_ones.abs()
+        for outcome in [at, at + mask] {
+          @calibration_variance[outcome] += variance
+          @calibration_bias[outcome] += shift
+        }
+      }
     }
   }
 
