@@ -75,7 +75,7 @@ None.
 - On an experiment's four reads, a query name that the route doesn't take is refused even if it has no value,
   but only after every other refusal. Of several, the first is named. Names are case-sensitive, and are
   compared and named as decoded. A bare `?` or a spare `&` names nothing, but `=1` has an empty name, and is
-  refused. Other routes ignore names that they don't take.
+  refused with no `field`. Other routes ignore names that they don't take.
 - Names and batch ids are 1 to 64 letters, digits, `-`, `_` or `.`, don't begin with `.`, and are
   case-sensitive. Detectors and experiments can't be changed or removed.
 - A batch or a run has up to 1,000,000,000 repetitions, a calibration up to 4,096 runs, and an upload

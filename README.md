@@ -166,8 +166,16 @@ these parts, whose squares are added:
   error higher. The other is a limit that's less than one misreading in the larger calibration, unless its
   repetitions are a multiple of the smaller's.
 
-It doesn't cover crosstalk between bits, mistakes in preparing a calibration's state, or rates that wander
-between calibrations.
+These rules are cautious and not exact, so an interval often holds the truth far more than 95% of the time.
+Here it can hold it far less:
+
+- **It doesn't cover** crosstalk between bits, mistakes in preparing a calibration's state, or rates that
+  wander between calibrations.
+- **A calibration of a handful of repetitions** can pass a poor detector off as perfect, and the allowances are
+  only to first order. With one or two repetitions a run, on two bits that each misread half their 0s, a
+  parity's interval missed the truth in every simulated lab.
+- **If chance leaves out nearly every batch,** the few that remain may be further off than is allowed for.
+  Distrust a result that includes less than about one batch in a hundred.
 
 Step 4 can lower a rare outcome's `value` by far more than its noise, even to 0. So the interval is
 built around the total from step 3, and then stretched to hold the value. A `standard_error` is never
@@ -197,8 +205,8 @@ noise, and allows for terms that rise and fall together, and for scores that hap
 - **Small calibrations disagree by chance,** and the limit makes no allowance for that. A steady 5-bit
   detector, with rates of 2% and 5%, lost 10 of 48 batches at 1,024 repetitions a run, and none at 4,096.
 - **Small calibrations cap the precision.** The allowance for bias is a bound, and no value is adjusted by
-  it. With 100 repetitions a run, a good bit's probability is known to about 0.007 either way, however long
-  the experiment runs. With 10,000, the cap is a hundred times finer.
+  it. With 100 repetitions a run, a good bit's probability is known at best to about 0.007 either way, however
+  long the experiment runs. With 10,000, the cap is a hundred times finer.
 - **An instrument that runs wild can fill memory.** Calibrations have no quota, and any instrument may
   post to any experiment of its width. The manager stops it by revoking its key.
 
@@ -257,7 +265,8 @@ Only tested:
   losses and disk faults, and an upload that's tried again counts once.
 - Data that was saved with no maximum age opens with 168 hours, and keeps its uploads from before 2010.
 - One repetition from a drawn detector that's readable, of any width, leaves the interval from a
-  million good ones within 0.005 of the truth.
+  million good ones within 0.005 of the truth. The least likely reading at the very cutoff can take it
+  to about 0.0055.
 - Corrected probabilities add up to 1. They, their errors and their intervals match a slow model
   (src/model.tests) at 1 to 5 bits, and at 6 to 12 bits when up to three of them make mistakes.
   So do corrected expectation values, for drawn terms on the bits that make mistakes.
@@ -268,12 +277,14 @@ Only tested:
   included. It changes no later reply, and reads with different ones at the same time each get their own.
 - A read of an experiment's results or batches is refused if it has an option that the route doesn't take.
 - An expectation value's error is 0 only if all outcomes score the same.
-- In simulated labs with one good detector of 1, 2, 3, 5 or 12 bits, 95% intervals hold the truth about 95%
-  of the time or more. That's tried for each outcome, for the parity of all the bits, and for the sum of each
-  bit's `Z`.
-- They hold it in at least nine simulated labs in ten when a good detector is pooled with up to three poor
-  ones, and when 800 to 2,000 batches each have small calibrations of their own, at limits from 0 to 1. They
-  do so too near a cutoff, and with calibrations of two sizes. That's tried for the chance of all 1s, and for the parity.
+- In simulated labs with two calibrations of one good detector of 1, 2, 3, 5 or 12 bits, 95% intervals hold
+  the truth about 95% of the time or more. That's tried for each outcome, for the parity of all the bits, and
+  for the sum of each bit's `Z`.
+- In harder simulated labs, the intervals for the chance of all 1s and for the parity hold it in at least nine
+  labs in ten. Their detectors are steady, and their state is all 0s or all 1s. Some pool a good detector with
+  up to three poor ones, at 1 to 8 bits. Others have 1 to 5 bits and 300 to 2,000 batches, from one detector or
+  from as many as there are batches. Those try calibrations of 5 repetitions a run or more, calibrations of two
+  sizes, detectors near a cutoff, and limits from 0 to 1.
 - Who may read what, and that only the manager can tell that a key was issued.
 
 All data is held in memory. The largest experiment that's allowed, 50,000 batches that each have all
