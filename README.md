@@ -188,6 +188,8 @@ noise, and allows for terms that rise and fall together, and for scores that hap
 
 ## What to watch for
 
+- **A mistaken upload can't be withdrawn.** A batch or a calibration that was accepted stays for good, and
+  a mended one with the same id or time is refused.
 - **Don't sum the full results by hand.** Noise leaves some outcomes' totals below 0, and step 4 raises
   them at the others' expense. A sum of the full results keeps that shift, which is large when there are
   many bits and few repetitions. With `bits` or `terms`, the noise cancels first, so they can differ from
