@@ -10,6 +10,10 @@ import server/scenarios {
 import server/two_worlds
 import ./model
 import ./bracket
+import ./scenes/uploading {
+  at, batch_of, calibration_of, hours_ago, misreading, record, run_of, send, SentBatch,
+  SentCalibration, SentRun, time_of,
+}
 
 with scenarios
 
@@ -86,8 +90,8 @@ test "nobody but the manager can tell that a key was issued" {
   set_time_limit(120s)
   two_worlds.run(with_server, worlds => {
     Lab { ann, fridge } = new_lab(1)
-    _ = calibrate(fridge, 0, 100, 500)
-    _ = post_batch(fridge, "a", 1, 1, `{"0":1}`)
+    record(fridge, calibration_of(at(0), misreading(100, 500)))
+    record(fridge, batch_of("a", at(1), [("0", 1)]))
     _ = worlds.secretly(
       owner: manager(),
       outsiders: [ann, fridge, anonymous()],
@@ -134,28 +138,13 @@ fn new_lab(bits: Int) -> Lab {
   Lab { ann, fridge: new_instrument("fridge", bits) }
 }
 
-// Scenes begin at 09:00 on 1 March, so this is an hour of the day before.
-fn at(hour: Int) -> Text { "2027-02-28T{hour.zero_pad(2)}:00:00Z" }
-
-fn batch_body(id: Str, taken_at: Str, repetitions: Int, counts: Str) -> Text {
-  "\{\"id\":\"{id}\",\"experiment\":\"bell\",\"taken_at\":\"{taken_at}\",\"repetitions\":{repetitions},\"counts\":{counts}}"
-}
-
-// An instrument's client has its detector's name.
-fn post_batch(instrument: TestClient, id: Str, hour: Int, repetitions: Int, counts: Str) -> Reply {
-  instrument.post(
-    "/detectors/{instrument.name}/batches",
-    batch_body(id, at(hour), repetitions, counts),
-  )
-}
-
 test "a batch reads back as it was sent, and can't be replaced" {
   with_server(() => {
     Lab { ann, fridge } = new_lab(2)
-    expect post_batch(fridge, "a", 1, 10, `{"11":4,"00":6}`).status() == 201
-    expect post_batch(fridge, "a", 1, 10, `{"00":6,"11":4}`).status() == 200
-    expect post_batch(fridge, "a", 1, 10, `{"00":5,"11":5}`).status() == 409
-    expect post_batch(fridge, "a", 2, 10, `{"00":6,"11":4}`).status() == 409
+    expect send(fridge, batch_of("a", at(1), [("11", 4), ("00", 6)])).status() == 201
+    expect send(fridge, batch_of("a", at(1), [("00", 6), ("11", 4)])).status() == 200
+    expect send(fridge, batch_of("a", at(1), [("00", 5), ("11", 5)])).status() == 409
+    expect send(fridge, batch_of("a", at(2), [("00", 6), ("11", 4)])).status() == 409
     power_loss()
     start([])
     expect ann.get("/detectors/fridge/batches/a").json_at("counts") == `{"00":6,"11":4}`
@@ -168,24 +157,24 @@ test "a batch reads back as it was sent, and can't be replaced" {
 test "a batch with a mistake in it is refused" {
   with_server(() => {
     Lab { ann, fridge } = new_lab(2)
-    expect post_batch(fridge, "a", 1, 10, `{"00":9}`).text_at("error") == "wrong_total"
-    expect post_batch(fridge, "a", 1, 10, `{"000":10}`).text_at("error") == "bad_outcome"
-    for counts in [
-      `{"00":11,"01":-1}`,
-      `{"00":9.5,"01":0.5}`,
-      `{"00":3,"00":10}`,
-      `{"00":10,"00":3}`,
+    short = SentBatch { ..batch_of("a", at(1), [("00", 9)]), repetitions: 10 }
+    expect send(fridge, short).text_at("error") == "wrong_total"
+    expect send(fridge, batch_of("a", at(1), [("000", 10)])).text_at("error") == "bad_outcome"
+    expect send(fridge, batch_of("a", at(1), [("00", 11), ("01", -1)])).status() == 400
+    for body in [
+      `{"id":"a","experiment":"bell","taken_at":"2027-02-28T01:00:00Z","repetitions":10,"counts":{"00":9.5,"01":0.5}}`,
+      `{"id":"a","experiment":"bell","taken_at":"2027-02-28T01:00:00Z","repetitions":10,"counts":{"00":3,"00":10}}`,
+      `{"id":"a","experiment":"bell","taken_at":"2027-02-28T01:00:00Z","repetitions":10,"counts":{"00":10,"00":3}}`,
     ] {
-      expect post_batch(fridge, "a", 1, 10, counts).status() == 400
+      expect fridge.post("/detectors/fridge/batches", body).status() == 400
     }
 
-    expect post_batch(fridge, "a", 1, 0, `{}`).status() == 400
-    early = batch_body("a", "2027-03-01T09:30:00Z", 1, `{"00":1}`)
-    expect fridge.post("/detectors/fridge/batches", early).text_at("error") == "future_time"
-    stray = batch_body("a", at(1), 1, `{"00":1}`).replace("bell", "other")
-    expect fridge.post("/detectors/fridge/batches", stray).status() == 404
-    expect post_batch(new_instrument("wide", 3), "a", 1, 1, `{"000":1}`).text_at("error")
-      == "wrong_width"
+    expect send(fridge, batch_of("a", at(1), [])).status() == 400
+    ahead = batch_of("a", time_of("2027-03-01T09:30:00Z"), [("00", 1)])
+    expect send(fridge, ahead).text_at("error") == "future_time"
+    expect send(fridge, batch_of("a", at(1), [("00", 1)], experiment: "other")).status() == 404
+    wide = new_instrument("wide", 3)
+    expect send(wide, batch_of("a", at(1), [("000", 1)])).text_at("error") == "wrong_width"
     expect ann.get("/experiments").int_at("experiments.0.batches") == 0
   })
 }
@@ -193,9 +182,9 @@ test "a batch with a mistake in it is refused" {
 test "only a detector's own instrument can post its batches" {
   with_server(() => {
     lab = new_lab(1)
+    body = json.encode(batch_of("a", at(1), [("0", 1)]))
     for client in [lab.ann, manager(), new_instrument("other", 1)] {
-      expect client.post("/detectors/fridge/batches", batch_body("a", at(1), 1, `{"0":1}`)).status()
-        == 403
+      expect client.post("/detectors/fridge/batches", body).status() == 403
     }
   })
 }
@@ -203,10 +192,8 @@ test "only a detector's own instrument can post its batches" {
 test "when batches with one id arrive together, only one is recorded" {
   with_server(() => {
     Lab { ann, fridge } = new_lab(1)
-    statuses = simulate(
-      only: [],
-      () => tasks.map_index(3, i => post_batch(fridge, "a", 1, i + 1, "\{\"0\":{i + 1}}").status()),
-    )
+    sent = List.filled_by(3, i => batch_of("a", at(1), [("0", i + 1)]))
+    statuses = simulate(only: [], () => tasks.map_index(3, i => send(fridge, sent[i]).status()))
     expect statuses.sorted() == [201, 409, 409]
     expect statuses[ann.get("/detectors/fridge/batches/a").int_at("repetitions") - 1] == 201
   })
@@ -222,11 +209,10 @@ test "raw results pool an experiment's batches from every detector" {
     expect ann.get("/experiments/bell/raw").body == `{"batches":0,"repetitions":0,"outcomes":{}}`
     expect ann.get("/experiments/other/raw").status() == 404
 
-    _ = post_batch(fridge, "a", 1, 10, `{"00":6,"11":4}`)
-    _ = post_batch(new_instrument("second", 2), "a", 1, 30, `{"00":4,"01":26}`)
+    record(fridge, batch_of("a", at(1), [("00", 6), ("11", 4)]))
+    record(new_instrument("second", 2), batch_of("a", at(1), [("00", 4), ("01", 26)]))
     _ = ann.post("/experiments", `{"name":"bell2","bits":2}`)
-    other = batch_body("b", at(1), 1, `{"10":1}`).replace("bell", "bell2")
-    expect fridge.post("/detectors/fridge/batches", other).status() == 201
+    record(fridge, batch_of("b", at(1), [("10", 1)], experiment: "bell2"))
 
     raw = ann.get("/experiments/bell/raw")
     expect raw.int_at("batches") == 2 and raw.int_at("repetitions") == 40
@@ -241,14 +227,15 @@ test "raw results pool an experiment's batches from every detector" {
 test "whatever fails, an acknowledged batch is kept and a retry counts once" {
   with_server(() => {
     Lab { ann, fridge } = new_lab(1)
-    replies = simulate(() => tasks.map_index(3, i => post_batch(fridge, "{i}", i, 10, `{"1":10}`)))
+    batches = List.filled_by(3, i => batch_of("{i}", at(i), [("1", 10)]))
+    replies = simulate(() => tasks.map_index(3, i => send(fridge, batches[i])))
     for i, reply in replies {
       if reply.end is :status(201) {
         expect ann.get("/detectors/fridge/batches/{i}").status() == 200
       }
     }
 
-    for i in 0..3 { _ = post_batch(fridge, "{i}", i, 10, `{"1":10}`) }
+    for batch in batches { _ = send(fridge, batch) }
     power_loss()
     start([])
     raw = ann.get("/experiments/bell/raw")
@@ -256,29 +243,13 @@ test "whatever fails, an acknowledged batch is kept and a retry counts once" {
   })
 }
 
-// A calibration of one bit, which misread these many of 10,000 zeros and of 10,000 ones.
-fn calibration_body(taken_at: Str, zero_as_one: Int, one_as_zero: Int) -> Text {
-  """
-    \{"taken_at":"{taken_at}","runs":[
-    \{"prepared":"0","repetitions":10000,"counts":\{"0":{10_000 - zero_as_one},"1":{zero_as_one}}},
-    \{"prepared":"1","repetitions":10000,"counts":\{"0":{one_as_zero},"1":{10_000 - one_as_zero}}}]}
-    """
-}
-
-fn calibrate(instrument: TestClient, hour: Int, zero_as_one: Int, one_as_zero: Int) -> Reply {
-  instrument.post(
-    "/detectors/{instrument.name}/calibrations",
-    calibration_body(at(hour), zero_as_one, one_as_zero),
-  )
-}
-
 test "a detector's error rates are listed by time, whatever order they arrive in" {
   with_server(() => {
     Lab { ann, fridge } = new_lab(1)
-    expect calibrate(fridge, 2, 200, 600).status() == 201
-    expect calibrate(fridge, 1, 100, 500).status() == 201
-    expect calibrate(fridge, 1, 100, 500).status() == 200
-    expect calibrate(fridge, 1, 101, 500).status() == 409
+    record(fridge, calibration_of(at(2), misreading(200, 600)))
+    record(fridge, calibration_of(at(1), misreading(100, 500)))
+    expect send(fridge, calibration_of(at(1), misreading(100, 500))).status() == 200
+    expect send(fridge, calibration_of(at(1), misreading(101, 500))).status() == 409
     power_loss()
     start([])
 
@@ -294,7 +265,11 @@ test "a detector's error rates are listed by time, whatever order they arrive in
 test "a calibration's counts read back under the time that's listed for it" {
   with_server(() => {
     Lab { ann, fridge } = new_lab(1)
-    sent = calibration_body("2027-02-28T13:00:00.123456789+01:00", 100, 500)
+    sent = `
+      {"taken_at":"2027-02-28T13:00:00.123456789+01:00","runs":[
+      {"prepared":"0","repetitions":10000,"counts":{"0":9900,"1":100}},
+      {"prepared":"1","repetitions":10000,"counts":{"0":500,"1":9500}}]}
+      `
     taken_at = fridge.post("/detectors/fridge/calibrations", sent).text_at("taken_at")
     expect taken_at == "2027-02-28T12:00:00.123456Z"
     expect ann.get("/detectors/fridge/calibrations/{taken_at}").json_at("runs.1")
@@ -306,17 +281,20 @@ test "a calibration's counts read back under the time that's listed for it" {
 test "a calibration with a mistake in it is refused" {
   with_server(() => {
     Lab { ann, fridge } = new_lab(1)
-    good = calibration_body(at(1), 100, 500)
-    for (body, code) in [
-      (good.replace(`"prepared":"1"`, `"prepared":"0"`), "incomplete"),
-      (good.replace(`"prepared":"1"`, `"prepared":"11"`), "bad_outcome"),
-      (good.replace("9500", "9501"), "wrong_total"),
-      (good.replace("2027", "2028"), "future_time"),
+    good = calibration_of(at(1), misreading(100, 500))
+    (zeros, ones) = (good.runs[0], good.runs[1])
+    for (second_run, code) in [
+      (SentRun { ..ones, prepared: "0" }, "incomplete"),
+      (SentRun { ..ones, prepared: "11" }, "bad_outcome"),
+      (SentRun { ..run_of("1", [("0", 500), ("1", 9_501)]), repetitions: 10_000 }, "wrong_total"),
     ] {
-      expect fridge.post("/detectors/fridge/calibrations", body).text_at("error") == code
+      expect send(fridge, calibration_of(at(1), [zeros, second_run])).text_at("error") == code
     }
 
-    expect new_instrument("other", 1).post("/detectors/fridge/calibrations", good).status() == 403
+    ahead = calibration_of(time_of("2028-02-28T01:00:00Z"), good.runs)
+    expect send(fridge, ahead).text_at("error") == "future_time"
+    other = new_instrument("other", 1)
+    expect other.post("/detectors/fridge/calibrations", json.encode(good)).status() == 403
     expect ann.get("/detectors/fridge/calibrations").int_at("calibrations.size") == 0
   })
 }
@@ -325,16 +303,15 @@ test "a calibration with a mistake in it is refused" {
 test "whatever fails, a calibration is kept whole if it's acknowledged, and a retry counts once" {
   with_server(() => {
     Lab { ann, fridge } = new_lab(1)
-    _ = post_batch(fridge, "a", 1, 1_000, `{"0":540,"1":460}`)
-    replies =
-      simulate(() => tasks.map_index(2, i => calibrate(fridge, 2 * i, 100 + 200 * i, 1_000)))
+    record(fridge, batch_of("a", at(1), [("0", 540), ("1", 460)]))
+    sent = List.filled_by(2, i => calibration_of(at(2 * i), misreading(100 + 200 * i, 1_000)))
+    replies = simulate(() => tasks.map_index(2, i => send(fridge, sent[i])))
     statuses = [0, 2].map(hour => ann.get("/detectors/fridge/calibrations/{at(hour)}").status())
     expect ann.get("/detectors/fridge/calibrations").int_at("calibrations.size")
       == statuses.count(status => status == 200)
     for i, reply in replies {
       if reply.end is :status(201) { expect statuses[i] == 200 }
-      expect (statuses[i], calibrate(fridge, 2 * i, 100 + 200 * i, 1_000).status()) is (200, 200)
-        | (404, 201)
+      expect (statuses[i], send(fridge, sent[i]).status()) is (200, 200) | (404, 201)
     }
 
     // A retry's 200 is an acknowledgment too.
@@ -353,8 +330,8 @@ test "whatever fails, a calibration is kept whole if it's acknowledged, and a re
 test "when calibrations for one moment arrive together, one is recorded with its own rates" {
   with_server(() => {
     Lab { ann, fridge } = new_lab(1)
-    statuses =
-      simulate(only: [], () => tasks.map_index(3, i => calibrate(fridge, 1, i, 500).status()))
+    sent = List.filled_by(3, i => calibration_of(at(1), misreading(i, 500)))
+    statuses = simulate(only: [], () => tasks.map_index(3, i => send(fridge, sent[i]).status()))
     expect statuses.sorted() == [201, 409, 409]
     misread = ann.get("/detectors/fridge/calibrations/{at(1)}").int_at("runs.0.counts.1")
     expect statuses[misread] == 201
@@ -372,7 +349,9 @@ test "whatever fails, an acknowledged limit or revocation is kept" {
     power_loss()
     start([])
     if limited.end is :status(200) { expect float_at(ann.get("/limit"), "limit") == 0.5 }
-    if revoked.end is :status(204) { expect calibrate(fridge, 1, 100, 500).status() == 401 }
+    if revoked.end is :status(204) {
+      expect send(fridge, calibration_of(at(1), misreading(100, 500))).status() == 401
+    }
   })
 }
 
@@ -423,17 +402,17 @@ test "a batch's status follows its calibrations and the lab's limit" {
   with_server(() => {
     Lab { ann, fridge } = new_lab(1)
     for (id, hour) in [("d", 1), ("c", 2), ("b", 5), ("a", 9)] {
-      _ = post_batch(fridge, id, hour, 1, `{"0":1}`)
+      record(fridge, batch_of(id, at(hour), [("0", 1)]))
     }
 
-    _ = calibrate(fridge, 2, 100, 500)
-    _ = calibrate(fridge, 4, 100, 700)
-    _ = calibrate(fridge, 8, 100, 901)
+    record(fridge, calibration_of(at(2), misreading(100, 500)))
+    record(fridge, calibration_of(at(4), misreading(100, 700)))
+    record(fridge, calibration_of(at(8), misreading(100, 901)))
     expect batch_statuses(ann)
       == ["no_earlier_calibration", "included", "drifted", "awaiting_calibration"]
 
     // A calibration that arrives late can still come between two others.
-    _ = calibrate(fridge, 6, 100, 800)
+    record(fridge, calibration_of(at(6), misreading(100, 800)))
     expect batch_statuses(ann)[2] == "included"
 
     expect ann.put("/limit", `{"limit":0.5}`).status() == 403
@@ -447,34 +426,25 @@ test "a batch's status follows its calibrations and the lab's limit" {
 }
 
 // The batch and the calibration in README.md, which together give "1" a probability of 0.5.
-fn post_example_batch(instrument: TestClient, id: Str, taken_at: Str) -> Reply {
-  instrument.post(
-    "/detectors/{instrument.name}/batches",
-    batch_body(id, taken_at, 5_000, `{"0":2700,"1":2300}`),
-  )
-}
-
-fn post_example_calibration(instrument: TestClient, taken_at: Str) -> Reply {
-  instrument.post(
-    "/detectors/{instrument.name}/calibrations",
-    calibration_body(taken_at, 200, 1_000),
-  )
-}
+const example_counts: List<(Text, Int)> = [("0", 2_700), ("1", 2_300)]
+const example_runs = misreading(200, 1_000)
 
 fn refusal(reply: Reply) -> (Int, Text) { (reply.status(), reply.text_at("error")) }
 
 test "an upload from before 2010 is refused, and lets no batch in" {
   with_server(() => {
     Lab { ann, fridge } = new_lab(1)
-    _ = post_example_batch(fridge, "a", "2027-01-04T10:00:00Z")
-    _ = post_example_calibration(fridge, "2027-01-04T11:00:00Z")
-    after_reset = post_example_calibration(fridge, "1970-01-01T00:05:00Z")
+    record(fridge, batch_of("a", time_of("2027-01-04T10:00:00Z"), example_counts))
+    record(fridge, calibration_of(time_of("2027-01-04T11:00:00Z"), example_runs))
+    after_reset = send(fridge, calibration_of(time_of("1970-01-01T00:05:00Z"), example_runs))
     expect batch_statuses(ann) == ["no_earlier_calibration"]
     expect refusal(after_reset) == (400, "too_early")
 
-    expect refusal(post_example_batch(fridge, "b", "2009-12-31T23:59:59.999999Z"))
-      == (400, "too_early")
-    expect post_example_batch(fridge, "b", "2010-01-01T00:00:00Z").status() == 201
+    expect refusal(
+      send(fridge, batch_of("b", time_of("2009-12-31T23:59:59.999999Z"), example_counts))
+    ) == (400, "too_early")
+    expect send(fridge, batch_of("b", time_of("2010-01-01T00:00:00Z"), example_counts)).status()
+      == 201
   })
 }
 
@@ -495,15 +465,14 @@ fn with_old_data(scene: fn(Lab)) {
 test "a stored upload from before 2010 stays, and can be sent again" {
   with_old_data(lab => {
     Lab { ann, fridge } = lab
-    reset = "1970-01-01T00:05:00Z"
+    reset = time_of("1970-01-01T00:05:00Z")
     expect ann.get("/detectors/fridge/calibrations/{reset}").int_at("runs.0.counts.1") == 200
-    expect post_example_calibration(fridge, reset).status() == 200
-    expect fridge.post("/detectors/fridge/calibrations", calibration_body(reset, 0, 0)).status()
-      == 409
+    expect send(fridge, calibration_of(reset, example_runs)).status() == 200
+    expect send(fridge, calibration_of(reset, misreading(0, 0))).status() == 409
 
-    early = batch_body("b", "1969-12-31T23:55:00Z", 5_000, `{"0":2700,"1":2300}`)
-    expect fridge.post("/detectors/fridge/batches", early.replace("bell", "early")).status() == 200
-    expect fridge.post("/detectors/fridge/batches", early).status() == 409
+    early = batch_of("b", time_of("1969-12-31T23:55:00Z"), example_counts, experiment: "early")
+    expect send(fridge, early).status() == 200
+    expect send(fridge, SentBatch { ..early, experiment: "bell" }).status() == 409
     expect ann.get("/experiments/early/raw").int_at("repetitions") == 5_000
   })
 }
@@ -517,16 +486,19 @@ test "each batch is corrected by its own detector's rates, and then they're pool
     Lab { ann, fridge } = new_lab(1)
 
     // Halfway, the rates are 0.02 and 0.10, so a true 50% of ones reads as 46%.
-    _ = calibrate(fridge, 0, 100, 900)
-    _ = post_batch(fridge, "a", 1, 1_000, `{"0":540,"1":460}`)
+    record(fridge, calibration_of(at(0), misreading(100, 900)))
+    record(fridge, batch_of("a", at(1), [("0", 540), ("1", 460)]))
     expect ann.get("/experiments/bell/corrected").json_at("outcomes") == `{}`
-    _ = calibrate(fridge, 2, 300, 1_100)
+    record(fridge, calibration_of(at(2), misreading(300, 1_100)))
     expect corrected_ones(ann) == "0.500000000"
 
     // This one's 3,000 repetitions are all truly ones.
     second = new_instrument("second", 1)
-    for hour in [0, 2] { _ = calibrate(second, hour, 0, 2_000) }
-    _ = post_batch(second, "a", 1, 3_000, `{"0":600,"1":2400}`)
+    for hour in [0, 2] {
+      record(second, calibration_of(at(hour), misreading(0, 2_000)))
+    }
+
+    record(second, batch_of("a", at(1), [("0", 600), ("1", 2_400)]))
     expect corrected_ones(ann) == "0.875000000"
     expect ann.get("/experiments/other/corrected").status() == 404
   })
@@ -536,12 +508,12 @@ test "a drifted batch is in the raw totals, but changes nothing in the corrected
   with_server(() => {
     Lab { ann, fridge } = new_lab(1)
     for (hour, misread) in [(0, 100), (2, 100), (4, 301)] {
-      _ = calibrate(fridge, hour, misread, 500)
+      record(fridge, calibration_of(at(hour), misreading(misread, 500)))
     }
 
-    _ = post_batch(fridge, "a", 1, 1_000, `{"0":540,"1":460}`)
+    record(fridge, batch_of("a", at(1), [("0", 540), ("1", 460)]))
     without = ann.get("/experiments/bell/corrected").json_at("outcomes")
-    _ = post_batch(fridge, "b", 3, 500, `{"1":500}`)
+    record(fridge, batch_of("b", at(3), [("1", 500)]))
 
     corrected = ann.get("/experiments/bell/corrected")
     expect corrected.json_at("outcomes") == without
@@ -555,19 +527,21 @@ test "a drifted batch is in the raw totals, but changes nothing in the corrected
 }
 
 // The calibrations are 336 hours apart, and the batches are within a second of halfway.
-fn post_fortnight(instrument: TestClient, later_zero_as_one: Int) {
-  _ = post_example_calibration(instrument, "2026-12-01T00:00:00Z")
-  later = calibration_body("2026-12-15T00:00:00Z", later_zero_as_one, 1_000)
-  _ = instrument.post("/detectors/{instrument.name}/calibrations", later)
-  for id, taken_at in ["2026-12-07T23:59:59Z", "2026-12-08T00:00:00Z", "2026-12-08T00:00:01Z"] {
-    _ = post_example_batch(instrument, "{id}", taken_at)
+fn fortnight_lab(later_zero_as_one: Int) -> Lab {
+  lab = new_lab(1)
+  halfway = time_of("2026-12-08T00:00:00Z")
+  record(lab.fridge, calibration_of(halfway - 168h, example_runs))
+  record(lab.fridge, calibration_of(halfway + 168h, misreading(later_zero_as_one, 1_000)))
+  for id, offset in [-1s, 0s, 1s] {
+    record(lab.fridge, batch_of("{id}", halfway + offset, example_counts))
   }
+
+  lab
 }
 
 test "a batch is stale if either calibration is more than the maximum age from it" {
   with_server(() => {
-    Lab { ann, fridge } = new_lab(1)
-    post_fortnight(fridge, later_zero_as_one: 200)
+    ann = fortnight_lab(later_zero_as_one: 200).ann
     expect batch_statuses(ann) == ["stale", "included", "stale"]
     corrected = ann.get("/experiments/bell/corrected")
     expect corrected.json_at("included") == `{"batches":1,"repetitions":5000}`
@@ -587,8 +561,7 @@ test "a batch is stale if either calibration is more than the maximum age from i
 
 test "drift is reported before age" {
   with_server(() => {
-    Lab { ann, fridge } = new_lab(1)
-    post_fortnight(fridge, later_zero_as_one: 500)
+    ann = fortnight_lab(later_zero_as_one: 500).ann
     expect batch_statuses(ann) == ["drifted", "drifted", "drifted"]
     expect drift_statuses("") == ["drifting"]
   })
@@ -601,25 +574,24 @@ test "a stored calibration from 1970 doesn't vouch for a batch of 2027" {
   })
 }
 
-// A calibration of four bits, which are all misread together in these many of 10,000 repetitions.
-fn calibrate_four_bits(instrument: TestClient, hour: Int, misread: Int) {
-  body =
-    calibration_body(at(hour), misread, misread).replace(`"0"`, `"0000"`).replace(`"1"`, `"1111"`)
-  expect instrument.post("/detectors/{instrument.name}/calibrations", body).status() == 201
-}
-
 test "a detector whose bits are too poor together is unreadable, and changes no result" {
   (misread, of_batch, of_detector) =
     each((4_400, "unreadable", "unreadable"), (4_000, "included", "steady"))
   with_server(() => {
     Lab { ann, fridge } = new_lab(4)
-    for hour in [0, 2] { calibrate_four_bits(fridge, hour, 0) }
-    _ = post_batch(fridge, "a", 1, 10_000, `{"0000":5000,"1111":5000}`)
+    for hour in [0, 2] {
+      record(fridge, calibration_of(at(hour), misreading(0, 0, bits: 4)))
+    }
+
+    record(fridge, batch_of("a", at(1), [("0000", 5_000), ("1111", 5_000)]))
     alone = ann.get("/experiments/bell/corrected").json_at("outcomes")
 
     poor = new_instrument("poor", 4)
-    for hour in [0, 2] { calibrate_four_bits(poor, hour, misread) }
-    _ = post_batch(poor, "a", 1, 100, `{"0000":50,"1111":50}`)
+    for hour in [0, 2] {
+      record(poor, calibration_of(at(hour), misreading(misread, misread, bits: 4)))
+    }
+
+    record(poor, batch_of("a", at(1), [("0000", 50), ("1111", 50)]))
     expect batch_statuses(ann) == ["included", of_batch]
     expect drift_statuses("") == ["steady", of_detector]
     expect (ann.get("/experiments/bell/corrected").json_at("outcomes") == alone)
@@ -630,10 +602,13 @@ test "a detector whose bits are too poor together is unreadable, and changes no 
 test "fewer ones than the detector's mistakes explain give 0, and batches aren't clipped one by one" {
   with_server(() => {
     Lab { ann, fridge } = new_lab(1)
-    for hour in [0, 2] { _ = calibrate(fridge, hour, 500, 500) }
-    _ = post_batch(fridge, "a", 1, 1_000, `{"0":960,"1":40}`)
+    for hour in [0, 2] {
+      record(fridge, calibration_of(at(hour), misreading(500, 500)))
+    }
+
+    record(fridge, batch_of("a", at(1), [("0", 960), ("1", 40)]))
     expect ann.get("/experiments/bell/corrected").json_at("outcomes.1.value") == "0"
-    _ = post_batch(fridge, "b", 1, 1_000, `{"0":940,"1":60}`)
+    record(fridge, batch_of("b", at(1), [("0", 940), ("1", 60)]))
     expect corrected_ones(ann) == "0.000000000"
   })
 }
@@ -643,16 +618,16 @@ test "fewer ones than the detector's mistakes explain give 0, and batches aren't
 test "a rare outcome that's lowered to 0 isn't shown as certain to be 0" {
   with_server(() => {
     Lab { ann, fridge } = new_lab(2)
-    calibration = `
-      {"taken_at":"TIME","runs":[
-      {"prepared":"00","repetitions":5000,"counts":{"00":4780,"01":110,"10":110}},
-      {"prepared":"11","repetitions":5000,"counts":{"11":4800,"01":100,"10":100}}]}
-      `
-    for hour in [0, 2] {
-      _ = fridge.post("/detectors/fridge/calibrations", calibration.replace("TIME", at(hour)))
-    }
+    zeros = run_of("00", [("00", 4_780), ("01", 110), ("10", 110)])
+    ones = run_of("11", [("11", 4_800), ("01", 100), ("10", 100)])
+    for hour in [0, 2] { record(fridge, calibration_of(at(hour), [zeros, ones])) }
 
-    _ = post_batch(fridge, "a", 1, 1_000_000, `{"00":958480,"01":19600,"10":19600,"11":2320}`)
+    record(fridge, batch_of("a", at(1), [
+      ("00", 958_480),
+      ("01", 19_600),
+      ("10", 19_600),
+      ("11", 2_320),
+    ]))
     corrected = ann.get("/experiments/bell/corrected")
     expect float_at(corrected, "outcomes.11.value") == 0.0
     expect 2.0 * float_at(corrected, "outcomes.11.standard_error") >= 0.002
@@ -662,12 +637,12 @@ test "a rare outcome that's lowered to 0 isn't shown as certain to be 0" {
 test "results that are read while counts arrive account for every repetition" {
   with_server(() => {
     Lab { ann, fridge } = new_lab(1)
-    _ = calibrate(fridge, 0, 100, 500)
-    _ = post_batch(fridge, "a", 1, 10, `{"0":10}`)
+    record(fridge, calibration_of(at(0), misreading(100, 500)))
+    record(fridge, batch_of("a", at(1), [("0", 10)]))
     replies = simulate(only: [], () => tasks.map_index(3, i => match i {
       0 => ann.get("/experiments/bell/corrected")
-      1 => calibrate(fridge, 2, 100, 500)
-      else => post_batch(fridge, "b", 1, 5, `{"1":5}`)
+      1 => send(fridge, calibration_of(at(2), misreading(100, 500)))
+      else => send(fridge, batch_of("b", at(1), [("1", 5)]))
     }))
 
     amounts = (
@@ -694,7 +669,8 @@ test "the manager sees which detectors are drifting, even slowly" {
     ] {
       instrument = new_instrument(name, 1)
       for step, misread in misreads.words().list() {
-        _ = calibrate(instrument, 10 + step, 100, misread.to_int() else panic("it's a number"))
+        runs = misreading(100, misread.to_int() else panic("it's a number"))
+        record(instrument, calibration_of(at(10 + step), runs))
       }
     }
 
@@ -721,7 +697,7 @@ test "drift is shown for 24 hours after it ends" {
   with_server(() => {
     fridge = new_instrument("fridge", 1)
     for (hour, misread) in [(9, 900), (10, 500), (11, 500)] {
-      _ = calibrate(fridge, hour, 100, misread)
+      record(fridge, calibration_of(at(hour), misreading(100, misread)))
     }
 
     move_clock(58m)
@@ -731,51 +707,42 @@ test "drift is shown for 24 hours after it ends" {
   })
 }
 
-fn hours_ago(hours: Int) -> Text { "{Clock.now() - 1h * hours}" }
-
 test "a detector that hasn't been calibrated within the maximum age is overdue" {
   with_server(() => {
     Lab { ann, fridge } = new_lab(1)
-    for hours in [171, 169] { _ = post_example_calibration(fridge, hours_ago(hours)) }
-    _ = post_example_batch(fridge, "a", hours_ago(170))
-    _ = post_example_calibration(new_instrument("other", 1), hours_ago(169))
+    for hours in [171, 169] {
+      record(fridge, calibration_of(hours_ago(hours), example_runs))
+    }
+
+    record(fridge, batch_of("a", hours_ago(170), example_counts))
+    record(new_instrument("other", 1), calibration_of(hours_ago(169), example_runs))
     for query in ["", "?since={hours_ago(200)}", "?since={hours_ago(-200)}"] {
       expect drift_statuses(query) == ["overdue", "too_few_calibrations"]
     }
 
     expect batch_statuses(ann) == ["included"]
-    _ = post_example_calibration(fridge, hours_ago(1))
+    record(fridge, calibration_of(hours_ago(1), example_runs))
     expect drift_statuses("")[0] == "steady"
   })
 }
 
 // Results on chosen bits.
 
-// Bit 0 has rates of 2% and 10%, and bit 1 of 5% and 15%, unless `zeros` says otherwise.
-fn calibrate_two_bits(
-  instrument: TestClient,
-  hour: Int,
-  zeros: Str = `{"00":9310,"01":490,"10":190,"11":10}`,
-) {
-  body = """
-    \{"taken_at":"{at(hour)}","runs":[
-    \{"prepared":"00","repetitions":10000,"counts":{zeros}},
-    \{"prepared":"11","repetitions":10000,"counts":\{"00":150,"01":850,"10":1350,"11":7650}}]}
-    """
-  expect instrument.post("/detectors/{instrument.name}/calibrations", body).status() == 201
-}
+// Bit 0 has rates of 2% and 10%, and bit 1 of 5% and 15%.
+const usual_zeros = run_of("00", [("00", 9_310), ("01", 490), ("10", 190), ("11", 10)])
+const usual_ones = run_of("11", [("00", 150), ("01", 850), ("10", 1_350), ("11", 7_650)])
 
 fn calibrated_lab() -> Lab {
   lab = new_lab(2)
-  for hour in [0, 2] { calibrate_two_bits(lab.fridge, hour) }
+  for hour in [0, 2] {
+    record(lab.fridge, calibration_of(at(hour), [usual_zeros, usual_ones]))
+  }
+
   lab
 }
 
 // This is how that detector reads true chances of 0.4, 0.1, 0.2 and 0.3.
-fn post_mixed_batch(instrument: TestClient, id: Str) {
-  counts = `{"00":4106,"01":1294,"10":2194,"11":2406}`
-  expect post_batch(instrument, id, 1, 10_000, counts).status() == 201
-}
+const mixed_counts: List<(Text, Int)> = [("00", 4_106), ("01", 1_294), ("10", 2_194), ("11", 2_406)]
 
 test "a raw count on chosen bits is the sum over the outcomes that match" {
   with_server(() => {
@@ -783,7 +750,7 @@ test "a raw count on chosen bits is the sum over the outcomes that match" {
     raw = "/experiments/bell/raw"
     expect ann.get("{raw}?bits=1").body == `{"batches":0,"repetitions":0,"outcomes":{}}`
 
-    post_mixed_batch(fridge, "a")
+    record(fridge, batch_of("a", at(1), mixed_counts))
     for (bits, zeros, ones) in [(0, 5_400, 4_600), (1, 6_300, 3_700)] {
       reply = ann.get("{raw}?bits={bits}")
       expect (reply.int_at("outcomes.0.count"), reply.int_at("outcomes.1.count")) == (zeros, ones)
@@ -802,7 +769,7 @@ fn rounded_at(reply: Reply, path: Str, places: Int = 9) -> F64 {
 test "chosen bits are corrected by their own rates, and come in the order asked" {
   with_server(() => {
     Lab { ann, fridge } = calibrated_lab()
-    post_mixed_batch(fridge, "a")
+    record(fridge, batch_of("a", at(1), mixed_counts))
     corrected = "/experiments/bell/corrected"
     plain = ann.get(corrected)
     expect model.outcomes(2).map(outcome => rounded_at(plain, "outcomes.{outcome}.value"))
@@ -824,7 +791,7 @@ test "chosen bits are corrected by their own rates, and come in the order asked"
 test "corrected totals are summed before they're lowered" {
   with_server(() => {
     Lab { ann, fridge } = calibrated_lab()
-    _ = post_batch(fridge, "a", 1, 10_000, `{"00":5000,"11":5000}`)
+    record(fridge, batch_of("a", at(1), [("00", 5_000), ("11", 5_000)]))
     plain = ann.get("/experiments/bell/corrected")
     by_hand = float_at(plain, "outcomes.10.value") + float_at(plain, "outcomes.11.value")
     expect by_hand.to_fixed(5) == "0.55398"
@@ -836,9 +803,10 @@ test "corrected totals are summed before they're lowered" {
 // The mixed batch, between calibrations in which only bit 1 has drifted, by 0.05.
 fn drifted_lab() -> Lab {
   lab = new_lab(2)
-  calibrate_two_bits(lab.fridge, 0)
-  post_mixed_batch(lab.fridge, "a")
-  calibrate_two_bits(lab.fridge, 2, zeros: `{"00":8820,"01":980,"10":180,"11":20}`)
+  record(lab.fridge, calibration_of(at(0), [usual_zeros, usual_ones]))
+  record(lab.fridge, batch_of("a", at(1), mixed_counts))
+  drifted = run_of("00", [("00", 8_820), ("01", 980), ("10", 180), ("11", 20)])
+  record(lab.fridge, calibration_of(at(2), [drifted, usual_ones]))
   lab
 }
 
@@ -869,7 +837,7 @@ test "bits that aren't one list of the experiment's are refused, with or without
         expect_bad_field(ann.get("/experiments/bell/{route}?bits{rest}"), "bits")
       }
 
-      post_mixed_batch(fridge, id)
+      record(fridge, batch_of(id, at(1), mixed_counts))
     }
 
     for bits in ["0", "0,0"] {
@@ -892,7 +860,7 @@ fn expect_mean(reply: Reply, kind: Str, value: F64, about: F64) {
 test "an expectation value is the mean score" {
   with_server(() => {
     Lab { ann, fridge } = calibrated_lab()
-    post_mixed_batch(fridge, "a")
+    record(fridge, batch_of("a", at(1), mixed_counts))
     parity = expectation_of(ann, "ZZ")
     expect_mean(parity, "raw", 0.3024, about: 0.0095)
     expect_mean(parity, "corrected", 0.4, about: 0.0134)
@@ -915,7 +883,7 @@ test "an expectation value is the mean score" {
 test "more batches don't average out the noise of the calibrations that they share" {
   with_server(() => {
     Lab { ann, fridge } = calibrated_lab()
-    for id in 0..100 { post_mixed_batch(fridge, "{id}") }
+    for id in 0..100 { record(fridge, batch_of("{id}", at(1), mixed_counts)) }
     parity = expectation_of(ann, "ZZ")
     expect_mean(parity, "raw", 0.3024, about: 0.00095)
     expect_mean(parity, "corrected", 0.4, about: 0.00216)
@@ -925,7 +893,7 @@ test "more batches don't average out the noise of the calibrations that they sha
 test "an expectation value above the range becomes its top, and isn't shown as certain" {
   with_server(() => {
     Lab { ann, fridge } = calibrated_lab()
-    _ = post_batch(fridge, "a", 1, 10_000, `{"00":5000,"11":5000}`)
+    record(fridge, batch_of("a", at(1), [("00", 5_000), ("11", 5_000)]))
     expect rounded_at(expectation_of(ann, "ZI"), "corrected.value", 5) == -0.09091
     parity = expectation_of(ann, "ZZ")
     for kind in ["raw", "corrected"] {
@@ -939,7 +907,7 @@ test "an expectation value above the range becomes its top, and isn't shown as c
 test "one below the range becomes the lowest score that an outcome can have" {
   with_server(() => {
     Lab { ann, fridge } = calibrated_lab()
-    _ = post_batch(fridge, "a", 1, 10_000, `{"01":10000}`)
+    record(fridge, batch_of("a", at(1), [("01", 10_000)]))
     reply = expectation_of(ann, "ZZ,ZI,IZ")
     expect float_at(reply, "corrected.value") == -1.0 and float_at(reply, "corrected.low") == -1.0
     expect float_at(reply, "corrected.high") > -1.0
@@ -962,11 +930,11 @@ test "a batch is judged on all its bits, whichever the terms are about" {
 test "an expectation value that's read while counts arrive has raw and corrected from one moment" {
   with_server(() => {
     Lab { ann, fridge } = calibrated_lab()
-    post_mixed_batch(fridge, "a")
+    record(fridge, batch_of("a", at(1), mixed_counts))
     earlier = expectation_of(ann, "ZZ").body
     replies = simulate(only: [], () => tasks.map_index(2, i => match i {
       0 => expectation_of(ann, "ZZ")
-      else => post_batch(fridge, "b", 1, 500, `{"01":500}`)
+      else => send(fridge, batch_of("b", at(1), [("01", 500)]))
     }))
 
     expect replies[0].body == earlier or replies[0].body == expectation_of(ann, "ZZ").body
@@ -1003,7 +971,7 @@ test "an expectation value needs one valid list of terms and no bits, with or wi
         expect_bad_field(expectation_of(ann, "ZZ&bits={bits}"), "bits")
       }
 
-      post_mixed_batch(fridge, id)
+      record(fridge, batch_of(id, at(1), mixed_counts))
     }
 
     for query in ["", "?terms=ZZ"] {
@@ -1019,11 +987,11 @@ test "an expectation value needs one valid list of terms and no bits, with or wi
 fn creeping_lab() -> Lab {
   lab = new_lab(1)
   for step, misread in [200, 200, 300, 500, 800] {
-    _ = calibrate(lab.fridge, 4 * step, misread, 1_000)
+    record(lab.fridge, calibration_of(at(4 * step), misreading(misread, 1_000)))
   }
 
   for step, (id, ones) in [("a", 4_600), ("b", 5_500), ("c", 6_420), ("d", 7_000)] {
-    _ = post_batch(lab.fridge, id, 4 * step + 2, 10_000, "\{\"0\":{10_000 - ones},\"1\":{ones}}")
+    record(lab.fridge, batch_of(id, at(4 * step + 2), [("0", 10_000 - ones), ("1", ones)]))
   }
 
   lab
@@ -1089,9 +1057,10 @@ test "drift beyond a read's own limit is reported before age" {
 test "a read's own limit applies to all of a batch's bits, whichever are chosen" {
   with_server(() => {
     Lab { ann, fridge } = new_lab(2)
-    calibrate_two_bits(fridge, 0)
-    post_mixed_batch(fridge, "a")
-    calibrate_two_bits(fridge, 2, zeros: `{"00":9212,"01":588,"10":188,"11":12}`)
+    record(fridge, calibration_of(at(0), [usual_zeros, usual_ones]))
+    record(fridge, batch_of("a", at(1), mixed_counts))
+    drifted = run_of("00", [("00", 9_212), ("01", 588), ("10", 188), ("11", 12)])
+    record(fridge, calibration_of(at(2), [drifted, usual_ones]))
     allowed = corrected_within(ann, "0.01&bits=0")
     expect ["0", "1"].map(outcome => rounded_at(allowed, "outcomes.{outcome}.value")) == [0.5, 0.5]
 
@@ -1146,8 +1115,11 @@ test "a page of batches says which limit was applied, even if it's empty" {
     expect float_at(ann.get(list), "drift_limit") == 0.02
     expect float_at(ann.get("{list}?drift_limit=0"), "drift_limit") == 0.0
 
-    for (hour, misread) in [(0, 200), (2, 500)] { _ = calibrate(fridge, hour, misread, 1_000) }
-    _ = post_example_batch(fridge, "a", at(1))
+    for (hour, misread) in [(0, 200), (2, 500)] {
+      record(fridge, calibration_of(at(hour), misreading(misread, 1_000)))
+    }
+
+    record(fridge, batch_of("a", at(1), example_counts))
     plain = ann.get(list)
     expect float_at(plain, "drift_limit") == 0.02 and plain.text_at("batches.0.status") == "drifted"
     expect ann.get("{list}?drift_limit=0.03").body == plain.body
@@ -1233,30 +1205,6 @@ test "reads with different limits at once each get their own, while the manager 
 
 // Intervals that pool unlike detectors, or very many calibrations.
 
-fn run_of(prepared: Str, seen: [(Text, Int)]) -> SentRun {
-  counts = Map.of_pairs(seen)
-  SentRun { prepared, repetitions: counts.values().sum(), counts }
-}
-
-fn send_calibration(instrument: TestClient, minute: Int, runs: [SentRun]) {
-  sent = SentCalibration { taken_at: model.start_of_2010 + 1m * minute, runs }
-  expect instrument.post("/detectors/{instrument.name}/calibrations", json.encode(sent)).status()
-    == 201
-}
-
-fn send_batch(instrument: TestClient, minute: Int, seen: [(Text, Int)]) {
-  counts = Map.of_pairs(seen)
-  sent = SentBatch {
-    id: "{minute}",
-    experiment: "bell",
-    taken_at: model.start_of_2010 + 1m * minute,
-    repetitions: counts.values().sum(),
-    counts,
-  }
-
-  expect instrument.post("/detectors/{instrument.name}/batches", json.encode(sent)).status() == 201
-}
-
 // The interval holds the truth, and reaches no further from it than `within`.
 fn expect_interval(reply: Reply, path: Str, truth: F64, within: F64) {
   (low, high) = (float_at(reply, "{path}.low"), float_at(reply, "{path}.high"))
@@ -1279,17 +1227,17 @@ test "a few repetitions from a poor detector don't make a good one's result sure
       ("110", 9_000),
       ("111", 1_000),
     ])
-    for minute in [0, 120] {
-      send_calibration(fridge, minute, [zeros, run_of("111", [("111", 1_000_000)])])
-      send_calibration(poor, minute, [zeros, ones])
+    for hour in [0, 2] {
+      record(fridge, calibration_of(at(hour), [zeros, run_of("111", [("111", 1_000_000)])]))
+      record(poor, calibration_of(at(hour), [zeros, ones]))
     }
 
-    send_batch(fridge, 60, [("000", 50_000), ("111", 50_000)])
+    record(fridge, batch_of("a", at(1), [("000", 50_000), ("111", 50_000)]))
     alone = ann.get("/experiments/bell/corrected")
     expect ["low", "value", "high"].map(field => rounded_at(alone, "outcomes.111.{field}", 3))
       == [0.497, 0.5, 0.503]
 
-    send_batch(poor, 60, [
+    record(poor, batch_of("a", at(1), [
       ("000", 1_730),
       ("001", 81),
       ("010", 81),
@@ -1297,7 +1245,7 @@ test "a few repetitions from a poor detector don't make a good one's result sure
       ("011", 9),
       ("101", 9),
       ("110", 9),
-    ])
+    ]))
     for query in ["", "?bits=2,1,0"] {
       pooled = ann.get("/experiments/bell/corrected{query}")
       expect pooled.int_at("included.batches") == 2
@@ -1317,15 +1265,18 @@ data LongExperiment {
   ones_misread: List<Int>,
 }
 
-fn LongExperiment.send(self, instrument: TestClient) {
+fn LongExperiment.upload(self, instrument: TestClient) {
   for hour in 0..=@batches {
     trials = @trials[hour % @trials.size]
     misread = @ones_misread[hour % @ones_misread.size]
-    send_calibration(instrument, 60 * hour, [
-      run_of("0", [("0", trials - @zeros_misread), ("1", @zeros_misread)]),
-      run_of("1", [("0", misread), ("1", trials - misread)]),
-    ])
-    if hour < @batches { send_batch(instrument, 60 * hour + 30, @seen) }
+    taken_at = model.start_of_2010 + 1h * hour
+    record(
+      instrument,
+      calibration_of(taken_at, misreading(@zeros_misread, misread, out_of: trials)),
+    )
+    if hour < @batches {
+      record(instrument, batch_of("{hour}", taken_at + 30m, @seen))
+    }
   }
 }
 
@@ -1358,7 +1309,7 @@ test "a long experiment holds the truth when a steady detector loses batches by 
       trials: [100],
       zeros_misread: 0,
       ones_misread: [1, 2, 3, 1, 2, 3, 2, 1, 0, 5],
-    }.send(fridge)
+    }.upload(fridge)
 
     expect_nine_tenths(ann, "", included: 1_600, value: 0.8983, z: -0.7966, within: 0.02)
     expect_nine_tenths(
@@ -1383,7 +1334,7 @@ test "a long experiment on a poor bit holds the truth with no batch left out" {
       trials: [100],
       zeros_misread: 5,
       ones_misread: [25, 25, 35, 35],
-    }.send(fridge)
+    }.upload(fridge)
 
     expect_nine_tenths(ann, "", included: 4_000, value: 0.9027, z: -0.8054, within: 0.02)
   })
@@ -1399,7 +1350,7 @@ test "a long experiment keeps the precision that large calibrations earn" {
       trials: [10_000],
       zeros_misread: 0,
       ones_misread: [200],
-    }.send(fridge)
+    }.upload(fridge)
 
     expect_nine_tenths(ann, "", included: 2_000, value: 0.9, z: -0.8, within: 0.0005)
   })
@@ -1416,7 +1367,7 @@ test "a long experiment holds the truth when a steady detector is often unreadab
       trials: [1_000],
       zeros_misread: 450,
       ones_misread: [435, 435, 465, 465],
-    }.send(fridge)
+    }.upload(fridge)
 
     expect_nine_tenths(ann, "", included: 50, value: 0.7826, z: -0.5652, within: 0.5)
   })
@@ -1432,7 +1383,7 @@ test "a long experiment holds the truth when a limit is finer than its calibrati
       trials: [100, 101],
       zeros_misread: 0,
       ones_misread: [0, 0, 3, 3],
-    }.send(fridge)
+    }.upload(fridge)
 
     expect_nine_tenths(ann, "drift_limit=0", included: 50, value: 0.8865, z: -0.773, within: 0.06)
   })
@@ -1558,12 +1509,12 @@ fn set_up_group(name: Str) -> Customer {
   detector = "{name}-fridge"
   (researcher, instrument) = (new_researcher(name), new_instrument(detector, 1))
   _ = researcher.post("/experiments", json.object().put("name", name).put("bits", 1).finish())
-  for hour in [0, 2] { _ = calibrate(instrument, hour, 100, 500) }
-  _ = post_example_calibration(instrument, hours_ago(0))
-  _ = instrument.post(
-    "/detectors/{detector}/batches",
-    batch_body(name, at(1), 2, `{"0":1,"1":1}`).replace("bell", name),
-  )
+  for hour in [0, 2] {
+    record(instrument, calibration_of(at(hour), misreading(100, 500)))
+  }
+
+  record(instrument, calibration_of(hours_ago(0), example_runs))
+  record(instrument, batch_of(name, at(1), [("0", 1), ("1", 1)], experiment: name))
   _ = researcher.get("/detectors/{detector}/batches/{name}")
   _ = researcher.get("/detectors/{detector}/calibrations/{at(0)}")
   for results in [
@@ -1604,7 +1555,7 @@ test "a batch whose key is revoked on the way is recorded only if it's acknowled
     id = manager().get("/keys").text_at("keys.1.id")
     statuses = simulate(only: [], () => tasks.map_index(2, i => {
       if i == 0 {
-        post_batch(fridge, "a", 1, 1, `{"0":1}`).status()
+        send(fridge, batch_of("a", at(1), [("0", 1)])).status()
       } else {
         manager().delete("/keys/{id}").status()
       }
@@ -1615,22 +1566,11 @@ test "a batch whose key is revoked on the way is recorded only if it's acknowled
       204,
       1,
     ) | (401, 204, 0)
-    expect post_batch(fridge, "b", 1, 1, `{"0":1}`).status() == 401
+    expect send(fridge, batch_of("b", at(1), [("0", 1)])).status() == 401
   })
 }
 
 // The server against the model in model.tests, on drawn uploads.
-
-data SentRun { prepared: Text, repetitions: Int, counts: Map<Text, Int> }
-data SentCalibration is Json { taken_at: Moment, runs: List<SentRun> }
-
-data SentBatch is Json {
-  id: Text,
-  experiment: Text,
-  taken_at: Moment,
-  repetitions: Int,
-  counts: Map<Text, Int>,
-}
 
 // In each pair one name begins with the other, so that a search by prefix would mix them up.
 const drawn_detectors: List<Text> = ["a", "a-b"]
@@ -1702,7 +1642,7 @@ fn DrawnLab.calibrate(edit self) {
   sent = SentCalibration { taken_at: @draw_time(), runs }
   key = (copy instrument.name, sent.taken_at)
   for _ in 0..=@rng.below(2) {
-    reply = instrument.post("/detectors/{instrument.name}/calibrations", json.encode(sent))
+    reply = send(instrument, sent)
     expect reply.status() == expected_status(@calibrations.get(key), sent, sent.taken_at)
     if reply.status() == 400 { continue }
     if @calibrations.get_or_insert(key, sent) == sent {
@@ -1729,7 +1669,7 @@ fn DrawnLab.post_batch(edit self) {
 
   key = (copy instrument.name, copy sent.id)
   for _ in 0..=@rng.below(2) {
-    reply = instrument.post("/detectors/{instrument.name}/batches", json.encode(sent))
+    reply = send(instrument, sent)
     expect reply.status() == expected_status(@batches.get(key), sent, sent.taken_at)
     if reply.status() == 400 { continue }
     if @batches.get_or_insert(key, sent) == sent {
