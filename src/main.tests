@@ -1,50 +1,33 @@
 // These tests run the real server on a simulated network, disk and clock.
-import json { Json }
+import json
 import random
 import tasks
 import server/access_test { Customer }
 import server/request_search
-import server/scenarios {
-  Reply, TestClient, anonymous, as_user, day, kill, move_clock, power_loss, start,
-}
+import server/scenarios { anonymous, day, kill, move_clock, power_loss, Reply, start, TestClient }
 import server/two_worlds
-import ./model
 import ./bracket
-import ./scenes/uploading {
+import ./model
+import ./scenes/helpers/clients { holder_of, Lab, manager, new_instrument, new_lab, new_researcher }
+import ./scenes/helpers/examples {
+  calibrated_lab, creeping_lab, drifted_lab, example_counts, example_runs, mixed_counts, usual_ones,
+  usual_zeros,
+}
+import ./scenes/helpers/reading {
+  batch_statuses, corrected_ones, drift_statuses, expect_bad_field, expectation_of, float_at,
+  refusal, rounded_at,
+}
+import ./scenes/helpers/uploading {
   at, batch_of, calibration_of, hours_ago, misreading, record, run_of, send, SentBatch,
   SentCalibration, SentRun, time_of,
 }
 
 with scenarios
 
-const manager_token = "a-long-token-for-the-manager"
+pub const manager_token = "a-long-token-for-the-manager"
 
-fn with_server(scene: fn()) {
+pub fn with_server(scene: fn()) {
   scenarios.run(main, settings: ["MANAGER_TOKENS=mia:{manager_token}"], scene)
-}
-
-fn manager() -> TestClient {
-  as_user("mia").with_header("authorization", "Bearer {manager_token}")
-}
-
-fn holder_of(issued: Reply) -> TestClient {
-  as_user(issued.text_at("label")).with_login(issued, token_at: "key")
-}
-
-fn new_researcher(name: Str) -> TestClient {
-  holder_of(
-    manager().post("/keys", json.object().put("label", name).put("role", "researcher").finish())
-  )
-}
-
-// Registers a detector, and returns its instrument.
-fn new_instrument(name: Str, bits: Int) -> TestClient {
-  expect manager()
-      .post("/detectors", json.object().put("name", name).put("bits", bits).finish())
-      .status()
-    == 201
-  key = json.object().put("label", name).put("role", "instrument").put("detector", name).finish()
-  holder_of(manager().post("/keys", key))
 }
 
 test "a detector's name is taken for good" {
@@ -127,17 +110,6 @@ test "only the manager sets up the lab, and an instrument reads nothing" {
   })
 }
 
-// A researcher, and a detector called "fridge" whose batches go to the experiment "bell".
-data Lab { ann: TestClient, fridge: TestClient }
-
-fn new_lab(bits: Int) -> Lab {
-  ann = new_researcher("ann")
-  expect ann.post("/experiments", json.object().put("name", "bell").put("bits", bits).finish())
-      .status()
-    == 201
-  Lab { ann, fridge: new_instrument("fridge", bits) }
-}
-
 test "a batch reads back as it was sent, and can't be replaced" {
   with_server(() => {
     Lab { ann, fridge } = new_lab(2)
@@ -197,10 +169,6 @@ test "when batches with one id arrive together, only one is recorded" {
     expect statuses.sorted() == [201, 409, 409]
     expect statuses[ann.get("/detectors/fridge/batches/a").int_at("repetitions") - 1] == 201
   })
-}
-
-fn float_at(reply: Reply, path: Str) -> F64 {
-  reply.json_at(path).to_float() else panic("that isn't a number")
 }
 
 test "raw results pool an experiment's batches from every detector" {
@@ -393,11 +361,6 @@ test "whatever fails, an acknowledged maximum age is kept" {
   })
 }
 
-fn batch_statuses(reader: TestClient, query: Str = "") -> List<Text> {
-  listed = reader.get("/experiments/bell/batches{query}")
-  List.filled_by(listed.int_at("batches.size"), i => listed.text_at("batches.{i}.status"))
-}
-
 test "a batch's status follows its calibrations and the lab's limit" {
   with_server(() => {
     Lab { ann, fridge } = new_lab(1)
@@ -424,12 +387,6 @@ test "a batch's status follows its calibrations and the lab's limit" {
     expect batch_statuses(ann)[1..3] == ["drifted", "included"]
   })
 }
-
-// The batch and the calibration in README.md, which together give "1" a probability of 0.5.
-const example_counts: List<(Text, Int)> = [("0", 2_700), ("1", 2_300)]
-const example_runs = misreading(200, 1_000)
-
-fn refusal(reply: Reply) -> (Int, Text) { (reply.status(), reply.text_at("error")) }
 
 test "an upload from before 2010 is refused, and lets no batch in" {
   with_server(() => {
@@ -475,10 +432,6 @@ test "a stored upload from before 2010 stays, and can be sent again" {
     expect send(fridge, SentBatch { ..early, experiment: "bell" }).status() == 409
     expect ann.get("/experiments/early/raw").int_at("repetitions") == 5_000
   })
-}
-
-fn corrected_ones(reader: TestClient) -> Text {
-  float_at(reader.get("/experiments/bell/corrected"), "outcomes.1.value").to_fixed(9)
 }
 
 test "each batch is corrected by its own detector's rates, and then they're pooled" {
@@ -654,11 +607,6 @@ test "results that are read while counts arrive account for every repetition" {
   })
 }
 
-fn drift_statuses(query: Str) -> List<Text> {
-  report = manager().get("/drift{query}")
-  List.filled_by(report.int_at("detectors.size"), i => report.text_at("detectors.{i}.status"))
-}
-
 test "the manager sees which detectors are drifting, even slowly" {
   with_server(() => {
     for (name, misreads) in [
@@ -726,24 +674,6 @@ test "a detector that hasn't been calibrated within the maximum age is overdue" 
   })
 }
 
-// Results on chosen bits.
-
-// Bit 0 has rates of 2% and 10%, and bit 1 of 5% and 15%.
-const usual_zeros = run_of("00", [("00", 9_310), ("01", 490), ("10", 190), ("11", 10)])
-const usual_ones = run_of("11", [("00", 150), ("01", 850), ("10", 1_350), ("11", 7_650)])
-
-fn calibrated_lab() -> Lab {
-  lab = new_lab(2)
-  for hour in [0, 2] {
-    record(lab.fridge, calibration_of(at(hour), [usual_zeros, usual_ones]))
-  }
-
-  lab
-}
-
-// This is how that detector reads true chances of 0.4, 0.1, 0.2 and 0.3.
-const mixed_counts: List<(Text, Int)> = [("00", 4_106), ("01", 1_294), ("10", 2_194), ("11", 2_406)]
-
 test "a raw count on chosen bits is the sum over the outcomes that match" {
   with_server(() => {
     Lab { ann, fridge } = calibrated_lab()
@@ -759,11 +689,6 @@ test "a raw count on chosen bits is the sum over the outcomes that match" {
     expect ann.get("{raw}?bits=1,0").int_at("outcomes.01.count") == 2_194
     expect ann.get("{raw}?bits=0,1").body == ann.get(raw).body
   })
-}
-
-fn rounded_at(reply: Reply, path: Str, places: Int = 9) -> F64 {
-  scale = 10.0.powi(places)
-  (float_at(reply, path) * scale).round() / scale
 }
 
 test "chosen bits are corrected by their own rates, and come in the order asked" {
@@ -800,16 +725,6 @@ test "corrected totals are summed before they're lowered" {
   })
 }
 
-// The mixed batch, between calibrations in which only bit 1 has drifted, by 0.05.
-fn drifted_lab() -> Lab {
-  lab = new_lab(2)
-  record(lab.fridge, calibration_of(at(0), [usual_zeros, usual_ones]))
-  record(lab.fridge, batch_of("a", at(1), mixed_counts))
-  drifted = run_of("00", [("00", 8_820), ("01", 980), ("10", 180), ("11", 20)])
-  record(lab.fridge, calibration_of(at(2), [drifted, usual_ones]))
-  lab
-}
-
 test "a batch is judged on all its bits, whichever are chosen" {
   with_server(() => {
     ann = drifted_lab().ann
@@ -820,10 +735,6 @@ test "a batch is judged on all its bits, whichever are chosen" {
     _ = manager().put("/limit", `{"limit":0.05}`)
     expect ann.get("/experiments/bell/corrected?bits=0").int_at("included.batches") == 1
   })
-}
-
-fn expect_bad_field(reply: Reply, field: Str) {
-  expect refusal(reply) == (400, "bad_request") and reply.text_at("field") == field
 }
 
 test "bits that aren't one list of the experiment's are refused, with or without batches" {
@@ -844,12 +755,6 @@ test "bits that aren't one list of the experiment's are refused, with or without
       expect ann.get("/experiments/other/{route}?bits={bits}").status() == 404
     }
   })
-}
-
-// Expectation values.
-
-fn expectation_of(reader: TestClient, terms: Str) -> Reply {
-  reader.get("/experiments/bell/expectation?terms={terms}")
 }
 
 fn expect_mean(reply: Reply, kind: Str, value: F64, about: F64) {
@@ -978,23 +883,6 @@ test "an expectation value needs one valid list of terms and no bits, with or wi
       expect ann.get("/experiments/other/expectation{query}").status() == 404
     }
   })
-}
-
-// Another limit on one read.
-
-// The calibrations around batches a, b, c and d differ by 0, 0.01, 0.02 and 0.03. In the first
-// three, the true chances of a 1 are 0.5, 0.6 and 0.7.
-fn creeping_lab() -> Lab {
-  lab = new_lab(1)
-  for step, misread in [200, 200, 300, 500, 800] {
-    record(lab.fridge, calibration_of(at(4 * step), misreading(misread, 1_000)))
-  }
-
-  for step, (id, ones) in [("a", 4_600), ("b", 5_500), ("c", 6_420), ("d", 7_000)] {
-    record(lab.fridge, batch_of(id, at(4 * step + 2), [("0", 10_000 - ones), ("1", ones)]))
-  }
-
-  lab
 }
 
 fn corrected_within(reader: TestClient, limit: Str) -> Reply {
@@ -1203,8 +1091,6 @@ test "reads with different limits at once each get their own, while the manager 
   })
 }
 
-// Intervals that pool unlike detectors, or very many calibrations.
-
 // The interval holds the truth, and reaches no further from it than `within`.
 fn expect_interval(reply: Reply, path: Str, truth: F64, within: F64) {
   (low, high) = (float_at(reply, "{path}.low"), float_at(reply, "{path}.high"))
@@ -1389,8 +1275,6 @@ test "a long experiment holds the truth when a limit is finer than its calibrati
   })
 }
 
-// Options that a route doesn't take.
-
 test "a mistyped option is refused, and the first is named" {
   with_server(() => {
     ann = creeping_lab().ann
@@ -1569,8 +1453,6 @@ test "a batch whose key is revoked on the way is recorded only if it's acknowled
     expect send(fridge, batch_of("b", at(1), [("0", 1)])).status() == 401
   })
 }
-
-// The server against the model in model.tests, on drawn uploads.
 
 // In each pair one name begins with the other, so that a search by prefix would mix them up.
 const drawn_detectors: List<Text> = ["a", "a-b"]
