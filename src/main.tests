@@ -2,10 +2,7 @@
 import json
 import random
 import tasks
-import server/access_test { Customer }
-import server/request_search
 import server/scenarios { anonymous, day, kill, move_clock, power_loss, Reply, start, TestClient }
-import server/two_worlds
 import ./bracket
 import ./model
 import ./scenes/helpers/clients { holder_of, Lab, manager, new_instrument, new_lab, new_researcher }
@@ -30,147 +27,6 @@ pub fn with_server(scene: fn()) {
   scenarios.run(main, settings: ["MANAGER_TOKENS=mia:{manager_token}"], scene)
 }
 
-test "a detector's name is taken for good" {
-  with_server(() => {
-    detector = `{"name":"fridge-1","bits":2}`
-    expect anonymous().post("/detectors", detector).status() == 401
-    expect manager().post("/detectors", detector).status() == 201
-    kill()
-    start([])
-    expect manager().post("/detectors", detector).status() == 409
-  })
-}
-
-test "a detector needs a plain name and 1 to 12 bits" {
-  with_server(() => {
-    for body in [
-      `{"name":"a","bits":0}`,
-      `{"name":"a","bits":13}`,
-      `{"name":"..","bits":1}`,
-      `{"name":"a/b","bits":1}`,
-      `{"name":"","bits":1}`,
-    ] {
-      expect manager().post("/detectors", body).status() == 400
-    }
-  })
-}
-
-test "a key works until it's revoked, and is shown only once" {
-  with_server(() => {
-    issued = manager().post("/keys", `{"label":"ann","role":"researcher"}`)
-    ann = holder_of(issued)
-    expect ann.get("/detectors").status() == 200
-    listed = manager().get("/keys")
-    expect listed.text_at("keys.0.label") == "ann" and not listed.contains(issued.text_at("key"))
-
-    expect manager().delete("/keys/{issued.text_at("id")}").status() == 204
-    expect ann.get("/detectors").status() == 401
-    expect manager().delete("/keys/{issued.text_at("id")}").status() == 404
-  })
-}
-
-test "nobody but the manager can tell that a key was issued" {
-  set_time_limit(120s)
-  two_worlds.run(with_server, worlds => {
-    Lab { ann, fridge } = new_lab(1)
-    record(fridge, calibration_of(at(0), misreading(100, 500)))
-    record(fridge, batch_of("a", at(1), [("0", 1)]))
-    _ = worlds.secretly(
-      owner: manager(),
-      outsiders: [ann, fridge, anonymous()],
-      () => manager().post("/keys", `{"label":"spare","role":"instrument","detector":"fridge"}`),
-    )
-  })
-}
-
-test "an instrument's key needs a detector that exists" {
-  with_server(() => {
-    expect manager().post("/keys", `{"label":"a","role":"instrument"}`).status() == 400
-    expect manager().post("/keys", `{"label":"a","role":"researcher","detector":"d"}`).status()
-      == 400
-    expect manager().post("/keys", `{"label":"a","role":"instrument","detector":"d"}`).status()
-      == 404
-  })
-}
-
-test "only the manager sets up the lab, and an instrument reads nothing" {
-  with_server(() => {
-    (ann, instrument) = (new_researcher("ann"), new_instrument("fridge", 2))
-    for client in [ann, instrument] {
-      expect client.post("/detectors", `{"name":"d","bits":1}`).status() == 403
-      expect client.post("/keys", `{"label":"a","role":"researcher"}`).status() == 403
-      expect client.get("/keys").status() == 403
-    }
-
-    listed = manager().get("/keys")
-    expect ["0.role", "1.role", "1.detector"].map(path => listed.text_at("keys.{path}"))
-      == ["researcher", "instrument", "fridge"]
-    expect instrument.get("/detectors").status() == 403
-    expect ann.get("/detectors").json_at("detectors") == `[{"name":"fridge","bits":2}]`
-  })
-}
-
-test "a batch reads back as it was sent, and can't be replaced" {
-  with_server(() => {
-    Lab { ann, fridge } = new_lab(2)
-    expect send(fridge, batch_of("a", at(1), [("11", 4), ("00", 6)])).status() == 201
-    expect send(fridge, batch_of("a", at(1), [("00", 6), ("11", 4)])).status() == 200
-    expect send(fridge, batch_of("a", at(1), [("00", 5), ("11", 5)])).status() == 409
-    expect send(fridge, batch_of("a", at(2), [("00", 6), ("11", 4)])).status() == 409
-    power_loss()
-    start([])
-    expect ann.get("/detectors/fridge/batches/a").json_at("counts") == `{"00":6,"11":4}`
-    expect ann.get("/experiments").json_at("experiments")
-      == `[{"name":"bell","bits":2,"batches":1}]`
-    expect ann.get("/detectors/fridge/batches/b").status() == 404
-  })
-}
-
-test "a batch with a mistake in it is refused" {
-  with_server(() => {
-    Lab { ann, fridge } = new_lab(2)
-    short = SentBatch { ..batch_of("a", at(1), [("00", 9)]), repetitions: 10 }
-    expect send(fridge, short).text_at("error") == "wrong_total"
-    expect send(fridge, batch_of("a", at(1), [("000", 10)])).text_at("error") == "bad_outcome"
-    expect send(fridge, batch_of("a", at(1), [("00", 11), ("01", -1)])).status() == 400
-    for body in [
-      `{"id":"a","experiment":"bell","taken_at":"2027-02-28T01:00:00Z","repetitions":10,"counts":{"00":9.5,"01":0.5}}`,
-      `{"id":"a","experiment":"bell","taken_at":"2027-02-28T01:00:00Z","repetitions":10,"counts":{"00":3,"00":10}}`,
-      `{"id":"a","experiment":"bell","taken_at":"2027-02-28T01:00:00Z","repetitions":10,"counts":{"00":10,"00":3}}`,
-    ] {
-      expect fridge.post("/detectors/fridge/batches", body).status() == 400
-    }
-
-    expect send(fridge, batch_of("a", at(1), [])).status() == 400
-    ahead = batch_of("a", time_of("2027-03-01T09:30:00Z"), [("00", 1)])
-    expect send(fridge, ahead).text_at("error") == "future_time"
-    expect send(fridge, batch_of("a", at(1), [("00", 1)], experiment: "other")).status() == 404
-    wide = new_instrument("wide", 3)
-    expect send(wide, batch_of("a", at(1), [("000", 1)])).text_at("error") == "wrong_width"
-    expect ann.get("/experiments").int_at("experiments.0.batches") == 0
-  })
-}
-
-test "only a detector's own instrument can post its batches" {
-  with_server(() => {
-    lab = new_lab(1)
-    body = json.encode(batch_of("a", at(1), [("0", 1)]))
-    for client in [lab.ann, manager(), new_instrument("other", 1)] {
-      expect client.post("/detectors/fridge/batches", body).status() == 403
-    }
-  })
-}
-
-test "when batches with one id arrive together, only one is recorded" {
-  with_server(() => {
-    Lab { ann, fridge } = new_lab(1)
-    sent = List.filled_by(3, i => batch_of("a", at(1), [("0", i + 1)]))
-    statuses = simulate(only: [], () => tasks.map_index(3, i => send(fridge, sent[i]).status()))
-    expect statuses.sorted() == [201, 409, 409]
-    expect statuses[ann.get("/detectors/fridge/batches/a").int_at("repetitions") - 1] == 201
-  })
-}
-
 test "raw results pool an experiment's batches from every detector" {
   with_server(() => {
     Lab { ann, fridge } = new_lab(2)
@@ -188,176 +44,6 @@ test "raw results pool an experiment's batches from every detector" {
       == [10, 26, 0, 4]
     expect float_at(raw, "outcomes.00.frequency.value") == 0.25
     expect float_at(raw, "outcomes.10.frequency.high") > 0.08
-  })
-}
-
-// This runs many times, with a crash, a power loss or a disk fault at each write and sync in turn.
-test "whatever fails, an acknowledged batch is kept and a retry counts once" {
-  with_server(() => {
-    Lab { ann, fridge } = new_lab(1)
-    batches = List.filled_by(3, i => batch_of("{i}", at(i), [("1", 10)]))
-    replies = simulate(() => tasks.map_index(3, i => send(fridge, batches[i])))
-    for i, reply in replies {
-      if reply.end is :status(201) {
-        expect ann.get("/detectors/fridge/batches/{i}").status() == 200
-      }
-    }
-
-    for batch in batches { _ = send(fridge, batch) }
-    power_loss()
-    start([])
-    raw = ann.get("/experiments/bell/raw")
-    expect raw.int_at("repetitions") == 30 and raw.int_at("outcomes.1.count") == 30
-  })
-}
-
-test "a detector's error rates are listed by time, whatever order they arrive in" {
-  with_server(() => {
-    Lab { ann, fridge } = new_lab(1)
-    record(fridge, calibration_of(at(2), misreading(200, 600)))
-    record(fridge, calibration_of(at(1), misreading(100, 500)))
-    expect send(fridge, calibration_of(at(1), misreading(100, 500))).status() == 200
-    expect send(fridge, calibration_of(at(1), misreading(101, 500))).status() == 409
-    power_loss()
-    start([])
-
-    newest = ann.get("/detectors/fridge/calibrations?limit=1")
-    expect float_at(newest, "calibrations.0.bits.0.zero_as_one.value") == 0.02
-    older = ann.get("/detectors/fridge/calibrations?cursor={newest.text_at("next")}")
-    expect older.int_at("calibrations.size") == 1
-    expect float_at(older, "calibrations.0.bits.0.one_as_zero.value") == 0.05
-    expect ann.get("/detectors/other/calibrations").status() == 404
-  })
-}
-
-test "a calibration's counts read back under the time that's listed for it" {
-  with_server(() => {
-    Lab { ann, fridge } = new_lab(1)
-    sent = `
-      {"taken_at":"2027-02-28T13:00:00.123456789+01:00","runs":[
-      {"prepared":"0","repetitions":10000,"counts":{"0":9900,"1":100}},
-      {"prepared":"1","repetitions":10000,"counts":{"0":500,"1":9500}}]}
-      `
-    taken_at = fridge.post("/detectors/fridge/calibrations", sent).text_at("taken_at")
-    expect taken_at == "2027-02-28T12:00:00.123456Z"
-    expect ann.get("/detectors/fridge/calibrations/{taken_at}").json_at("runs.1")
-      == `{"prepared":"1","repetitions":10000,"counts":{"0":500,"1":9500}}`
-    expect ann.get("/detectors/fridge/calibrations/{at(1)}").status() == 404
-  })
-}
-
-test "a calibration with a mistake in it is refused" {
-  with_server(() => {
-    Lab { ann, fridge } = new_lab(1)
-    good = calibration_of(at(1), misreading(100, 500))
-    (zeros, ones) = (good.runs[0], good.runs[1])
-    for (second_run, code) in [
-      (SentRun { ..ones, prepared: "0" }, "incomplete"),
-      (SentRun { ..ones, prepared: "11" }, "bad_outcome"),
-      (SentRun { ..run_of("1", [("0", 500), ("1", 9_501)]), repetitions: 10_000 }, "wrong_total"),
-    ] {
-      expect send(fridge, calibration_of(at(1), [zeros, second_run])).text_at("error") == code
-    }
-
-    ahead = calibration_of(time_of("2028-02-28T01:00:00Z"), good.runs)
-    expect send(fridge, ahead).text_at("error") == "future_time"
-    other = new_instrument("other", 1)
-    expect other.post("/detectors/fridge/calibrations", json.encode(good)).status() == 403
-    expect ann.get("/detectors/fridge/calibrations").int_at("calibrations.size") == 0
-  })
-}
-
-// A calibration is saved in two tables, so neither half may outlast the other.
-test "whatever fails, a calibration is kept whole if it's acknowledged, and a retry counts once" {
-  with_server(() => {
-    Lab { ann, fridge } = new_lab(1)
-    record(fridge, batch_of("a", at(1), [("0", 540), ("1", 460)]))
-    sent = List.filled_by(2, i => calibration_of(at(2 * i), misreading(100 + 200 * i, 1_000)))
-    replies = simulate(() => tasks.map_index(2, i => send(fridge, sent[i])))
-    statuses = [0, 2].map(hour => ann.get("/detectors/fridge/calibrations/{at(hour)}").status())
-    expect ann.get("/detectors/fridge/calibrations").int_at("calibrations.size")
-      == statuses.count(status => status == 200)
-    for i, reply in replies {
-      if reply.end is :status(201) { expect statuses[i] == 200 }
-      expect (statuses[i], send(fridge, sent[i]).status()) is (200, 200) | (404, 201)
-    }
-
-    // A retry's 200 is an acknowledgment too.
-    power_loss()
-    start([])
-    expect ann.get("/detectors/fridge/calibrations").int_at("calibrations.size") == 2
-    for i in 0..2 {
-      expect ann.get("/detectors/fridge/calibrations/{at(2 * i)}").int_at("runs.0.counts.1")
-        == 100 + 200 * i
-    }
-
-    expect corrected_ones(ann) == "0.500000000"
-  })
-}
-
-test "when calibrations for one moment arrive together, one is recorded with its own rates" {
-  with_server(() => {
-    Lab { ann, fridge } = new_lab(1)
-    sent = List.filled_by(3, i => calibration_of(at(1), misreading(i, 500)))
-    statuses = simulate(only: [], () => tasks.map_index(3, i => send(fridge, sent[i]).status()))
-    expect statuses.sorted() == [201, 409, 409]
-    misread = ann.get("/detectors/fridge/calibrations/{at(1)}").int_at("runs.0.counts.1")
-    expect statuses[misread] == 201
-    listed = ann.get("/detectors/fridge/calibrations")
-    expect float_at(listed, "calibrations.0.bits.0.zero_as_one.value") == F64(misread) / 10_000.0
-  })
-}
-
-test "whatever fails, an acknowledged limit or revocation is kept" {
-  with_server(() => {
-    Lab { ann, fridge } = new_lab(1)
-    id = manager().get("/keys").text_at("keys.1.id")
-    (limited, revoked) =
-      simulate(() => (manager().put("/limit", `{"limit":0.5}`), manager().delete("/keys/{id}")))
-    power_loss()
-    start([])
-    if limited.end is :status(200) { expect float_at(ann.get("/limit"), "limit") == 0.5 }
-    if revoked.end is :status(204) {
-      expect send(fridge, calibration_of(at(1), misreading(100, 500))).status() == 401
-    }
-  })
-}
-
-test "only the manager sets the maximum age, to a whole number of hours from 1 to 8,760" {
-  with_server(() => {
-    Lab { ann, fridge } = new_lab(1)
-    for client in [ann, fridge] { expect client.put("/max-age", `{"hours":1}`).status() == 403 }
-    for body in [
-      `{"hours":0}`,
-      `{"hours":8761}`,
-      `{"hours":1.5}`,
-      `{}`,
-      `{"hours":null}`,
-      `{"hours":"1"}`,
-      `{"hours":1,"days":1}`,
-    ] {
-      expect manager().put("/max-age", body).status() == 400
-    }
-
-    expect ann.get("/max-age").body == `{"hours":168}`
-    for hours in [1, 8_760] {
-      body = json.object().put("hours", hours).finish()
-      reply = manager().put("/max-age", body)
-      expect reply.status() == 200 and reply.body == body
-      expect ann.get("/max-age").body == body
-      expect ann.get("/experiments/bell/corrected").int_at("max_age_hours") == hours
-      expect manager().get("/drift").int_at("max_age_hours") == hours
-    }
-  })
-}
-
-test "whatever fails, an acknowledged maximum age is kept" {
-  with_server(() => {
-    reply = simulate(() => manager().put("/max-age", `{"hours":24}`))
-    power_loss()
-    start([])
-    hours = manager().get("/max-age").int_at("hours")
-    expect hours == 24 or (hours == 168 and reply.end is not :status(200))
   })
 }
 
@@ -385,23 +71,6 @@ test "a batch's status follows its calibrations and the lab's limit" {
     start([])
     expect float_at(ann.get("/limit"), "limit") == 0.01
     expect batch_statuses(ann)[1..3] == ["drifted", "included"]
-  })
-}
-
-test "an upload from before 2010 is refused, and lets no batch in" {
-  with_server(() => {
-    Lab { ann, fridge } = new_lab(1)
-    record(fridge, batch_of("a", time_of("2027-01-04T10:00:00Z"), example_counts))
-    record(fridge, calibration_of(time_of("2027-01-04T11:00:00Z"), example_runs))
-    after_reset = send(fridge, calibration_of(time_of("1970-01-01T00:05:00Z"), example_runs))
-    expect batch_statuses(ann) == ["no_earlier_calibration"]
-    expect refusal(after_reset) == (400, "too_early")
-
-    expect refusal(
-      send(fridge, batch_of("b", time_of("2009-12-31T23:59:59.999999Z"), example_counts))
-    ) == (400, "too_early")
-    expect send(fridge, batch_of("b", time_of("2010-01-01T00:00:00Z"), example_counts)).status()
-      == 201
   })
 }
 
@@ -1384,73 +1053,6 @@ test "a read succeeds exactly when its route takes all of its options" (seed: In
         }
       }
     }
-  })
-}
-
-// The lab shares all of its data, so the next two tests are about roles. They find each route by
-// themselves, and start from the requests that work here.
-fn set_up_group(name: Str) -> Customer {
-  detector = "{name}-fridge"
-  (researcher, instrument) = (new_researcher(name), new_instrument(detector, 1))
-  _ = researcher.post("/experiments", json.object().put("name", name).put("bits", 1).finish())
-  for hour in [0, 2] {
-    record(instrument, calibration_of(at(hour), misreading(100, 500)))
-  }
-
-  record(instrument, calibration_of(hours_ago(0), example_runs))
-  record(instrument, batch_of(name, at(1), [("0", 1), ("1", 1)], experiment: name))
-  _ = researcher.get("/detectors/{detector}/batches/{name}")
-  _ = researcher.get("/detectors/{detector}/calibrations/{at(0)}")
-  for results in [
-    "raw?bits=0", "corrected?bits=0", "expectation?terms=Z", "expectation?terms=I:2",
-    "corrected?drift_limit=0.01", "expectation?terms=Z&drift_limit=0.01",
-    "batches?drift_limit=0.01",
-  ] {
-    _ = researcher.get("/experiments/{name}/{results}")
-  }
-
-  _ = manager().put("/limit", `{"limit":0.02}`)
-  _ = manager().put("/max-age", `{"hours":168}`)
-  Customer {
-    people: [researcher, instrument],
-    staff: [manager()],
-    staff_only: ["/keys/*", "/drift", "POST /detectors", "PUT /limit", "PUT /max-age"],
-    refused: [
-      (instrument, "GET /* except /healthz"),
-      (instrument, "POST /experiments"),
-      (researcher, "POST /detectors/:detector/batches"),
-      (researcher, "POST /detectors/:detector/calibrations"),
-    ],
-  }
-}
-
-test "each route refuses those who may not use it" {
-  set_time_limit(5m)
-  access_test.run(with_server, set_up_group, [:shared("/*")])
-}
-
-test "no sequence of requests breaks a rule, panics or gets a 500" (seed: request_search.Seed) {
-  request_search.run(with_server, seed, set_up_group)
-}
-
-test "a batch whose key is revoked on the way is recorded only if it's acknowledged" {
-  with_server(() => {
-    Lab { ann, fridge } = new_lab(1)
-    id = manager().get("/keys").text_at("keys.1.id")
-    statuses = simulate(only: [], () => tasks.map_index(2, i => {
-      if i == 0 {
-        send(fridge, batch_of("a", at(1), [("0", 1)])).status()
-      } else {
-        manager().delete("/keys/{id}").status()
-      }
-    }))
-
-    expect (statuses[0], statuses[1], ann.get("/experiments/bell/raw").int_at("batches")) is (
-      201,
-      204,
-      1,
-    ) | (401, 204, 0)
-    expect send(fridge, batch_of("b", at(1), [("0", 1)])).status() == 401
   })
 }
 

@@ -11,7 +11,12 @@ pub const usual_zeros = run_of("00", [("00", 9_310), ("01", 490), ("10", 190), (
 pub const usual_ones = run_of("11", [("00", 150), ("01", 850), ("10", 1_350), ("11", 7_650)])
 
 // This is how that detector reads true chances of 0.4, 0.1, 0.2 and 0.3.
-pub const mixed_counts: List<(Text, Int)> = [("00", 4_106), ("01", 1_294), ("10", 2_194), ("11", 2_406)]
+pub const mixed_counts: List<(Text, Int)> = [
+  ("00", 4_106),
+  ("01", 1_294),
+  ("10", 2_194),
+  ("11", 2_406),
+]
 
 pub fn calibrated_lab() -> Lab {
   lab = new_lab(2)
