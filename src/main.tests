@@ -7,12 +7,10 @@ import ./bracket
 import ./model
 import ./scenes/helpers/clients { holder_of, Lab, manager, new_instrument, new_lab, new_researcher }
 import ./scenes/helpers/examples {
-  calibrated_lab, creeping_lab, drifted_lab, example_counts, example_runs, mixed_counts, usual_ones,
-  usual_zeros,
+  calibrated_lab, creeping_lab, example_counts, example_runs, mixed_counts, usual_ones, usual_zeros,
 }
 import ./scenes/helpers/reading {
-  batch_statuses, corrected_ones, drift_statuses, expect_bad_field, expectation_of, float_at,
-  refusal, rounded_at,
+  batch_statuses, drift_statuses, expect_bad_field, expectation_of, float_at, refusal, rounded_at,
 }
 import ./scenes/helpers/uploading {
   at, batch_of, calibration_of, hours_ago, misreading, record, run_of, send, SentBatch,
@@ -25,53 +23,6 @@ pub const manager_token = "a-long-token-for-the-manager"
 
 pub fn with_server(scene: fn()) {
   scenarios.run(main, settings: ["MANAGER_TOKENS=mia:{manager_token}"], scene)
-}
-
-test "raw results pool an experiment's batches from every detector" {
-  with_server(() => {
-    Lab { ann, fridge } = new_lab(2)
-    expect ann.get("/experiments/bell/raw").body == `{"batches":0,"repetitions":0,"outcomes":{}}`
-    expect ann.get("/experiments/other/raw").status() == 404
-
-    record(fridge, batch_of("a", at(1), [("00", 6), ("11", 4)]))
-    record(new_instrument("second", 2), batch_of("a", at(1), [("00", 4), ("01", 26)]))
-    _ = ann.post("/experiments", `{"name":"bell2","bits":2}`)
-    record(fridge, batch_of("b", at(1), [("10", 1)], experiment: "bell2"))
-
-    raw = ann.get("/experiments/bell/raw")
-    expect raw.int_at("batches") == 2 and raw.int_at("repetitions") == 40
-    expect ["00", "01", "10", "11"].map(outcome => raw.int_at("outcomes.{outcome}.count"))
-      == [10, 26, 0, 4]
-    expect float_at(raw, "outcomes.00.frequency.value") == 0.25
-    expect float_at(raw, "outcomes.10.frequency.high") > 0.08
-  })
-}
-
-test "a batch's status follows its calibrations and the lab's limit" {
-  with_server(() => {
-    Lab { ann, fridge } = new_lab(1)
-    for (id, hour) in [("d", 1), ("c", 2), ("b", 5), ("a", 9)] {
-      record(fridge, batch_of(id, at(hour), [("0", 1)]))
-    }
-
-    record(fridge, calibration_of(at(2), misreading(100, 500)))
-    record(fridge, calibration_of(at(4), misreading(100, 700)))
-    record(fridge, calibration_of(at(8), misreading(100, 901)))
-    expect batch_statuses(ann)
-      == ["no_earlier_calibration", "included", "drifted", "awaiting_calibration"]
-
-    // A calibration that arrives late can still come between two others.
-    record(fridge, calibration_of(at(6), misreading(100, 800)))
-    expect batch_statuses(ann)[2] == "included"
-
-    expect ann.put("/limit", `{"limit":0.5}`).status() == 403
-    expect manager().put("/limit", `{"limit":-0.1}`).status() == 400
-    expect manager().put("/limit", `{"limit":1e-2}`).status() == 200
-    kill()
-    start([])
-    expect float_at(ann.get("/limit"), "limit") == 0.01
-    expect batch_statuses(ann)[1..3] == ["drifted", "included"]
-  })
 }
 
 // This data was saved by a build that accepted any past time. The detector "fridge" has the example
@@ -103,176 +54,10 @@ test "a stored upload from before 2010 stays, and can be sent again" {
   })
 }
 
-test "each batch is corrected by its own detector's rates, and then they're pooled" {
-  with_server(() => {
-    Lab { ann, fridge } = new_lab(1)
-
-    // Halfway, the rates are 0.02 and 0.10, so a true 50% of ones reads as 46%.
-    record(fridge, calibration_of(at(0), misreading(100, 900)))
-    record(fridge, batch_of("a", at(1), [("0", 540), ("1", 460)]))
-    expect ann.get("/experiments/bell/corrected").json_at("outcomes") == `{}`
-    record(fridge, calibration_of(at(2), misreading(300, 1_100)))
-    expect corrected_ones(ann) == "0.500000000"
-
-    // This one's 3,000 repetitions are all truly ones.
-    second = new_instrument("second", 1)
-    for hour in [0, 2] {
-      record(second, calibration_of(at(hour), misreading(0, 2_000)))
-    }
-
-    record(second, batch_of("a", at(1), [("0", 600), ("1", 2_400)]))
-    expect corrected_ones(ann) == "0.875000000"
-    expect ann.get("/experiments/other/corrected").status() == 404
-  })
-}
-
-test "a drifted batch is in the raw totals, but changes nothing in the corrected ones" {
-  with_server(() => {
-    Lab { ann, fridge } = new_lab(1)
-    for (hour, misread) in [(0, 100), (2, 100), (4, 301)] {
-      record(fridge, calibration_of(at(hour), misreading(misread, 500)))
-    }
-
-    record(fridge, batch_of("a", at(1), [("0", 540), ("1", 460)]))
-    without = ann.get("/experiments/bell/corrected").json_at("outcomes")
-    record(fridge, batch_of("b", at(3), [("1", 500)]))
-
-    corrected = ann.get("/experiments/bell/corrected")
-    expect corrected.json_at("outcomes") == without
-    expect corrected.json_at("included") == `{"batches":1,"repetitions":1000}`
-    expect corrected.json_at("left_out.drifted") == `{"batches":1,"repetitions":500}`
-    expect ann.get("/experiments/bell/raw").int_at("outcomes.1.count") == 960
-
-    _ = manager().put("/limit", `{"limit":0.0201}`)
-    expect ann.get("/experiments/bell/corrected").int_at("included.repetitions") == 1_500
-  })
-}
-
-// The calibrations are 336 hours apart, and the batches are within a second of halfway.
-fn fortnight_lab(later_zero_as_one: Int) -> Lab {
-  lab = new_lab(1)
-  halfway = time_of("2026-12-08T00:00:00Z")
-  record(lab.fridge, calibration_of(halfway - 168h, example_runs))
-  record(lab.fridge, calibration_of(halfway + 168h, misreading(later_zero_as_one, 1_000)))
-  for id, offset in [-1s, 0s, 1s] {
-    record(lab.fridge, batch_of("{id}", halfway + offset, example_counts))
-  }
-
-  lab
-}
-
-test "a batch is stale if either calibration is more than the maximum age from it" {
-  with_server(() => {
-    ann = fortnight_lab(later_zero_as_one: 200).ann
-    expect batch_statuses(ann) == ["stale", "included", "stale"]
-    corrected = ann.get("/experiments/bell/corrected")
-    expect corrected.json_at("included") == `{"batches":1,"repetitions":5000}`
-    expect corrected.json_at("left_out.stale") == `{"batches":2,"repetitions":10000}`
-    expect corrected_ones(ann) == "0.500000000"
-    expect ann.get("/experiments/bell/raw").int_at("repetitions") == 15_000
-
-    _ = manager().put("/max-age", `{"hours":169}`)
-    kill()
-    start([])
-    expect batch_statuses(ann) == ["included", "included", "included"]
-    relaxed = ann.get("/experiments/bell/corrected")
-    expect relaxed.json_at("left_out.stale") == `{"batches":0,"repetitions":0}`
-    expect relaxed.int_at("max_age_hours") == 169
-  })
-}
-
-test "drift is reported before age" {
-  with_server(() => {
-    ann = fortnight_lab(later_zero_as_one: 500).ann
-    expect batch_statuses(ann) == ["drifted", "drifted", "drifted"]
-    expect drift_statuses("") == ["drifting"]
-  })
-}
-
 test "a stored calibration from 1970 doesn't vouch for a batch of 2027" {
   with_old_data(lab => {
     expect lab.ann.get("/max-age").int_at("hours") == 168
     expect batch_statuses(lab.ann) == ["stale"]
-  })
-}
-
-test "a detector whose bits are too poor together is unreadable, and changes no result" {
-  (misread, of_batch, of_detector) =
-    each((4_400, "unreadable", "unreadable"), (4_000, "included", "steady"))
-  with_server(() => {
-    Lab { ann, fridge } = new_lab(4)
-    for hour in [0, 2] {
-      record(fridge, calibration_of(at(hour), misreading(0, 0, bits: 4)))
-    }
-
-    record(fridge, batch_of("a", at(1), [("0000", 5_000), ("1111", 5_000)]))
-    alone = ann.get("/experiments/bell/corrected").json_at("outcomes")
-
-    poor = new_instrument("poor", 4)
-    for hour in [0, 2] {
-      record(poor, calibration_of(at(hour), misreading(misread, misread, bits: 4)))
-    }
-
-    record(poor, batch_of("a", at(1), [("0000", 50), ("1111", 50)]))
-    expect batch_statuses(ann) == ["included", of_batch]
-    expect drift_statuses("") == ["steady", of_detector]
-    expect (ann.get("/experiments/bell/corrected").json_at("outcomes") == alone)
-      == (of_batch == "unreadable")
-  })
-}
-
-test "fewer ones than the detector's mistakes explain give 0, and batches aren't clipped one by one" {
-  with_server(() => {
-    Lab { ann, fridge } = new_lab(1)
-    for hour in [0, 2] {
-      record(fridge, calibration_of(at(hour), misreading(500, 500)))
-    }
-
-    record(fridge, batch_of("a", at(1), [("0", 960), ("1", 40)]))
-    expect ann.get("/experiments/bell/corrected").json_at("outcomes.1.value") == "0"
-    record(fridge, batch_of("b", at(1), [("0", 940), ("1", 60)]))
-    expect corrected_ones(ann) == "0.000000000"
-  })
-}
-
-// Each bit is misread 2% of the time, and 0.2% of the repetitions are truly "11". By chance the
-// calibrations saw 2.2% for zeros, so "01" and "10" come out below 0, and "11" pays to raise them.
-test "a rare outcome that's lowered to 0 isn't shown as certain to be 0" {
-  with_server(() => {
-    Lab { ann, fridge } = new_lab(2)
-    zeros = run_of("00", [("00", 4_780), ("01", 110), ("10", 110)])
-    ones = run_of("11", [("11", 4_800), ("01", 100), ("10", 100)])
-    for hour in [0, 2] { record(fridge, calibration_of(at(hour), [zeros, ones])) }
-
-    record(fridge, batch_of("a", at(1), [
-      ("00", 958_480),
-      ("01", 19_600),
-      ("10", 19_600),
-      ("11", 2_320),
-    ]))
-    corrected = ann.get("/experiments/bell/corrected")
-    expect float_at(corrected, "outcomes.11.value") == 0.0
-    expect 2.0 * float_at(corrected, "outcomes.11.standard_error") >= 0.002
-  })
-}
-
-test "results that are read while counts arrive account for every repetition" {
-  with_server(() => {
-    Lab { ann, fridge } = new_lab(1)
-    record(fridge, calibration_of(at(0), misreading(100, 500)))
-    record(fridge, batch_of("a", at(1), [("0", 10)]))
-    replies = simulate(only: [], () => tasks.map_index(3, i => match i {
-      0 => ann.get("/experiments/bell/corrected")
-      1 => send(fridge, calibration_of(at(2), misreading(100, 500)))
-      else => send(fridge, batch_of("b", at(1), [("1", 5)]))
-    }))
-
-    amounts = (
-      replies[0].int_at("included.repetitions"),
-      replies[0].int_at("left_out.awaiting_calibration.repetitions"),
-    )
-    expect amounts is (0, 10) | (0, 15) | (10, 0) | (15, 0)
-    expect ann.get("/experiments/bell/corrected").int_at("included.repetitions") == 15
   })
 }
 
@@ -343,69 +128,6 @@ test "a detector that hasn't been calibrated within the maximum age is overdue" 
   })
 }
 
-test "a raw count on chosen bits is the sum over the outcomes that match" {
-  with_server(() => {
-    Lab { ann, fridge } = calibrated_lab()
-    raw = "/experiments/bell/raw"
-    expect ann.get("{raw}?bits=1").body == `{"batches":0,"repetitions":0,"outcomes":{}}`
-
-    record(fridge, batch_of("a", at(1), mixed_counts))
-    for (bits, zeros, ones) in [(0, 5_400, 4_600), (1, 6_300, 3_700)] {
-      reply = ann.get("{raw}?bits={bits}")
-      expect (reply.int_at("outcomes.0.count"), reply.int_at("outcomes.1.count")) == (zeros, ones)
-    }
-
-    expect ann.get("{raw}?bits=1,0").int_at("outcomes.01.count") == 2_194
-    expect ann.get("{raw}?bits=0,1").body == ann.get(raw).body
-  })
-}
-
-test "chosen bits are corrected by their own rates, and come in the order asked" {
-  with_server(() => {
-    Lab { ann, fridge } = calibrated_lab()
-    record(fridge, batch_of("a", at(1), mixed_counts))
-    corrected = "/experiments/bell/corrected"
-    plain = ann.get(corrected)
-    expect model.outcomes(2).map(outcome => rounded_at(plain, "outcomes.{outcome}.value"))
-      == [0.4, 0.1, 0.2, 0.3]
-    expect ann.get("{corrected}?bits=0,1").body == plain.body
-
-    first = ann.get("{corrected}?bits=0")
-    for outcome in ["0", "1"] {
-      expect rounded_at(first, "outcomes.{outcome}.value") == 0.5
-      expect rounded_at(first, "outcomes.{outcome}.standard_error", 6) == 0.005822
-    }
-
-    second = ann.get("{corrected}?bits=1")
-    expect ["0", "1"].map(outcome => rounded_at(second, "outcomes.{outcome}.value")) == [0.6, 0.4]
-    expect rounded_at(ann.get("{corrected}?bits=1,0"), "outcomes.01.value") == 0.2
-  })
-}
-
-test "corrected totals are summed before they're lowered" {
-  with_server(() => {
-    Lab { ann, fridge } = calibrated_lab()
-    record(fridge, batch_of("a", at(1), [("00", 5_000), ("11", 5_000)]))
-    plain = ann.get("/experiments/bell/corrected")
-    by_hand = float_at(plain, "outcomes.10.value") + float_at(plain, "outcomes.11.value")
-    expect by_hand.to_fixed(5) == "0.55398"
-    expect rounded_at(ann.get("/experiments/bell/corrected?bits=0"), "outcomes.1.value", 5)
-      == 0.54545
-  })
-}
-
-test "a batch is judged on all its bits, whichever are chosen" {
-  with_server(() => {
-    ann = drifted_lab().ann
-    strict = ann.get("/experiments/bell/corrected?bits=0")
-    expect strict.json_at("outcomes") == `{}`
-    expect strict.json_at("left_out.drifted") == `{"batches":1,"repetitions":10000}`
-
-    _ = manager().put("/limit", `{"limit":0.05}`)
-    expect ann.get("/experiments/bell/corrected?bits=0").int_at("included.batches") == 1
-  })
-}
-
 test "bits that aren't one list of the experiment's are refused, with or without batches" {
   route = each("raw", "corrected")
   with_server(() => {
@@ -423,108 +145,6 @@ test "bits that aren't one list of the experiment's are refused, with or without
     for bits in ["0", "0,0"] {
       expect ann.get("/experiments/other/{route}?bits={bits}").status() == 404
     }
-  })
-}
-
-fn expect_mean(reply: Reply, kind: Str, value: F64, about: F64) {
-  expect rounded_at(reply, "{kind}.value") == value
-  expect (float_at(reply, "{kind}.standard_error") / about - 1.0).abs() < 0.03
-}
-
-test "an expectation value is the mean score" {
-  with_server(() => {
-    Lab { ann, fridge } = calibrated_lab()
-    record(fridge, batch_of("a", at(1), mixed_counts))
-    parity = expectation_of(ann, "ZZ")
-    expect_mean(parity, "raw", 0.3024, about: 0.0095)
-    expect_mean(parity, "corrected", 0.4, about: 0.0134)
-
-    energy = expectation_of(ann, "ZZ:2,IZ:-0.5,II")
-    expect rounded_at(energy, "raw.value") == 1.4748
-      and rounded_at(energy, "corrected.value") == 1.7
-
-    // The two bits tend to agree, so their sum is noisier than their difference.
-    expect_mean(expectation_of(ann, "ZI,IZ"), "corrected", 0.2, about: 0.0193)
-    expect_mean(expectation_of(ann, "ZI,IZ:-1"), "corrected", -0.2, about: 0.0146)
-
-    constant = expectation_of(ann, "ZZ,ZZ:-1,II:3")
-    for kind in ["raw", "corrected"] {
-      expect constant.json_at(kind) == `{"value":3,"standard_error":0,"low":3,"high":3}`
-    }
-  })
-}
-
-test "more batches don't average out the noise of the calibrations that they share" {
-  with_server(() => {
-    Lab { ann, fridge } = calibrated_lab()
-    for id in 0..100 { record(fridge, batch_of("{id}", at(1), mixed_counts)) }
-    parity = expectation_of(ann, "ZZ")
-    expect_mean(parity, "raw", 0.3024, about: 0.00095)
-    expect_mean(parity, "corrected", 0.4, about: 0.00216)
-  })
-}
-
-test "an expectation value above the range becomes its top, and isn't shown as certain" {
-  with_server(() => {
-    Lab { ann, fridge } = calibrated_lab()
-    record(fridge, batch_of("a", at(1), [("00", 5_000), ("11", 5_000)]))
-    expect rounded_at(expectation_of(ann, "ZI"), "corrected.value", 5) == -0.09091
-    parity = expectation_of(ann, "ZZ")
-    for kind in ["raw", "corrected"] {
-      expect float_at(parity, "{kind}.value") == 1.0 and float_at(parity, "{kind}.high") == 1.0
-      expect float_at(parity, "{kind}.low") < 1.0
-      expect float_at(parity, "{kind}.standard_error") > 0.0
-    }
-  })
-}
-
-test "one below the range becomes the lowest score that an outcome can have" {
-  with_server(() => {
-    Lab { ann, fridge } = calibrated_lab()
-    record(fridge, batch_of("a", at(1), [("01", 10_000)]))
-    reply = expectation_of(ann, "ZZ,ZI,IZ")
-    expect float_at(reply, "corrected.value") == -1.0 and float_at(reply, "corrected.low") == -1.0
-    expect float_at(reply, "corrected.high") > -1.0
-  })
-}
-
-test "a batch is judged on all its bits, whichever the terms are about" {
-  with_server(() => {
-    ann = drifted_lab().ann
-    strict = expectation_of(ann, "ZI")
-    expect strict.json_at("left_out") == ann.get("/experiments/bell/corrected").json_at("left_out")
-    expect rounded_at(strict, "raw.value") == 0.08 and not strict.body.contains("corrected")
-
-    _ = manager().put("/limit", `{"limit":0.05}`)
-    relaxed = expectation_of(ann, "ZI")
-    expect relaxed.int_at("included.batches") == 1 and rounded_at(relaxed, "corrected.value") == 0.0
-  })
-}
-
-test "an expectation value that's read while counts arrive has raw and corrected from one moment" {
-  with_server(() => {
-    Lab { ann, fridge } = calibrated_lab()
-    record(fridge, batch_of("a", at(1), mixed_counts))
-    earlier = expectation_of(ann, "ZZ").body
-    replies = simulate(only: [], () => tasks.map_index(2, i => match i {
-      0 => expectation_of(ann, "ZZ")
-      else => send(fridge, batch_of("b", at(1), [("01", 500)]))
-    }))
-
-    expect replies[0].body == earlier or replies[0].body == expectation_of(ann, "ZZ").body
-  })
-}
-
-test "with no batches there's no expectation value, and an instrument can't ask for one" {
-  with_server(() => {
-    Lab { ann, fridge } = calibrated_lab()
-    for terms in ["ZZ" + ",ZZ".repeat(99), "ZZ", "ZZ:-1000,IZ:0.000000001"] {
-      reply = expectation_of(ann, terms)
-      expect reply.status() == 200
-      expect not reply.body.contains("raw") and not reply.body.contains("corrected")
-    }
-
-    expect expectation_of(fridge, "ZZ").status() == 403
   })
 }
 
@@ -757,190 +377,6 @@ test "reads with different limits at once each get their own, while the manager 
     expect found[1] == ("0.015000", 2) or found[1] == ("0.005000", 1)
     expect found[2] == ("0.020000", 3) or found[2] == ("0.005000", 1)
     expect float_at(ann.get("/limit"), "limit") == 0.005
-  })
-}
-
-// The interval holds the truth, and reaches no further from it than `within`.
-fn expect_interval(reply: Reply, path: Str, truth: F64, within: F64) {
-  (low, high) = (float_at(reply, "{path}.low"), float_at(reply, "{path}.high"))
-  expect truth - within <= low <= truth <= high <= truth + within
-}
-
-// The poor detector misses nine in ten 1s, so its batch has no "111" more than a third of the time.
-test "a few repetitions from a poor detector don't make a good one's result sure and wrong" {
-  with_server(() => {
-    (lab, poor) = (new_lab(3), new_instrument("poor", 3))
-    Lab { ann, fridge } = lab
-    zeros = run_of("000", [("000", 1_000_000)])
-    ones = run_of("111", [
-      ("000", 729_000),
-      ("001", 81_000),
-      ("010", 81_000),
-      ("100", 81_000),
-      ("011", 9_000),
-      ("101", 9_000),
-      ("110", 9_000),
-      ("111", 1_000),
-    ])
-    for hour in [0, 2] {
-      record(fridge, calibration_of(at(hour), [zeros, run_of("111", [("111", 1_000_000)])]))
-      record(poor, calibration_of(at(hour), [zeros, ones]))
-    }
-
-    record(fridge, batch_of("a", at(1), [("000", 50_000), ("111", 50_000)]))
-    alone = ann.get("/experiments/bell/corrected")
-    expect ["low", "value", "high"].map(field => rounded_at(alone, "outcomes.111.{field}", 3))
-      == [0.497, 0.5, 0.503]
-
-    record(poor, batch_of("a", at(1), [
-      ("000", 1_730),
-      ("001", 81),
-      ("010", 81),
-      ("100", 81),
-      ("011", 9),
-      ("101", 9),
-      ("110", 9),
-    ]))
-    for query in ["", "?bits=2,1,0"] {
-      pooled = ann.get("/experiments/bell/corrected{query}")
-      expect pooled.int_at("included.batches") == 2
-      expect rounded_at(pooled, "outcomes.111.value", 4) == 0.4854
-      expect_interval(pooled, "outcomes.111", truth: 0.5, within: 0.06)
-    }
-  })
-}
-
-// One bit, with calibrations an hour apart and a batch midway between each two. The calibrations
-// take their repetitions a run from `trials` in turn, and their mistakes from `ones_misread`.
-data LongExperiment {
-  batches: Int,
-  seen: List<(Text, Int)>,
-  trials: List<Int>,
-  zeros_misread: Int,
-  ones_misread: List<Int>,
-}
-
-fn LongExperiment.upload(self, instrument: TestClient) {
-  for hour in 0..=@batches {
-    trials = @trials[hour % @trials.size]
-    misread = @ones_misread[hour % @ones_misread.size]
-    taken_at = model.start_of_2010 + 1h * hour
-    record(
-      instrument,
-      calibration_of(taken_at, misreading(@zeros_misread, misread, out_of: trials)),
-    )
-    if hour < @batches {
-      record(instrument, batch_of("{hour}", taken_at + 30m, @seen))
-    }
-  }
-}
-
-// The true chance of a 1 is 0.9. `value` and `z` are rounded.
-fn expect_nine_tenths(
-  reader: TestClient,
-  query: Str,
-  included: Int,
-  value: F64,
-  z: F64,
-  within: F64,
-) {
-  corrected = reader.get("/experiments/bell/corrected?{query}")
-  expect corrected.int_at("included.batches") == included
-  expect rounded_at(corrected, "outcomes.1.value", 4) == value
-  expect_interval(corrected, "outcomes.1", truth: 0.9, within)
-
-  mean = expectation_of(reader, "Z&{query}")
-  expect rounded_at(mean, "corrected.value", 4) == z
-  expect_interval(mean, "corrected", truth: -0.8, within: 2.0 * within)
-}
-
-test "a long experiment holds the truth when a steady detector loses batches by chance" {
-  set_time_limit(5m)
-  with_server(() => {
-    Lab { ann, fridge } = new_lab(1)
-    LongExperiment {
-      batches: 2_000,
-      seen: [("0", 1_180), ("1", 8_820)],
-      trials: [100],
-      zeros_misread: 0,
-      ones_misread: [1, 2, 3, 1, 2, 3, 2, 1, 0, 5],
-    }.upload(fridge)
-
-    expect_nine_tenths(ann, "", included: 1_600, value: 0.8983, z: -0.7966, within: 0.02)
-    expect_nine_tenths(
-      ann,
-      "drift_limit=0.01",
-      included: 1_400,
-      value: 0.8981,
-      z: -0.7962,
-      within: 0.02,
-    )
-  })
-}
-
-test "a long experiment on a poor bit holds the truth with no batch left out" {
-  set_time_limit(5m)
-  with_server(() => {
-    Lab { ann, fridge } = new_lab(1)
-    _ = manager().put("/limit", `{"limit":0.1}`)
-    LongExperiment {
-      batches: 4_000,
-      seen: [("0", 365), ("1", 635)],
-      trials: [100],
-      zeros_misread: 5,
-      ones_misread: [25, 25, 35, 35],
-    }.upload(fridge)
-
-    expect_nine_tenths(ann, "", included: 4_000, value: 0.9027, z: -0.8054, within: 0.02)
-  })
-}
-
-test "a long experiment keeps the precision that large calibrations earn" {
-  set_time_limit(5m)
-  with_server(() => {
-    Lab { ann, fridge } = new_lab(1)
-    LongExperiment {
-      batches: 2_000,
-      seen: [("0", 1_180), ("1", 8_820)],
-      trials: [10_000],
-      zeros_misread: 0,
-      ones_misread: [200],
-    }.upload(fridge)
-
-    expect_nine_tenths(ann, "", included: 2_000, value: 0.9, z: -0.8, within: 0.0005)
-  })
-}
-
-// Both rates are truly 45%, which is just readable. Only the calibrations that flatter it are kept.
-test "a long experiment holds the truth when a steady detector is often unreadable by chance" {
-  with_server(() => {
-    Lab { ann, fridge } = new_lab(1)
-    _ = manager().put("/limit", `{"limit":0.1}`)
-    LongExperiment {
-      batches: 200,
-      seen: [("0", 460_000), ("1", 540_000)],
-      trials: [1_000],
-      zeros_misread: 450,
-      ones_misread: [435, 435, 465, 465],
-    }.upload(fridge)
-
-    expect_nine_tenths(ann, "", included: 50, value: 0.7826, z: -0.5652, within: 0.5)
-  })
-}
-
-// The true rate is 1.5%. Calibrations of 100 and 101 agree exactly only if neither saw a mistake.
-test "a long experiment holds the truth when a limit is finer than its calibrations can match" {
-  with_server(() => {
-    Lab { ann, fridge } = new_lab(1)
-    LongExperiment {
-      batches: 200,
-      seen: [("0", 113_500), ("1", 886_500)],
-      trials: [100, 101],
-      zeros_misread: 0,
-      ones_misread: [0, 0, 3, 3],
-    }.upload(fridge)
-
-    expect_nine_tenths(ann, "drift_limit=0", included: 50, value: 0.8865, z: -0.773, within: 0.06)
   })
 }
 

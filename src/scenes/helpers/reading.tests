@@ -34,3 +34,8 @@ pub fn refusal(reply: Reply) -> (Int, Text) { (reply.status(), reply.text_at("er
 pub fn expect_bad_field(reply: Reply, field: Str) {
   expect refusal(reply) == (400, "bad_request") and reply.text_at("field") == field
 }
+
+pub fn expect_mean(reply: Reply, kind: Str, value: F64, about: F64) {
+  expect rounded_at(reply, "{kind}.value") == value
+  expect (float_at(reply, "{kind}.standard_error") / about - 1.0).abs() < 0.03
+}
