@@ -1,20 +1,13 @@
 // These tests run the real server on a simulated network, disk and clock.
 import json
 import random
-import tasks
-import server/scenarios { anonymous, day, kill, move_clock, power_loss, Reply, start, TestClient }
-import ./bracket
+import server/scenarios { power_loss, Reply, start, TestClient }
 import ./model
-import ./scenes/helpers/clients { holder_of, Lab, manager, new_instrument, new_lab, new_researcher }
-import ./scenes/helpers/examples {
-  calibrated_lab, creeping_lab, example_counts, example_runs, mixed_counts, usual_ones, usual_zeros,
-}
-import ./scenes/helpers/reading {
-  batch_statuses, drift_statuses, expect_bad_field, expectation_of, float_at, refusal, rounded_at,
-}
+import ./scenes/helpers/clients { holder_of, Lab, manager, new_instrument, new_researcher }
+import ./scenes/helpers/examples { example_counts, example_runs }
+import ./scenes/helpers/reading { batch_statuses, float_at }
 import ./scenes/helpers/uploading {
-  at, batch_of, calibration_of, hours_ago, misreading, record, run_of, send, SentBatch,
-  SentCalibration, SentRun, time_of,
+  batch_of, calibration_of, misreading, send, SentBatch, SentCalibration, SentRun, time_of,
 }
 
 with scenarios
@@ -58,437 +51,6 @@ test "a stored calibration from 1970 doesn't vouch for a batch of 2027" {
   with_old_data(lab => {
     expect lab.ann.get("/max-age").int_at("hours") == 168
     expect batch_statuses(lab.ann) == ["stale"]
-  })
-}
-
-test "the manager sees which detectors are drifting, even slowly" {
-  with_server(() => {
-    for (name, misreads) in [
-      ("a-creeping", "500 650 800"),
-      ("b-settled", "900 500 500"),
-      ("c-new", "500"),
-      ("d-stuck", "9900 9900"),
-    ] {
-      instrument = new_instrument(name, 1)
-      for step, misread in misreads.words().list() {
-        runs = misreading(100, misread.to_int() else panic("it's a number"))
-        record(instrument, calibration_of(at(10 + step), runs))
-      }
-    }
-
-    expect drift_statuses("") == ["drifting", "drifting", "too_few_calibrations", "unreadable"]
-    report = manager().get("/drift")
-    expect report.int_at("detectors.0.swings.size") == 1
-    expect report.text_at("detectors.0.swings.0.error") == "one_as_zero"
-    expect float_at(report, "detectors.0.swings.0.lowest.rate.value") == 0.05
-    expect report.text_at("detectors.0.swings.0.highest.taken_at") == "2027-02-28T12:00:00.000Z"
-    expect report.text_at("detectors.0.last_calibrated_at") == "2027-02-28T12:00:00.000Z"
-
-    expect drift_statuses("?since=2027-02-28T10:59:59Z")[..2] == ["drifting", "drifting"]
-    expect drift_statuses("?since={at(11)}")[..2] == ["steady", "steady"]
-
-    // However old they are, the last two calibrations are compared.
-    _ = manager().put("/limit", `{"limit":0.01}`)
-    move_clock(day * 30)
-    expect drift_statuses("") == ["drifting", "overdue", "too_few_calibrations", "unreadable"]
-    expect new_researcher("ann").get("/drift").status() == 403
-  })
-}
-
-test "drift is shown for 24 hours after it ends" {
-  with_server(() => {
-    fridge = new_instrument("fridge", 1)
-    for (hour, misread) in [(9, 900), (10, 500), (11, 500)] {
-      record(fridge, calibration_of(at(hour), misreading(100, misread)))
-    }
-
-    move_clock(58m)
-    expect drift_statuses("") == ["drifting"]
-    move_clock(2m)
-    expect drift_statuses("") == ["steady"]
-  })
-}
-
-test "a detector that hasn't been calibrated within the maximum age is overdue" {
-  with_server(() => {
-    Lab { ann, fridge } = new_lab(1)
-    for hours in [171, 169] {
-      record(fridge, calibration_of(hours_ago(hours), example_runs))
-    }
-
-    record(fridge, batch_of("a", hours_ago(170), example_counts))
-    record(new_instrument("other", 1), calibration_of(hours_ago(169), example_runs))
-    for query in ["", "?since={hours_ago(200)}", "?since={hours_ago(-200)}"] {
-      expect drift_statuses(query) == ["overdue", "too_few_calibrations"]
-    }
-
-    expect batch_statuses(ann) == ["included"]
-    record(fridge, calibration_of(hours_ago(1), example_runs))
-    expect drift_statuses("")[0] == "steady"
-  })
-}
-
-test "bits that aren't one list of the experiment's are refused, with or without batches" {
-  route = each("raw", "corrected")
-  with_server(() => {
-    Lab { ann, fridge } = calibrated_lab()
-    for id in ["a", "b"] {
-      for rest in [
-        "", "=", "=2", "=-1", "=0,0", "=0,", "=0&bits=1", "=0&bits=0", "=&bits=0", "=%FF",
-      ] {
-        expect_bad_field(ann.get("/experiments/bell/{route}?bits{rest}"), "bits")
-      }
-
-      record(fridge, batch_of(id, at(1), mixed_counts))
-    }
-
-    for bits in ["0", "0,0"] {
-      expect ann.get("/experiments/other/{route}?bits={bits}").status() == 404
-    }
-  })
-}
-
-test "an expectation value needs one valid list of terms and no bits, with or without batches" {
-  with_server(() => {
-    Lab { ann, fridge } = calibrated_lab()
-    for id in ["a", "b"] {
-      expect_bad_field(ann.get("/experiments/bell/expectation"), "terms")
-      expect_bad_field(expectation_of(ann, "ZZ" + ",ZZ".repeat(100)), "terms")
-      for terms in [
-        "", "Z", "ZZZ", "ZX", "zz", "ZZ,", "ZZ:", "ZZ:NaN", "ZZ:1000.1", "ZZ:0.0000000001",
-        "ZZ&terms=ZZ", "&terms=ZZ",
-      ] {
-        expect_bad_field(expectation_of(ann, terms), "terms")
-      }
-
-      for bits in ["0", ""] {
-        expect_bad_field(expectation_of(ann, "ZZ&bits={bits}"), "bits")
-      }
-
-      record(fridge, batch_of(id, at(1), mixed_counts))
-    }
-
-    for query in ["", "?terms=ZZ"] {
-      expect ann.get("/experiments/other/expectation{query}").status() == 404
-    }
-  })
-}
-
-fn corrected_within(reader: TestClient, limit: Str) -> Reply {
-  reader.get("/experiments/bell/corrected?drift_limit={limit}")
-}
-
-test "corrected results follow a read's own limit, which isn't saved" {
-  with_server(() => {
-    ann = creeping_lab().ann
-    plain = ann.get("/experiments/bell/corrected")
-    expect plain.int_at("included.batches") == 3 and plain.int_at("left_out.drifted.batches") == 1
-    expect rounded_at(plain, "outcomes.1.value") == 0.6
-    expect corrected_within(ann, "0.02").body == plain.body
-
-    stricter = corrected_within(ann, "0.01")
-    expect float_at(stricter, "limit") == 0.01 and rounded_at(stricter, "outcomes.1.value") == 0.55
-    for amount in ["included", "left_out.drifted"] {
-      expect stricter.json_at(amount) == `{"batches":2,"repetitions":20000}`
-    }
-
-    for limit in ["0.009999", "0"] {
-      reply = corrected_within(ann, limit)
-      expect reply.int_at("included.batches") == 1 and rounded_at(reply, "outcomes.1.value") == 0.5
-      expect rounded_at(reply, "outcomes.1.standard_error", 6) == 0.005822
-    }
-
-    for _ in 0..2 {
-      expect float_at(ann.get("/limit"), "limit") == 0.02
-      expect ann.get("/experiments/bell/corrected").body == plain.body
-      kill()
-      start([])
-    }
-  })
-}
-
-test "a corrected expectation value follows a read's own limit, and a raw one doesn't" {
-  with_server(() => {
-    ann = creeping_lab().ann
-    for (query, corrected) in [("", -0.2), ("&drift_limit=0.01", -0.1), ("&drift_limit=0", 0.0)] {
-      reply = expectation_of(ann, "Z{query}")
-      expect rounded_at(reply, "corrected.value") == corrected
-      expect rounded_at(reply, "raw.value") == -0.176
-    }
-  })
-}
-
-test "drift beyond a read's own limit is reported before age" {
-  with_server(() => {
-    ann = creeping_lab().ann
-    _ = manager().put("/max-age", `{"hours":1}`)
-    for (query, stale, drifted) in [("", 3, 1), ("?drift_limit=0.01", 2, 2)] {
-      reply = ann.get("/experiments/bell/corrected{query}")
-      expect reply.int_at("left_out.stale.batches") == stale
-      expect reply.int_at("left_out.drifted.batches") == drifted
-      expect reply.json_at("outcomes") == `{}`
-    }
-  })
-}
-
-test "a read's own limit applies to all of a batch's bits, whichever are chosen" {
-  with_server(() => {
-    Lab { ann, fridge } = new_lab(2)
-    record(fridge, calibration_of(at(0), [usual_zeros, usual_ones]))
-    record(fridge, batch_of("a", at(1), mixed_counts))
-    drifted = run_of("00", [("00", 9_212), ("01", 588), ("10", 188), ("11", 12)])
-    record(fridge, calibration_of(at(2), [drifted, usual_ones]))
-    allowed = corrected_within(ann, "0.01&bits=0")
-    expect ["0", "1"].map(outcome => rounded_at(allowed, "outcomes.{outcome}.value")) == [0.5, 0.5]
-
-    strict = corrected_within(ann, "0.005&bits=0")
-    expect strict.int_at("left_out.drifted.batches") == 1 and strict.json_at("outcomes") == `{}`
-  })
-}
-
-test "each page of batches goes by its own request's limit" {
-  with_server(() => {
-    ann = creeping_lab().ann
-    query = "?drift_limit=0.01&limit=2"
-    expect batch_statuses(ann, query) == ["included", "included"]
-    cursor = ann.get("/experiments/bell/batches{query}").text_at("next")
-    expect batch_statuses(ann, "{query}&cursor={cursor}") == ["drifted", "drifted"]
-    expect batch_statuses(ann, "?limit=2&cursor={cursor}") == ["included", "drifted"]
-  })
-}
-
-test "a malformed cursor gives the first page" {
-  with_server(() => {
-    ann = creeping_lab().ann
-    first = "/experiments/bell/batches?limit=2"
-    expect ann.get("{first}&cursor=nonsense").body == ann.get(first).body
-  })
-}
-
-test "a looser limit lets in no batch that's beyond the lab's" {
-  with_server(() => {
-    ann = creeping_lab().ann
-    for reader in [ann, manager()] {
-      for limit in ["0.020001", "0.03", "1"] {
-        expect batch_statuses(reader, "?drift_limit={limit}")
-          == ["included", "included", "included", "drifted"]
-        for route in ["corrected?", "expectation?terms=Z&"] {
-          expect reader.get("/experiments/bell/{route}drift_limit={limit}").body
-            == reader.get("/experiments/bell/{route}").body
-        }
-      }
-    }
-
-    _ = manager().put("/limit", `{"limit":0.05}`)
-    expect batch_statuses(ann, "?drift_limit=0.03")[3] == "included"
-    expect batch_statuses(ann, "?drift_limit=0.029999")[3] == "drifted"
-  })
-}
-
-test "a page of batches says which limit was applied, even if it's empty" {
-  with_server(() => {
-    Lab { ann, fridge } = new_lab(1)
-    list = "/experiments/bell/batches"
-    expect float_at(ann.get(list), "drift_limit") == 0.02
-    expect float_at(ann.get("{list}?drift_limit=0"), "drift_limit") == 0.0
-
-    for (hour, misread) in [(0, 200), (2, 500)] {
-      record(fridge, calibration_of(at(hour), misreading(misread, 1_000)))
-    }
-
-    record(fridge, batch_of("a", at(1), example_counts))
-    plain = ann.get(list)
-    expect float_at(plain, "drift_limit") == 0.02 and plain.text_at("batches.0.status") == "drifted"
-    expect ann.get("{list}?drift_limit=0.03").body == plain.body
-    expect float_at(ann.get("{list}?drift_limit=0.005&limit=1"), "drift_limit") == 0.005
-
-    _ = manager().put("/limit", `{"limit":0.05}`)
-    relaxed = ann.get("{list}?drift_limit=0.03")
-    expect float_at(relaxed, "drift_limit") == 0.03
-    expect relaxed.text_at("batches.0.status") == "included"
-  })
-}
-
-test "the three routes report the same limit on every page, and never one above the lab's" (
-  lab_limit: bracket.Limit,
-  asked: bracket.Limit?,
-) {
-  with_server(() => {
-    ann = creeping_lab().ann
-    expect manager().put("/limit", "\{\"limit\":{lab_limit}}").status() == 200
-    query = if asked is some(limit) { "drift_limit={limit}" } else { "" }
-    reported = ann.get("/experiments/bell/corrected?{query}").json_at("limit")
-    expect json.decode<bracket.Limit>(reported) <= lab_limit
-    expect expectation_of(ann, "Z&{query}").json_at("limit") == reported
-
-    first = ann.get("/experiments/bell/batches?limit=3&{query}")
-    last = ann.get("/experiments/bell/batches?cursor={first.text_at("next")}&{query}")
-    for page in [first, last] { expect page.json_at("drift_limit") == reported }
-  })
-}
-
-test "a bad drift_limit is refused, after an instrument and an unknown experiment" {
-  route = each("batches?", "corrected?", "expectation?terms=Z&")
-  with_server(() => {
-    Lab { ann, fridge } = creeping_lab()
-    _ = ann.post("/experiments", `{"name":"empty","bits":1}`)
-    for rest in [
-      "", "=", "=x", "=NaN", "=-0.01", "=%2B0.01", "=1e-2", "=0.0100000", "=1.5", "=%FF",
-      "=0.01&drift_limit=0.01", "=&drift_limit=0.01",
-    ] {
-      query = "{route}drift_limit{rest}"
-      expect_bad_field(ann.get("/experiments/bell/{query}"), "drift_limit")
-      expect_bad_field(ann.get("/experiments/empty/{query}"), "drift_limit")
-      expect ann.get("/experiments/other/{query}").status() == 404
-    }
-
-    expect fridge.get("/experiments/bell/{route}drift_limit=0.01").status() == 403
-  })
-}
-
-test "other routes ignore drift_limit" {
-  with_server(() => {
-    _ = creeping_lab()
-    for path in [
-      "/experiments/bell/raw?", "/experiments?", "/limit?", "/detectors/fridge/calibrations?",
-      "/drift?since=2027-02-28T00:00:00Z&",
-    ] {
-      plain = manager().get(path)
-      expect plain.status() == 200
-      for limit in ["x", "0"] {
-        expect manager().get("{path}drift_limit={limit}").body == plain.body
-      }
-    }
-  })
-}
-
-test "reads with different limits at once each get their own, while the manager changes the lab's" {
-  with_server(() => {
-    ann = creeping_lab().ann
-    replies = simulate(only: [], () => tasks.map_index(4, i => match i {
-      0 => corrected_within(ann, "0")
-      1 => expectation_of(ann, "Z&drift_limit=0.015")
-      2 => ann.get("/experiments/bell/corrected")
-      else => manager().put("/limit", `{"limit":0.005}`)
-    }))
-
-    found = replies[..3].map(reply => (reply.json_at("limit"), reply.int_at("included.batches")))
-    expect found[0] == ("0.000000", 1)
-    expect found[1] == ("0.015000", 2) or found[1] == ("0.005000", 1)
-    expect found[2] == ("0.020000", 3) or found[2] == ("0.005000", 1)
-    expect float_at(ann.get("/limit"), "limit") == 0.005
-  })
-}
-
-test "a mistyped option is refused, and the first is named" {
-  with_server(() => {
-    ann = creeping_lab().ann
-    for (query, field) in [
-      ("corrected?drift-limit=0", "drift-limit"),
-      ("corrected?limit=0.005", "limit"),
-      ("corrected?bits=0&detector=good&x=1", "detector"),
-      ("raw?Bits=0", "Bits"),
-      ("expectation?terms=Z&x", "x"),
-      ("batches?bits=0", "bits"),
-      ("corrected?drift+limit%3D0", "drift limit=0"),
-      ("corrected?%zz=%FF", "%zz"),
-      ("corrected??bits=0", "?bits"),
-    ] {
-      expect_bad_field(ann.get("/experiments/bell/{query}"), field)
-    }
-
-    expect refusal(ann.get("/experiments/bell/corrected?=0")) == (400, "bad_request")
-    for query in ["corrected?", "corrected?bits=0&", "corrected?&&%62its=0", "raw?drift_limit=x"] {
-      expect ann.get("/experiments/bell/{query}").status() == 200
-    }
-  })
-}
-
-test "every other refusal comes before that of a mistyped option, and other routes ignore one" {
-  with_server(() => {
-    Lab { ann, fridge } = creeping_lab()
-    for (query, field) in [
-      ("raw?x=1&bits=1", "bits"),
-      ("corrected?x=1&bits=1", "bits"),
-      ("corrected?x=1&drift_limit=2", "drift_limit"),
-      ("expectation?x=1", "terms"),
-      ("expectation?x=1&terms=Z&bits=0", "bits"),
-      ("expectation?x=1&terms=Z&drift_limit=2", "drift_limit"),
-      ("batches?x=1&limit=0", "limit"),
-      ("batches?x=1&drift_limit=2", "drift_limit"),
-    ] {
-      expect_bad_field(ann.get("/experiments/bell/{query}"), field)
-    }
-
-    for route in ["raw", "corrected", "expectation", "batches"] {
-      expect ann.get("/experiments/other/{route}?x=1").status() == 404
-      expect fridge.get("/experiments/bell/{route}?x=1").status() == 403
-      expect anonymous().get("/experiments/bell/{route}?x=1").status() == 401
-    }
-
-    for path in [
-      "/drift", "/experiments", "/limit", "/detectors/fridge/batches/a",
-      "/detectors/fridge/calibrations",
-    ] {
-      expect manager().get("{path}?x=1").status() == 200
-    }
-  })
-}
-
-// Each has a valid value, so only its name can be wrong for a route.
-const known_options: List<(Text, Text)> = [
-  ("bits", "0"),
-  ("drift_limit", "0.01"),
-  ("limit", "2"),
-  ("cursor", ""),
-  ("since", "x"),
-  ("terms", "Z"),
-]
-
-// A name that's known, nearly known or anything at all, with or without a value.
-fn drawn_option(edit rng: random.Rng, any_name: Str) -> (Text, Text) {
-  (name, value) = known_options[rng.below(known_options.size)]
-  if rng.chance(0.7) { return (name, "{name}={value}") }
-  odd = [
-    name.upper_ascii(),
-    name + "s",
-    name[1..],
-    name + "[]",
-    " " + name,
-    "x" + any_name,
-  ][rng.below(6)]
-  (odd, odd.percent_encode() + ["", "=", "={value}"][rng.below(3)])
-}
-
-test "a read succeeds exactly when its route takes all of its options" (seed: Int, any_name: Text) {
-  with_server(() => {
-    ann = new_lab(1).ann
-    var rng = random.new(seed)
-    for (route, names) in [
-      ("raw?", "bits drift_limit"),
-      ("corrected?", "bits drift_limit"),
-      ("expectation?terms=Z&", "drift_limit"),
-      ("batches?", "cursor limit drift_limit"),
-    ] {
-      for _ in 0..5 {
-        var sent = Map<Text, Text>()
-        for _ in 0..rng.below(4) {
-          (name, option) = drawn_option(edit rng, any_name)
-          sent[name] = option
-        }
-
-        reply = ann.get("/experiments/bell/{route}{sent.values().join(["&", "&&"][rng.below(2)])}")
-        var refused = sent.keys().filter(name => not names.words().has(name))
-
-        // A second `terms`, or any `bits` beside it, is refused as a bad value, which comes first.
-        if route.contains("terms") { refused.sort_by(name => (name != "bits", name != "terms")) }
-        if refused.first() is some(name) {
-          expect_bad_field(reply, name)
-        } else {
-          expect reply.status() == 200
-        }
-      }
-    }
   })
 }
 

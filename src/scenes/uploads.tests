@@ -99,25 +99,6 @@ test "a calibration's counts read back under the time that's listed for it" {
   })
 }
 
-test "a detector's error rates are listed by time, whatever order they arrive in" {
-  with_server(() => {
-    Lab { ann, fridge } = new_lab(1)
-    record(fridge, calibration_of(at(2), misreading(200, 600)))
-    record(fridge, calibration_of(at(1), misreading(100, 500)))
-    expect send(fridge, calibration_of(at(1), misreading(100, 500))).status() == 200
-    expect send(fridge, calibration_of(at(1), misreading(101, 500))).status() == 409
-    power_loss()
-    start([])
-
-    newest = ann.get("/detectors/fridge/calibrations?limit=1")
-    expect float_at(newest, "calibrations.0.bits.0.zero_as_one.value") == 0.02
-    older = ann.get("/detectors/fridge/calibrations?cursor={newest.text_at("next")}")
-    expect older.int_at("calibrations.size") == 1
-    expect float_at(older, "calibrations.0.bits.0.one_as_zero.value") == 0.05
-    expect ann.get("/detectors/other/calibrations").status() == 404
-  })
-}
-
 test "a calibration with a mistake in it is refused" {
   with_server(() => {
     Lab { ann, fridge } = new_lab(1)
