@@ -1,5 +1,6 @@
 // How a scene reads results, and picks values out of a reply.
 import server/scenarios { Reply, TestClient }
+import /src/model
 import ./clients { manager }
 
 pub fn batch_statuses(reader: TestClient, query: Str = "") -> List<Text> {
@@ -38,4 +39,18 @@ pub fn expect_bad_field(reply: Reply, field: Str) {
 pub fn expect_mean(reply: Reply, kind: Str, value: F64, about: F64) {
   expect rounded_at(reply, "{kind}.value") == value
   expect (float_at(reply, "{kind}.standard_error") / about - 1.0).abs() < 0.03
+}
+
+pub fn expect_estimate(reply: Reply, path: Str, expected: model.Expected) {
+  found = ["value", "standard_error", "low", "high"].map(field => float_at(reply, "{path}.{field}"))
+  expect expected.matches(found[0], found[1], found[2], found[3])
+}
+
+pub const misreadings: List<Text> = ["zero_as_one", "one_as_zero"]
+
+pub fn expect_rates(reply: Reply, prefix: Str, rates: [model.Fraction]) {
+  for place, rate in rates {
+    path = "{prefix}bits.{place / 2}.{misreadings[place % 2]}"
+    expect_estimate(reply, path, model.frequency(rate.misread, rate.trials))
+  }
 }
