@@ -6,7 +6,9 @@ import server/request_search
 import server/scenarios { anonymous }
 import server/two_worlds
 import /src/main { with_server }
-import ./helpers/clients { holder_of, Lab, manager, new_instrument, new_lab, new_researcher }
+import ./helpers/clients {
+  holder_of, Lab, manager, new_instrument, new_lab, new_researcher, register_experiment,
+}
 import ./helpers/examples { example_runs }
 import ./helpers/uploading { at, batch_of, calibration_of, hours_ago, misreading, record, send }
 
@@ -103,7 +105,7 @@ test "only a detector's own instrument can post its batches" {
 fn set_up_group(name: Str) -> Customer {
   detector = "{name}-fridge"
   (researcher, instrument) = (new_researcher(name), new_instrument(detector, 1))
-  _ = researcher.post("/experiments", json.object().put("name", name).put("bits", 1).finish())
+  _ = register_experiment(researcher, name, 1)
   for hour in [0, 2] {
     record(instrument, calibration_of(at(hour), misreading(100, 500)))
   }

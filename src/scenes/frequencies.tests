@@ -3,7 +3,7 @@ import tasks
 import server/scenarios
 import /src/main { with_server }
 import /src/model
-import ./helpers/clients { Lab, new_instrument, new_lab }
+import ./helpers/clients { Lab, new_instrument, new_lab, register_experiment }
 import ./helpers/examples { calibrated_lab, mixed_counts }
 import ./helpers/reading { corrected_ones, float_at, rounded_at }
 import ./helpers/uploading { at, batch_of, calibration_of, misreading, record, send }
@@ -18,7 +18,7 @@ test "raw results pool an experiment's batches from every detector" {
 
     record(fridge, batch_of("a", at(1), [("00", 6), ("11", 4)]))
     record(new_instrument("second", 2), batch_of("a", at(1), [("00", 4), ("01", 26)]))
-    _ = ann.post("/experiments", `{"name":"bell2","bits":2}`)
+    _ = register_experiment(ann, "bell2", 2)
     record(fridge, batch_of("b", at(1), [("10", 1)], experiment: "bell2"))
 
     raw = ann.get("/experiments/bell/raw")

@@ -4,8 +4,8 @@ import server/scenarios { Reply, TestClient }
 import /src/main { with_server }
 import /src/model
 import ./helpers/clients { Lab, manager, new_instrument, new_lab }
-import ./helpers/examples { calibrated_lab, mixed_counts }
-import ./helpers/reading { expect_mean, expectation_of, float_at, rounded_at }
+import ./helpers/examples { calibrated_lab, example_counts, mixed_counts }
+import ./helpers/reading { expect_mean, expectation_of, float_at, rounded_at, rounded_interval }
 import ./helpers/uploading { at, batch_of, calibration_of, misreading, record, run_of }
 
 with scenarios
@@ -41,6 +41,51 @@ test "more batches don't average out the noise of the calibrations that they sha
   })
 }
 
+test "a batch between unlike calibrations has an interval that allows for both" {
+  with_server(() => {
+    Lab { ann, fridge } = new_lab(1)
+    record(fridge, calibration_of(at(0), misreading(2, 10, out_of: 100)))
+    record(fridge, batch_of("a", at(1), example_counts))
+    record(fridge, calibration_of(at(4), misreading(6, 18, out_of: 200)))
+    corrected = ann.get("/experiments/bell/corrected")
+    expect rounded_interval(corrected, "outcomes.1", 4) == [0.4607, 0.4972, 0.5337]
+    expect rounded_interval(expectation_of(ann, "Z"), "corrected", 4) == [-0.0673, 0.0057, 0.0787]
+  })
+}
+
+// Bit 0 has rates of 2% and 10% in both labs. In the second, the other three are nearly too poor.
+test "a chosen bit's interval is wider when its detector is near the cutoff of 0.001" {
+  (right, standard_error) = each((6_000, 0.005822), (5_525, 0.006355))
+  with_server(() => {
+    Lab { ann, fridge } = new_lab(4)
+    zeros = run_of("0000", [("0000", right), ("0111", 9_800 - right), ("1111", 200)])
+    ones = run_of("1111", [("1111", right), ("1000", 9_000 - right), ("0000", 1_000)])
+    for hour in [0, 2] { record(fridge, calibration_of(at(hour), [zeros, ones])) }
+    record(fridge, batch_of("a", at(1), [("0000", 5_400), ("1111", 4_600)]))
+
+    corrected = ann.get("/experiments/bell/corrected?bits=0")
+    expect rounded_at(corrected, "outcomes.1.value") == 0.5
+    expect rounded_at(corrected, "outcomes.1.standard_error", 6) == standard_error
+  })
+}
+
+test "an outcome that no detector saw is allowed for by the poorest one" {
+  with_server(() => {
+    Lab { ann, fridge } = new_lab(1)
+    poor = new_instrument("poor", 1)
+    for hour in [0, 2] {
+      record(fridge, calibration_of(at(hour), misreading(0, 0, out_of: 1_000_000)))
+      record(poor, calibration_of(at(hour), misreading(0, 900_000, out_of: 1_000_000)))
+    }
+
+    record(fridge, batch_of("a", at(1), [("0", 990)]))
+    record(poor, batch_of("a", at(1), [("0", 10)]))
+    corrected = ann.get("/experiments/bell/corrected")
+    expect rounded_interval(corrected, "outcomes.1", 4) == [0.0, 0.0, 0.0384]
+    expect rounded_at(corrected, "outcomes.1.standard_error", 4) == 0.0196
+  })
+}
+
 // The interval holds the truth, and reaches no further from it than `within`.
 fn expect_interval(reply: Reply, path: Str, truth: F64, within: F64) {
   (low, high) = (float_at(reply, "{path}.low"), float_at(reply, "{path}.high"))
@@ -70,8 +115,7 @@ test "a few repetitions from a poor detector don't make a good one's result sure
 
     record(fridge, batch_of("a", at(1), [("000", 50_000), ("111", 50_000)]))
     alone = ann.get("/experiments/bell/corrected")
-    expect ["low", "value", "high"].map(field => rounded_at(alone, "outcomes.111.{field}", 3))
-      == [0.497, 0.5, 0.503]
+    expect rounded_interval(alone, "outcomes.111", 3) == [0.497, 0.5, 0.503]
 
     record(poor, batch_of("a", at(1), [
       ("000", 1_730),

@@ -1,7 +1,7 @@
 // The lists that come in pages: experiments, an experiment's batches and a detector's calibrations.
 import server/scenarios { power_loss, start }
 import /src/main { with_server }
-import ./helpers/clients { Lab, manager, new_lab }
+import ./helpers/clients { Lab, manager, new_lab, new_researcher, register_experiment }
 import ./helpers/examples { creeping_lab, example_counts }
 import ./helpers/reading { batch_statuses, float_at }
 import ./helpers/uploading { at, batch_of, calibration_of, misreading, record, send }
@@ -24,6 +24,21 @@ test "a detector's error rates are listed by time, whatever order they arrive in
     expect older.int_at("calibrations.size") == 1
     expect float_at(older, "calibrations.0.bits.0.one_as_zero.value") == 0.05
     expect ann.get("/detectors/other/calibrations").status() == 404
+  })
+}
+
+test "experiments are listed by name, with capitals first, and the last page has no next" {
+  with_server(() => {
+    (ann, longest) = (new_researcher("ann"), "x".repeat(64))
+    for name in ["b", "a", "B", longest] { _ = register_experiment(ann, name, 1) }
+
+    first = ann.get("/experiments?limit=3")
+    expect first.int_at("experiments.size") == 3
+    expect [0, 1, 2].map(row => first.text_at("experiments.{row}.name")) == ["B", "a", "b"]
+
+    last = ann.get("/experiments?limit=3&cursor={first.text_at("next")}")
+    expect last.int_at("experiments.size") == 1 and last.text_at("experiments.0.name") == longest
+    expect not last.body.contains("next")
   })
 }
 

@@ -2,9 +2,9 @@
 import random
 import server/scenarios { anonymous }
 import /src/main { with_server }
-import ./helpers/clients { Lab, manager, new_lab }
+import ./helpers/clients { Lab, manager, new_lab, register_experiment }
 import ./helpers/examples { calibrated_lab, creeping_lab, mixed_counts }
-import ./helpers/reading { expect_bad_field, expectation_of, refusal }
+import ./helpers/reading { expect_bad_field, expectation_of, float_at, refusal, rounded_at }
 import ./helpers/uploading { at, batch_of, record }
 
 with scenarios
@@ -59,7 +59,7 @@ test "a bad drift_limit is refused, after an instrument and an unknown experimen
   route = each("batches?", "corrected?", "expectation?terms=Z&")
   with_server(() => {
     Lab { ann, fridge } = creeping_lab()
-    _ = ann.post("/experiments", `{"name":"empty","bits":1}`)
+    _ = register_experiment(ann, "empty", 1)
     for rest in [
       "", "=", "=x", "=NaN", "=-0.01", "=%2B0.01", "=1e-2", "=0.0100000", "=1.5", "=%FF",
       "=0.01&drift_limit=0.01", "=&drift_limit=0.01",
@@ -71,6 +71,43 @@ test "a bad drift_limit is refused, after an instrument and an unknown experimen
     }
 
     expect fridge.get("/experiments/bell/{route}drift_limit=0.01").status() == 403
+  })
+}
+
+test "a weight or a drift_limit may begin or end with its point, but only a weight has a sign" {
+  with_server(() => {
+    Lab { ann, fridge } = new_lab(1)
+    record(fridge, batch_of("a", at(1), [("0", 75), ("1", 25)]))
+    for (weight, mean) in [(".5", 0.25), ("-.5", -0.25), ("2.", 1.0), ("%2B2", 1.0)] {
+      expect rounded_at(expectation_of(ann, "Z:{weight}"), "raw.value") == mean
+    }
+
+    path = "/experiments/bell/corrected?drift_limit="
+    expect float_at(ann.get("{path}.01"), "limit") == 0.01
+    expect float_at(ann.get("{path}1."), "limit") == 0.02
+    expect_bad_field(ann.get("{path}%2B.01"), "drift_limit")
+  })
+}
+
+test "bad options are refused in a fixed order, whatever order they're sent in" {
+  with_server(() => {
+    ann = new_lab(1).ann
+    for (query, field) in [
+      ("bell/batches?drift_limit=2&limit=0", "limit"),
+      ("bell/corrected?drift_limit=2&bits=1", "bits"),
+      ("bell/corrected?drift_limit=%FF&bits=1", "bits"),
+      ("bell/expectation?drift_limit=2&terms=X&bits=0", "bits"),
+      ("bell/expectation?drift_limit=2&terms=X", "terms"),
+      ("other/batches?limit=0", "limit"),
+      ("other/batches?cursor=%FF", "cursor"),
+      ("other/corrected?bits=%FF", "bits"),
+      ("other/expectation?terms=%FF", "terms"),
+    ] {
+      expect_bad_field(ann.get("/experiments/{query}"), field)
+    }
+
+    expect ann.get("/experiments/other/batches?drift_limit=2").status() == 404
+    expect ann.get("/experiments/bell/raw?drift_limit=1&drift_limit=x").status() == 200
   })
 }
 

@@ -2,8 +2,8 @@
 import json
 import server/scenarios { anonymous, kill, power_loss, start }
 import /src/main { with_server }
-import ./helpers/clients { Lab, manager, new_lab }
-import ./helpers/reading { float_at }
+import ./helpers/clients { Lab, manager, new_lab, new_researcher, register_experiment }
+import ./helpers/reading { expect_bad_field, float_at, refusal }
 import ./helpers/uploading { at, calibration_of, misreading, send }
 
 with scenarios
@@ -30,6 +30,18 @@ test "a detector needs a plain name and 1 to 12 bits" {
     ] {
       expect manager().post("/detectors", body).status() == 400
     }
+  })
+}
+
+test "an experiment's name has up to 64 characters, is case-sensitive, and is taken for good" {
+  with_server(() => {
+    ann = new_researcher("ann")
+    for name in ["b", "a", "B", "x".repeat(64)] {
+      expect register_experiment(ann, name, 1).status() == 201
+    }
+
+    expect_bad_field(register_experiment(ann, "x".repeat(65), 1), "name")
+    expect refusal(register_experiment(ann, "a", 1)) == (409, "taken")
   })
 }
 

@@ -3,7 +3,7 @@ import json
 import tasks
 import server/scenarios { power_loss, start }
 import /src/main { with_server }
-import ./helpers/clients { Lab, new_instrument, new_lab }
+import ./helpers/clients { Lab, new_instrument, new_lab, register_experiment }
 import ./helpers/examples { example_counts, example_runs }
 import ./helpers/reading { batch_statuses, corrected_ones, float_at, refusal }
 import ./helpers/uploading {
@@ -25,6 +25,21 @@ test "a batch reads back as it was sent, and can't be replaced" {
     expect ann.get("/experiments").json_at("experiments")
       == `[{"name":"bell","bits":2,"batches":1}]`
     expect ann.get("/detectors/fridge/batches/b").status() == 404
+  })
+}
+
+test "a batch is the same in another time zone, but not with an extra count of 0" {
+  with_server(() => {
+    Lab { ann, fridge } = new_lab(1)
+    midnight = time_of("2026-12-01T00:00:00Z")
+    record(fridge, batch_of("a", midnight, [("0", 10)]))
+    in_delft = `
+      {"id":"a","experiment":"bell","taken_at":"2026-12-01T01:00:00+01:00",
+      "repetitions":10,"counts":{"0":10}}
+      `
+    expect fridge.post("/detectors/fridge/batches", in_delft).status() == 200
+    expect refusal(send(fridge, batch_of("a", midnight, [("0", 10), ("1", 0)]))) == (409, "taken")
+    expect ann.get("/experiments/bell/raw").int_at("repetitions") == 10
   })
 }
 
@@ -50,6 +65,26 @@ test "a batch with a mistake in it is refused" {
     wide = new_instrument("wide", 3)
     expect send(wide, batch_of("a", at(1), [("000", 1)])).text_at("error") == "wrong_width"
     expect ann.get("/experiments").int_at("experiments.0.batches") == 0
+  })
+}
+
+test "a batch with several mistakes is refused for one at a time, in a fixed order" {
+  with_server(() => {
+    Lab { ann, fridge } = new_lab(1)
+    _ = register_experiment(ann, "wide", 2)
+    var batch = batch_of("a", Clock.now() + 6m, [("2", 9)], experiment: "wide")
+    batch.repetitions = 10
+    expect refusal(send(fridge, batch)) == (409, "wrong_width")
+    batch.experiment = "bell"
+    expect refusal(send(fridge, batch)) == (400, "future_time")
+    batch.taken_at = time_of("2009-06-01T00:00:00Z")
+    expect refusal(send(fridge, batch)) == (400, "bad_outcome")
+    batch.counts = Map.of_pairs([("0", 9)])
+    expect refusal(send(fridge, batch)) == (400, "wrong_total")
+    batch.counts["0"] = 10
+    expect refusal(send(fridge, batch)) == (400, "too_early")
+    batch.taken_at = Clock.now() + 4m
+    expect send(fridge, batch).status() == 201
   })
 }
 
@@ -96,6 +131,14 @@ test "a calibration's counts read back under the time that's listed for it" {
     expect ann.get("/detectors/fridge/calibrations/{taken_at}").json_at("runs.1")
       == `{"prepared":"1","repetitions":10000,"counts":{"0":500,"1":9500}}`
     expect ann.get("/detectors/fridge/calibrations/{at(1)}").status() == 404
+  })
+}
+
+test "a calibration with its runs in another order is a different one" {
+  with_server(() => {
+    fridge = new_instrument("fridge", 1)
+    record(fridge, calibration_of(at(1), example_runs))
+    expect refusal(send(fridge, calibration_of(at(1), example_runs.reversed()))) == (409, "taken")
   })
 }
 

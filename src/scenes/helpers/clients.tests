@@ -27,13 +27,15 @@ pub fn new_instrument(name: Str, bits: Int) -> TestClient {
   holder_of(manager().post("/keys", key))
 }
 
+pub fn register_experiment(researcher: TestClient, name: Str, bits: Int) -> Reply {
+  researcher.post("/experiments", json.object().put("name", name).put("bits", bits).finish())
+}
+
 // A researcher, and a detector called "fridge" whose batches go to the experiment "bell".
 pub data Lab { ann: TestClient, fridge: TestClient }
 
 pub fn new_lab(bits: Int) -> Lab {
   ann = new_researcher("ann")
-  expect ann.post("/experiments", json.object().put("name", "bell").put("bits", bits).finish())
-      .status()
-    == 201
+  expect register_experiment(ann, "bell", bits).status() == 201
   Lab { ann, fridge: new_instrument("fridge", bits) }
 }

@@ -1,9 +1,8 @@
 // A lab that takes drawn steps, and remembers what the server accepted in the model's terms.
-import json
 import random
 import server/scenarios { power_loss, start, TestClient }
 import /src/model
-import ./clients { manager, new_instrument, new_researcher }
+import ./clients { manager, new_instrument, new_researcher, register_experiment }
 import ./reading { expect_rates }
 import ./uploading { calibration_of, send, SentBatch, SentCalibration, SentRun }
 
@@ -27,9 +26,7 @@ pub data DrawnLab {
 
 pub fn DrawnLab.new(seed: Int, bits: Int) -> DrawnLab {
   reader = new_researcher("ann")
-  for name in drawn_experiments {
-    _ = reader.post("/experiments", json.object().put("name", name).put("bits", bits).finish())
-  }
+  for name in drawn_experiments { _ = register_experiment(reader, name, bits) }
 
   // There are few times, so that they often tie, and some are exactly a maximum age apart. Either
   // the first is too early, or the last is half an hour ago.

@@ -54,3 +54,8 @@ pub fn expect_rates(reply: Reply, prefix: Str, rates: [model.Fraction]) {
     expect_estimate(reply, path, model.frequency(rate.misread, rate.trials))
   }
 }
+
+// An estimate's low end, value and high end.
+pub fn rounded_interval(reply: Reply, path: Str, places: Int) -> List<F64> {
+  ["low", "value", "high"].map(field => rounded_at(reply, "{path}.{field}", places))
+}
