@@ -1,3 +1,6 @@
+import random
+import ./samples { drawn_calibration, snapshot_of }
+
 const noon = Moment.from_seconds(1_800_000_000)
 
 // Two bits, of which the first is perfect and the second has these rates in thousandths.
@@ -67,6 +70,15 @@ test "a product of 0.001 is allowed, and a lower one isn't, in either calibratio
 
 test "two inverted bits are unreadable, though their product is 1" {
   expect not evenly_wrong(noon, [10_000_000_000; 2]).is_readable()
+}
+
+test "at any width, a calibration is readable exactly when the model says so" {
+  bits = each(1..=12)
+  var rng = random.new(bits)
+  for _ in 0..2_000 {
+    calibration = drawn_calibration(edit rng, bits, 0)
+    expect snapshot_of(calibration).is_readable() != calibration.is_unreadable()
+  }
 }
 
 test "exactly the maximum age is allowed, on either side" {

@@ -4,50 +4,33 @@ import ./expectation { ScoreSums }
 import ./model
 import ./probabilities { OutcomeSums }
 import ./rates { BitErrors, Rate }
-import ./scores { Scores }
-
-fn time(minute: Int) -> Moment { Moment.epoch() + 1m * minute }
-
-fn bracket_of(before: Snapshot, after: Snapshot, minute: Int) -> Bracket {
-  :included(around) =
-    bracket.judge(before, after, time(minute), 1, forever) else panic("they're readable")
-  around
-}
-
-fn counts_of(bits: Width, seen: [Int]) -> Counts {
-  var sent = Map<Text, counts.Count>()
-  for outcome, count in seen { sent[counts.outcome_text(outcome, bits)] = count }
-  Counts.parse(bits, seen.sum(), sent)
-}
-
-fn uniform(minute: Int, bits: Width, misread: Int, trials: Int) -> Snapshot {
-  rate = Rate { misread, trials }
-  Snapshot {
-    taken_at: time(minute),
-    bits: List.filled(bits, BitErrors { zero_as_one: rate, one_as_zero: rate }),
-  }
-}
-
-fn outcome_pool(bits: Width) -> Pool<OutcomeSums> {
-  Pool.new(Selection.whole(bits), OutcomeSums.new(bits))
-}
-
-fn score_pool(bits: Width, terms: Str) -> Pool<ScoreSums> {
-  scores = Scores.parse(terms, bits) else panic("the terms are valid")
-  Pool.new(Selection.whole(bits), ScoreSums.new(scores))
+import ./samples {
+  bracket_of, countless_trials, counts_of, drawn_calibration, flawless, outcome_pool, score_pool,
+  snapshot_of, time, uniform,
 }
 
 fn finished<T: Sums>(take pool: Pool<T>) -> T.Answer { pool.finish() else panic("it has a batch") }
 
 test "an outcome that was never seen isn't ruled out" {
   var pool = outcome_pool(1)
-  pool.add(
-    "d",
-    counts_of(1, [100, 0]),
-    bracket_of(uniform(0, 1, 0, 1 << 40), uniform(2, 1, 0, 1 << 40), 1),
-  )
+  pool.add("d", counts_of(1, [100, 0]), bracket_of(flawless(0, 1), flawless(2, 1), 1))
   never_seen = finished(pool)[1]
   expect never_seen.value == 0.0 and never_seen.high >= estimate.frequency(0, 100).high
+}
+
+// The poor detector reads nine in ten 1s as 0, so ten 1s would all be read as 0 a third of the
+// time.
+test "a mean score allows for what a poor detector didn't see, among many good repetitions" {
+  perfect = [flawless(0, 1), flawless(2, 1)]
+  var poor = copy perfect
+  for edit one in poor {
+    one.bits[0].one_as_zero = Rate { misread: countless_trials / 10 * 9, trials: countless_trials }
+  }
+
+  var pool = score_pool(1, "Z")
+  pool.add("good", counts_of(1, [990]), bracket_of(perfect[0], perfect[1], 1))
+  pool.add("poor", counts_of(1, [10]), bracket_of(poor[0], poor[1], 1))
+  expect finished(pool).low <= 0.98
 }
 
 test "the worst detector that's allowed still gives a distribution" {
@@ -60,6 +43,27 @@ test "the worst detector that's allowed still gives a distribution" {
 
   // Nothing is known of any outcome that's within three mistakes of the usual reading.
   expect every at, outcome in found { u16(at).count_ones() > 3 or outcome.high == 1.0 }
+}
+
+test "whichever detector it's from, one repetition that's let in can't spoil a million good ones" {
+  set_time_limit(120s)
+  bits = each(1..=12)
+  var rng = random.new(bits), let_in = 0
+  perfect = bracket_of(flawless(0, bits), flawless(4, bits), 1)
+  for _ in 0..200 {
+    before = snapshot_of(drawn_calibration(edit rng, bits, 0))
+    after = snapshot_of(drawn_calibration(edit rng, bits, 4))
+    :included(around) = bracket.judge(before, after, time(rng.below(4)), 1, forever) else continue
+    let_in += 1
+
+    var pool = outcome_pool(bits)
+    pool.add("drawn", counts_of(bits, List.filled(rng.below(1 << bits), 0) + [1]), around)
+    pool.add("good", counts_of(bits, [500_000, 500_000]), perfect)
+    half = finished(pool)[0]
+    expect 0.495 < half.low and half.high < 0.505
+  }
+
+  expect let_in >= 10
 }
 
 // Two detectors, which are calibrated at minutes 0, 10, 20 and 30, and up to 8 of their batches.
@@ -98,12 +102,8 @@ fn Layout.outcome(self, text: Str) -> Int {
 }
 
 fn Layout.snapshot(self, calibration: model.Calibration) -> Snapshot {
-  var bits = uniform(0, @bits, 0, 1 << 40).bits
-  measured = calibration.rates.map(rate => Rate { misread: rate.misread, trials: rate.trials })
-  for bit, place in @places {
-    bits[place] = BitErrors { zero_as_one: measured[2 * bit], one_as_zero: measured[2 * bit + 1] }
-  }
-
+  var bits = flawless(0, @bits).bits
+  for bit, errors in snapshot_of(calibration).bits { bits[@places[bit]] = errors }
   Snapshot { taken_at: calibration.taken_at, bits }
 }
 
@@ -154,81 +154,13 @@ test "pooling matches the slow model" {
 }
 
 // The model's matrices would be too large if every bit made mistakes.
-test "a wide detector matches it too, when its bits make mistakes three at a time" {
+test "pooling 6 to 12 bits matches the slow model, when three at a time make mistakes" {
   set_time_limit(120s)
   var rng = random.new(each(0..4))
   bits = each(6..=12)
   var places = List.filled_by(bits, bit => Int(bit))
   rng.shuffle(edit places)
   for noisy in places.chunks(3) { compare_with_model(edit rng, Layout { bits, places: noisy }) }
-}
-
-// A detector of any quality from perfect to useless, whose rates may be lopsided.
-fn drawn_calibration(edit rng: random.Rng, bits: Width, minute: Int) -> model.Calibration {
-  total = rng.below(900)
-  of_zeros = rng.below(total + 1)
-  least = [of_zeros, total - of_zeros]
-  model.Calibration {
-    detector: "drawn",
-    taken_at: time(minute),
-    rates: List.filled_by(2 * bits, at => model.Fraction {
-      misread: least[at % 2] + rng.below(100),
-      trials: 1_000,
-    }),
-  }
-}
-
-test "whichever detector it's from, one repetition that's let in can't spoil a million good ones" {
-  set_time_limit(120s)
-  bits = each(1..=12)
-  var rng = random.new(bits), let_in = 0
-  layout = Layout.whole(bits)
-  perfect = bracket_of(uniform(0, bits, 0, 1 << 40), uniform(4, bits, 0, 1 << 40), 1)
-  for _ in 0..200 {
-    before = layout.snapshot(drawn_calibration(edit rng, bits, 0))
-    after = layout.snapshot(drawn_calibration(edit rng, bits, 4))
-    :included(around) = bracket.judge(before, after, time(rng.below(4)), 1, forever) else continue
-    let_in += 1
-
-    var pool = outcome_pool(bits)
-    pool.add("drawn", counts_of(bits, List.filled(rng.below(1 << bits), 0) + [1]), around)
-    pool.add("good", counts_of(bits, [500_000, 500_000]), perfect)
-    half = finished(pool)[0]
-    expect 0.495 < half.low and half.high < 0.505
-  }
-
-  expect let_in >= 10
-}
-
-test "at any width, a calibration is readable exactly when the model says so" {
-  bits = each(1..=12)
-  var rng = random.new(bits)
-  for _ in 0..2_000 {
-    calibration = drawn_calibration(edit rng, bits, 0)
-    expect Layout.whole(bits).snapshot(calibration).is_readable() != calibration.is_unreadable()
-  }
-}
-
-test "at any width, size and limit, the allowances for bias are the model's" {
-  bits = each(1..=12)
-  var rng = random.new(bits)
-  layout = Layout.whole(bits)
-  limits: List<bracket.Limit> = [0, 0.000499, 0.0005, 0.000999, 0.001, 1]
-  for _ in 0..300 {
-    own = drawn_calibration(edit rng, bits, 0)
-    if own.is_unreadable() { continue }
-    trials = [30, 500, 999, 1_000, 1_500, 2_000, 2_001][rng.below(7)]
-    other = model.Calibration {
-      ..own,
-      rates: own.rates.map(_ => model.Fraction { misread: 0, trials }),
-    }
-
-    limit = limits[rng.below(limits.size)]
-    found = bias.allowances(layout.snapshot(own), layout.snapshot(other), limit)
-    for at, allowance in found.flat_map(bit => [bit.of_zeros, bit.of_ones]) {
-      expect (allowance - own.bias(at, [own, other], F64(limit.units) / 1e6)).abs() < 1e-12
-    }
-  }
 }
 
 // A simulated lab, in which the truth is known.
@@ -398,21 +330,6 @@ test "so does that of a mean score of 12 bits" {
     repetitions: 300,
     trials: 1_000,
   )
-}
-
-// The poor detector reads nine in ten 1s as 0, so ten 1s would all be read as 0 a third of the
-// time.
-test "a mean score allows for what a poor detector didn't see, among many good repetitions" {
-  perfect = [uniform(0, 1, 0, 1 << 40), uniform(2, 1, 0, 1 << 40)]
-  var poor = copy perfect
-  for edit one in poor {
-    one.bits[0].one_as_zero = Rate { misread: 9 << 36, trials: 10 << 36 }
-  }
-
-  var pool = score_pool(1, "Z")
-  pool.add("good", counts_of(1, [990]), bracket_of(perfect[0], perfect[1], 1))
-  pool.add("poor", counts_of(1, [10]), bracket_of(poor[0], poor[1], 1))
-  expect finished(pool).low <= 0.98
 }
 
 // Whole experiments, on any detectors. Their state is all 1s with the chance `ones`, or else all
