@@ -6,9 +6,7 @@ import server/verbs { Verbs }
 import ./access { Instrument, Reader }
 import ./bracket { Limit }
 import ./counts { Count, is_well_formed, Repetitions }
-import ./experiments { Paging }
-import ./query_names
-import ./read_limit { LimitQuery }
+import ./options { LimitQuery, Paging }
 import ./state { Batch, database, earliest_time, Name, State }
 import ./timeline
 import ./uploads { Saved }
@@ -114,6 +112,7 @@ data BatchSummary { detector: Text, id: Text, taken_at: Moment, repetitions: Int
 // `drift_limit` is the one that was applied, which may be stricter than the one asked for.
 data BatchPage is Json { drift_limit: Limit, batches: List<BatchSummary>, next: Text? }
 
+// src/options.stet has the order of refusals, and says why `asked` is a Later.
 fn list(
   _: Reader,
   request: Request,
@@ -123,8 +122,9 @@ fn list(
 ) -> BatchPage {
   database.read(request, state => {
     _ = state.experiment(experiment)
-    drift_limit = read_limit.applied(state.drift_limit, asked.read())
-    query_names.refuse_others(request, ["cursor", "limit", "drift_limit"])
+    drift_limit = options.applied_limit(state.drift_limit, asked.read())
+    options.refuse_others<Paging, LimitQuery>(request)
+
     rows = state.batches.all_by(it => it.in_order).under(experiment)
     page = rows.page(paging.cursor, paging.limit, ((detector, id), batch) => {
       status = match timeline.verdict_at(state, detector, batch.taken_at, drift_limit) {

@@ -6,7 +6,7 @@ import server/verbs { Verbs }
 import ./access { Instrument, Reader }
 import ./counts { Count, Repetitions, Width }
 import ./estimate { Estimate }
-import ./experiments { Paging }
+import ./options { Paging }
 import ./rates { BitErrors, Run }
 import ./state { database, earliest_time, State }
 import ./uploads { Saved }

@@ -5,15 +5,13 @@ import server/http { Created, Reply, Request, Response }
 import server/verbs { Verbs }
 import ./access { Reader }
 import ./counts { Width }
+import ./options { Paging }
 import ./state { database, Experiment, Name }
 
 pub fn add_routes(edit router: http.Router<Text>) {
   router.write("POST /experiments", create)
   router.read("GET /experiments", list)
 }
-
-pub type PageSize = Int where 1 <= it <= 1_000
-pub data Paging is http.Query { cursor: Text = "", limit: PageSize = 100 }
 
 data NewExperiment is Json { name: Name, bits: Width }
 data ExperimentView is Json { name: Text, bits: Int, batches: Int }

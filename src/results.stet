@@ -1,5 +1,5 @@
 // The routes that show an experiment's results. They're worked out from the raw counts each time.
-import error
+// src/options.stet has the order of their refusals, and says why `drift_limit` comes as a Later.
 import json { Json }
 import server/http { Later, Request }
 import server/verbs { Verbs }
@@ -8,10 +8,9 @@ import ./bracket { Bracket, Exclusion, Limit }
 import ./counts { count_of, Counts, is_outcome, number_of, Totals, Width }
 import ./estimate { Estimate, Mean }
 import ./expectation { is_in_range, ScoreSums }
+import ./options { BitsQuery, LimitQuery, TermsQuery }
 import ./pool { Pool, Source, Sums }
 import ./probabilities { OutcomeSums }
-import ./query_names
-import ./read_limit { LimitQuery }
 import ./scores { Scores }
 import ./selection { Selection }
 import ./state { BatchKey, database, State }
@@ -28,25 +27,6 @@ pub fn add_routes(edit router: http.Router<Text>) {
   })
 }
 
-// It's a list so that an empty or repeated `bits` can be told from a missing one.
-data BitsQuery is http.Query { bits: List<Text> = [] }
-
-fn chosen_bits(state: State, experiment: Str, query: BitsQuery) -> Selection {
-  claim if succeeds { state.experiments.row(experiment)?.bits == result.full_width }
-  claim if query.bits.is_empty() and state.experiments.row(experiment) is not none {
-    succeeds and result.is_whole()
-  }
-
-  width = state.experiment(experiment).bits
-  chosen = match query.bits {
-    [] => some(Selection.whole(width))
-    [text] => Selection.parse(text, width)
-    else => none
-  }
-
-  error.check_field("bits", chosen, "must be one list of the experiment's bits, with none repeated")
-}
-
 data RawOutcome { count: Int, frequency: Estimate }
 
 // `outcomes` has every possible outcome, unless there are no batches.
@@ -54,10 +34,10 @@ data RawResults is Json { batches: Int, repetitions: Int, outcomes: Map<Text, Ra
 
 fn show_raw(_: Reader, request: Request, experiment: Str, query: BitsQuery) -> RawResults {
   database.read(request, state => {
-    chosen = chosen_bits(state, experiment, query)
+    chosen = options.chosen_bits(state, experiment, query)
 
     // `drift_limit` changes no raw value, so one query can serve for both kinds of results.
-    query_names.refuse_others(request, ["bits", "drift_limit"])
+    options.refuse_others<BitsQuery, LimitQuery>(request)
     raw_results(state, experiment, chosen)
   })
 }
@@ -175,9 +155,9 @@ fn show_corrected(
   asked: Later<LimitQuery>,
 ) -> CorrectedResults {
   database.read(request, state => {
-    chosen = chosen_bits(state, experiment, query)
-    limit = read_limit.applied(state.drift_limit, asked.read())
-    query_names.refuse_others(request, ["bits", "drift_limit"])
+    chosen = options.chosen_bits(state, experiment, query)
+    limit = options.applied_limit(state.drift_limit, asked.read())
+    options.refuse_others<BitsQuery, LimitQuery>(request)
     corrected_results(state, experiment, chosen, limit)
   })
 }
@@ -240,27 +220,6 @@ fn corrected_results(
   CorrectedResults { limit, max_age_hours: state.max_age_hours, included, left_out, outcomes }
 }
 
-// `bits` is only read so that it can be refused.
-data TermsQuery is http.Query { terms: List<Text> = [], bits: List<Text> = [] }
-
-fn chosen_scores(state: State, experiment: Str, query: TermsQuery) -> Scores {
-  claim if succeeds { state.experiments.row(experiment)?.bits == result.bits }
-
-  width = state.experiment(experiment).bits
-  if not query.bits.is_empty() {
-    fail error.with_field(
-      error.bad_request("can't be given, since the terms choose the bits"),
-      "bits",
-    )
-  }
-
-  error.check_field(
-    "terms",
-    if query.terms is [text] { Scores.parse(text, width) } else { none },
-    "must be one list of 1 to 100 terms such as ZI:-0.5, with I or Z for each bit, and weights from -1000 to 1000 of up to nine places",
-  )
-}
-
 data ExpectationResults is Json {
   limit: Limit,
   max_age_hours: Int,
@@ -278,9 +237,9 @@ fn show_expectation(
   asked: Later<LimitQuery>,
 ) -> ExpectationResults {
   database.read(request, state => {
-    scores = chosen_scores(state, experiment, query)
-    limit = read_limit.applied(state.drift_limit, asked.read())
-    query_names.refuse_others(request, ["terms", "drift_limit"])
+    scores = options.chosen_scores(state, experiment, query)
+    limit = options.applied_limit(state.drift_limit, asked.read())
+    options.refuse_others<TermsQuery, LimitQuery>(request)
     expectation_results(state, experiment, scores, limit)
   })
 }

@@ -1,5 +1,6 @@
 // What each outcome scores under a list of terms, such as "ZZI:2,IIZ:-0.5".
 import ./counts { Width }
+import ./decimal_text
 
 // Scores are exact, so that terms which cancel leave no range at all.
 pub type Score = Decimal(9)
@@ -21,9 +22,7 @@ fn Term.parse(text: Str, bits: Width) -> Term? {
 }
 
 fn parse_weight(text: Str) -> Weight? {
-  // `read` would take an exponent, and any number of zeros after the ninth place.
-  (_, fraction) = text.cut('.')
-  if text.has('e') or text.has('E') or (fraction?.size else 0) > 9 { return none }
+  if not decimal_text.is_plain(text, most_places: 9) { return none }
   Weight.of(try Score.read(text))
 }
 

@@ -116,11 +116,21 @@ fn Setup.answers(self, questions: [Question], batches: [IncludedBatch]) -> List<
   questions.map(question => match question {
     :chance_of(outcome) => {
       found = outcomes[outcome]
-      Answer { value: found.value, standard_error: found.standard_error, low: found.low, high: found.high }
+      Answer {
+        value: found.value,
+        standard_error: found.standard_error,
+        low: found.low,
+        high: found.high,
+      }
     }
     :mean_of(terms) => {
       found = pooled(score_pool(@bits, model.text_of(terms)), batches)
-      Answer { value: found.value, standard_error: found.standard_error, low: found.low, high: found.high }
+      Answer {
+        value: found.value,
+        standard_error: found.standard_error,
+        low: found.low,
+        high: found.high,
+      }
     }
   })
 }
@@ -144,9 +154,9 @@ pub data Survey { truth: F64, answers: List<Answer> = [] }
 
 // The least share of intervals that have to hold the truth. Of 400 intervals that are exactly
 // right, 380 should, give or take 4.4.
-pub table Bar | held: Int | out_of: Int {
-  about_95_percent | 367 | 400
-  nine_in_ten | 9 | 10
+pub table Bar      | held: Int | out_of: Int {
+  about_95_percent | 367       | 400
+  nine_in_ten      | 9         | 10
 }
 
 // Asks the questions in that many labs. Most labs have to have an answer, and each question's
