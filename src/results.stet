@@ -4,19 +4,21 @@ import json { Json }
 import server/http { Later, Request }
 import server/verbs { Verbs }
 import ./access { Reader }
-import ./bracket { Bracket, Exclusion, Limit }
-import ./counts { count_of, Counts, is_outcome, number_of, Totals, Width }
+import ./bracket { Limit }
+import ./counts { is_outcome, number_of, Width }
 import ./estimate { Estimate, Mean }
 import ./expectation { is_in_range, ScoreSums }
+import ./inclusion {
+  Amount, batches_left_out, has_left_out, has_pooled, in_pooling_order, is_stored_with,
+  order_is_ignored, pool_batches, repetitions_left_out, with_reason,
+}
 import ./options { BitsQuery, LimitQuery, TermsQuery }
-import ./pool { Pool, Source, Sums }
+import ./pool { Pool }
 import ./probabilities { OutcomeSums }
+import ./raw_totals { count_in, repetitions_in, totals_of }
 import ./scores { Scores }
 import ./selection { Selection }
-import ./state { BatchKey, database, State }
-import ./timeline
-
-part proofs/results
+import ./state { database, State }
 
 pub fn add_routes(edit router: http.Router<Text>) {
   // These go through all of an experiment's batches.
@@ -76,40 +78,6 @@ fn raw_results(state: State, experiment: Str, chosen: Selection) -> RawResults {
   RawResults { batches: keys.size, repetitions: totals.repetitions, outcomes }
 }
 
-fn totals_of(state: State, keys: [BatchKey], bits: Width) -> Totals {
-  claim result.bits == bits and result.repetitions == repetitions_in(state, keys)
-  claim every outcome, count in result.counts { count == count_in(state, keys, outcome) }
-
-  var totals = Totals.new(bits)
-  for done, key in keys {
-    invariant totals.bits == bits and totals.repetitions == repetitions_in(state, keys[..done])
-    invariant every outcome, count in totals.counts {
-      count == count_in(state, keys[..done], outcome)
-    }
-
-    batch = state.batches.get(key) else panic("the key is from the index")
-    totals.add(batch.counts)
-  }
-
-  totals
-}
-
-spec fn repetitions_in(state: State, keys: [BatchKey]) -> Int {
-  keys.sum(key => if state.batches.row(key) is some(batch) {
-    Int(batch.counts.repetitions)
-  } else {
-    0
-  })
-}
-
-spec fn count_in(state: State, keys: [BatchKey], outcome: Int) -> Int {
-  keys.sum(key => if state.batches.row(key) is some(batch) {
-    count_of(batch.counts.tallies, outcome)
-  } else {
-    0
-  })
-}
-
 // Puts each value under the text of its outcome.
 fn by_outcome<T: Copy + Owned>(bits: Width, values: [T]) -> Map<Text, T> {
   require values.size == counts.outcome_count(bits)
@@ -135,8 +103,6 @@ spec fn lists_every_outcome<T: Copy + Owned>(outcomes: Map<Text, T>, bits: Width
     is_outcome(entry.key, bits) and number_of(entry.key) == at
   }
 }
-
-data Amount { batches: Int = 0, repetitions: Int = 0 }
 
 // `left_out` is by reason. `outcomes` has every possible outcome, unless no batch is included.
 data CorrectedResults is Json {
@@ -293,123 +259,4 @@ fn expectation_results(
     raw: expectation.raw_mean(scores, totals_of(state, keys, scores.bits)),
     corrected: expectation.corrected_mean(pooled),
   }
-}
-
-// The index `in_order` has this order too, but a proof doesn't know that it gives each row once.
-fn in_pooling_order(state: State, keys: [BatchKey]) -> List<BatchKey> {
-  claim is_permutation(result, keys)
-
-  keys.sorted_by(key => {
-    taken_at =
-      state.batches.read(key, batch => batch.taken_at) else panic("the key is from the index")
-    (key.0, taken_at)
-  })
-}
-
-fn pool_batches<T: Sums>(
-  state: State,
-  limit: Limit,
-  keys: [BatchKey],
-  chosen: Selection,
-  take sums: T,
-) -> (Pool<T>, Map<Text, Amount>) {
-  proved require limit <= state.drift_limit
-
-  claim result.0.chosen == chosen
-  claim has_pooled(result.0, state, limit, keys) and has_left_out(result.1, state, limit, keys)
-  claim result.0.batches + batches_left_out(result.1) == keys.size
-  claim result.0.repetitions + repetitions_left_out(result.1) == repetitions_in(state, keys)
-
-  var pooled = Pool.new(chosen, sums)
-  var left_out = Map.of(Exclusion.all, reason => (Text(reason.name), Amount {}))
-  for done, key in keys {
-    spec good = with_reason(state, limit, keys[..done], none)
-
-    invariant identical(
-      pooled.sources.map(source => some(source)),
-      good.map(each => source_of(state, each)),
-    )
-    invariant pooled.batches == good.size and pooled.repetitions == repetitions_in(state, good)
-    invariant has_left_out(left_out, state, limit, keys[..done])
-    invariant pooled.batches + batches_left_out(left_out) == done
-    invariant pooled.repetitions + repetitions_left_out(left_out)
-      == repetitions_in(state, keys[..done])
-
-    (detector, _) = key
-    batch = state.batches.get(key) else panic("the key is from the index")
-    match timeline.verdict_at(state, detector, batch.taken_at, limit) {
-      :included(around) => pooled.add(detector, batch.counts, around)
-      :left_out(reason) => {
-        edit amount = left_out[reason.name]
-        amount.batches += 1
-        amount.repetitions += batch.counts.repetitions
-      }
-    }
-  }
-
-  (pooled, left_out)
-}
-
-spec fn is_stored_with(
-  state: State,
-  limit: Limit,
-  detector: Str,
-  batch: Counts,
-  around: Bracket,
-) -> Bool {
-  any id: Text {
-    state.batches.row((detector, id)) is some(stored)
-      and stored.counts == batch
-      and timeline.is_bracket_of(state, detector, stored.taken_at, limit, around)
-  }
-}
-
-// The batches that are left out for this reason. With none, it's those that are included.
-spec fn with_reason(
-  state: State,
-  limit: Limit,
-  keys: [BatchKey],
-  reason: Exclusion?,
-) -> [BatchKey] {
-  keys.filter(key => reason_for(state, limit, key) == reason)
-}
-
-spec fn reason_for(state: State, limit: Limit, key: BatchKey) -> Exclusion? {
-  timeline.reason_at(state, key.0, (try state.batches.row(key)).taken_at, limit)
-}
-
-spec fn source_of(state: State, key: BatchKey) -> Source? {
-  batch = try state.batches.row(key)
-  Source { detector: key.0, taken_at: batch.taken_at, counts: batch.counts }
-}
-
-spec fn Amount.is_of(self, state: State, keys: [BatchKey]) -> Bool {
-  @batches == keys.size and @repetitions == repetitions_in(state, keys)
-}
-
-spec fn has_pooled<T: Sums>(pooled: Pool<T>, state: State, limit: Limit, keys: [BatchKey]) -> Bool {
-  good = with_reason(state, limit, keys, none)
-  is_permutation(pooled.sources.map(source => some(source)), good.map(key => source_of(state, key)))
-    and pooled.batches == good.size
-    and pooled.repetitions == repetitions_in(state, good)
-}
-
-spec fn has_left_out(
-  left_out: Map<Text, Amount>,
-  state: State,
-  limit: Limit,
-  keys: [BatchKey],
-) -> Bool {
-  every reason: Exclusion {
-    left_out.get(reason.name) is some(amount)
-      and amount.is_of(state, with_reason(state, limit, keys, reason))
-  }
-}
-
-spec fn batches_left_out(left_out: Map<Text, Amount>) -> Int {
-  left_out.entry_list().sum(entry => entry.value.batches)
-}
-
-spec fn repetitions_left_out(left_out: Map<Text, Amount>) -> Int {
-  left_out.entry_list().sum(entry => entry.value.repetitions)
 }

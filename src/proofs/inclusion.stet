@@ -1,7 +1,7 @@
 // Lemmas which show that the order of an experiment's batches makes no difference to its claims.
-part of results
+part of inclusion
 
-proof fn order_is_ignored<T: Sums>(
+pub proof fn order_is_ignored<T: Sums>(
   state: State,
   limit: Limit,
   a: [BatchKey],
