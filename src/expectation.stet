@@ -5,7 +5,7 @@
 import ./correction { Matrix }
 import ./counts { Totals }
 import ./estimate { Mean, z }
-import ./pool { CorrectedBatch, Pool, Sensitivity }
+import ./pool { CorrectedBatch, Sensitivity }
 import ./scores { Score, Scores }
 
 const billion = 1e9
@@ -30,16 +30,10 @@ pub fn raw_mean(scores: Scores, totals: Totals) -> Mean? {
   sample.mean_score(scores, other_variance: 0.0)
 }
 
-pub fn corrected_mean(take pooled: Pool<ScoreSums>) -> Mean? {
-  claim if result is some(mean) { is_in_range(mean, (old pooled).sums.scores) }
-
-  pooled.finish()
-}
-
 // What a pool adds up to give the corrected mean score. The terms are taken as one score all the
 // way through, which allows for those that rise and fall together.
 pub type ScoreSums {
-  pub readonly scores: Scores,
+  scores: Scores,
   heights: List<F64>,
   sample: Sample = Sample {},
   calibration_variance: F64 = 0.0,
@@ -51,7 +45,10 @@ pub fn ScoreSums.new(scores: Scores) -> ScoreSums {
 }
 
 pub ScoreSums is pool.Sums {
+  Question = Scores
   Answer = Mean
+
+  spec fn question(self) -> Scores { @scores }
 
   // Scoring the corrected counts is the same as giving each reading a corrected score.
   fn add_batch(edit self, batch: CorrectedBatch) {

@@ -1,4 +1,5 @@
 // Goes through an experiment's batches, and either pools each one or counts why it's left out.
+// Corrected probabilities and expectation values both come from here, so they agree on that.
 import ./bracket { Bracket, Exclusion, Limit }
 import ./counts { Counts }
 import ./pool { Pool, Source, Sums }
@@ -11,8 +12,44 @@ part proofs/inclusion
 
 pub data Amount { batches: Int = 0, repetitions: Int = 0 }
 
+// What a reply says about the batches behind its corrected results. `left_out` is by reason.
+pub data Inclusion {
+  limit: Limit,
+  max_age_hours: Int,
+  included: Amount,
+  left_out: Map<Text, Amount>,
+}
+
+// `keys` has all of the experiment's batches, even those that were left out.
+pub data Pooled<T: Sums> { keys: List<BatchKey>, pool: Pool<T>, inclusion: Inclusion }
+
+pub fn pool_experiment<T: Sums>(
+  state: State,
+  experiment: Str,
+  limit: Limit,
+  chosen: Selection,
+  take sums: T,
+) -> Pooled<T> {
+  proved require limit <= state.drift_limit
+
+  spec own = state.batches_of(experiment)
+  claim is_permutation(result.keys, own)
+  claim result.pool.chosen == chosen
+  claim identical(result.pool.sums.question(), (old sums).question())
+  claim has_pooled(result.pool, state, limit, own)
+  claim result.inclusion.accounts_for(state, limit, own)
+
+  keys = in_pooling_order(state, state.batch_keys(experiment))
+  (pool, left_out) = pool_batches(state, limit, keys, chosen, sums)
+  proof order_is_ignored(state, limit, keys, own, pool, left_out)
+
+  included = Amount { batches: pool.batches, repetitions: pool.repetitions }
+  inclusion = Inclusion { limit, max_age_hours: state.max_age_hours, included, left_out }
+  Pooled { keys, pool, inclusion }
+}
+
 // The index `in_order` has this order too, but a proof doesn't know that it gives each row once.
-pub fn in_pooling_order(state: State, keys: [BatchKey]) -> List<BatchKey> {
+fn in_pooling_order(state: State, keys: [BatchKey]) -> List<BatchKey> {
   claim is_permutation(result, keys)
 
   keys.sorted_by(key => {
@@ -22,7 +59,7 @@ pub fn in_pooling_order(state: State, keys: [BatchKey]) -> List<BatchKey> {
   })
 }
 
-pub fn pool_batches<T: Sums>(
+fn pool_batches<T: Sums>(
   state: State,
   limit: Limit,
   keys: [BatchKey],
@@ -31,7 +68,7 @@ pub fn pool_batches<T: Sums>(
 ) -> (Pool<T>, Map<Text, Amount>) {
   proved require limit <= state.drift_limit
 
-  claim result.0.chosen == chosen
+  claim result.0.chosen == chosen and identical(result.0.sums.question(), (old sums).question())
   claim has_pooled(result.0, state, limit, keys) and has_left_out(result.1, state, limit, keys)
   claim result.0.batches + batches_left_out(result.1) == keys.size
   claim result.0.repetitions + repetitions_left_out(result.1) == repetitions_in(state, keys)
@@ -41,6 +78,7 @@ pub fn pool_batches<T: Sums>(
   for done, key in keys {
     spec good = with_reason(state, limit, keys[..done], none)
 
+    invariant identical(pooled.sums.question(), (old sums).question())
     invariant identical(
       pooled.sources.map(source => some(source)),
       good.map(each => source_of(state, each)),
@@ -66,7 +104,33 @@ pub fn pool_batches<T: Sums>(
   (pooled, left_out)
 }
 
-pub spec fn is_stored_with(
+// Each batch is counted as included, or under the reason why it isn't. Together they come to the
+// raw totals. None of this depends on which bits or terms were asked about.
+pub spec fn Inclusion.accounts_for(self, state: State, limit: Limit, keys: [BatchKey]) -> Bool {
+  @limit == limit
+    and @max_age_hours == state.max_age_hours
+    and @included.is_of(state, with_reason(state, limit, keys, none))
+    and has_left_out(@left_out, state, limit, keys)
+    and @included.batches + batches_left_out(@left_out) == keys.size
+    and @included.repetitions + repetitions_left_out(@left_out) == repetitions_in(state, keys)
+}
+
+// It's a stored batch, with the calibrations that really were around it. Whatever limit the read
+// has, they show no more drift than the lab allows, and neither is too long before or after it.
+pub spec fn may_be_pooled(
+  state: State,
+  limit: Limit,
+  detector: Str,
+  batch: Counts,
+  around: Bracket,
+) -> Bool {
+  is_stored_with(state, limit, detector, batch, around)
+    and bracket.agree(around.before, around.after, state.drift_limit)
+    and (around.before.taken_at - around.batch_time).abs() <= 1h * state.max_age_hours
+    and (around.after.taken_at - around.batch_time).abs() <= 1h * state.max_age_hours
+}
+
+spec fn is_stored_with(
   state: State,
   limit: Limit,
   detector: Str,
@@ -81,7 +145,7 @@ pub spec fn is_stored_with(
 }
 
 // The batches that are left out for this reason. With none, it's those that are included.
-pub spec fn with_reason(
+spec fn with_reason(
   state: State,
   limit: Limit,
   keys: [BatchKey],
@@ -99,10 +163,11 @@ spec fn source_of(state: State, key: BatchKey) -> Source? {
   Source { detector: key.0, taken_at: batch.taken_at, counts: batch.counts }
 }
 
-pub spec fn Amount.is_of(self, state: State, keys: [BatchKey]) -> Bool {
+spec fn Amount.is_of(self, state: State, keys: [BatchKey]) -> Bool {
   @batches == keys.size and @repetitions == repetitions_in(state, keys)
 }
 
+// The batches that have no reason to be left out are each pooled once, and no others are.
 pub spec fn has_pooled<T: Sums>(
   pooled: Pool<T>,
   state: State,
@@ -115,7 +180,7 @@ pub spec fn has_pooled<T: Sums>(
     and pooled.repetitions == repetitions_in(state, good)
 }
 
-pub spec fn has_left_out(
+spec fn has_left_out(
   left_out: Map<Text, Amount>,
   state: State,
   limit: Limit,
@@ -127,10 +192,10 @@ pub spec fn has_left_out(
   }
 }
 
-pub spec fn batches_left_out(left_out: Map<Text, Amount>) -> Int {
+spec fn batches_left_out(left_out: Map<Text, Amount>) -> Int {
   left_out.entry_list().sum(entry => entry.value.batches)
 }
 
-pub spec fn repetitions_left_out(left_out: Map<Text, Amount>) -> Int {
+spec fn repetitions_left_out(left_out: Map<Text, Amount>) -> Int {
   left_out.entry_list().sum(entry => entry.value.repetitions)
 }

@@ -19,7 +19,12 @@ pub data Source { detector: Text, taken_at: Moment, counts: Counts }
 
 // What a pool adds up, which depends on the question. It sees only the chosen bits.
 pub trait Sums: Owned {
+  type Question: Owned
   type Answer: Owned
+
+  // What they were made to answer. It lets a proof say that pooling doesn't change that.
+  spec question(self) -> Self.Question
+
   add_batch(edit self, batch: CorrectedBatch)
   add_rate_noise(edit self, bit: Sensitivity)
   answer(self, repetitions: Int) -> Self.Answer
@@ -77,6 +82,7 @@ pub fn Pool.add(edit self, detector: Str, batch: Counts, around: Bracket) {
     and @batches == old @batches + 1
     and @repetitions == old @repetitions + batch.repetitions
   claim @sources == old @sources + [Source { detector, taken_at: around.batch_time, counts: batch }]
+  claim identical(@sums.question(), (old @sums).question())
 
   // Bits don't disturb each other, so summing over the others before correcting gives the same
   // totals as summing afterward would.

@@ -23,7 +23,10 @@ pub fn OutcomeSums.new(bits: Width) -> OutcomeSums {
 }
 
 pub OutcomeSums is pool.Sums {
+  Question = Int  // how many outcomes there are
   Answer = List<Estimate>
+
+  spec fn question(self) -> Int { @corrected.size }
 
   fn add_batch(edit self, batch: CorrectedBatch) {
     add_scaled(edit @corrected, batch.corrected, 1.0)

@@ -1,5 +1,6 @@
 // The routes that show an experiment's results. They're worked out from the raw counts each time.
 // src/options.stet has the order of their refusals, and says why `drift_limit` comes as a Later.
+import format { Flat }
 import json { Json }
 import server/http { Later, Request }
 import server/verbs { Verbs }
@@ -8,10 +9,7 @@ import ./bracket { Limit }
 import ./counts { is_outcome, number_of, Width }
 import ./estimate { Estimate, Mean }
 import ./expectation { is_in_range, ScoreSums }
-import ./inclusion {
-  Amount, batches_left_out, has_left_out, has_pooled, in_pooling_order, is_stored_with,
-  order_is_ignored, pool_batches, repetitions_left_out, with_reason,
-}
+import ./inclusion { has_pooled, Inclusion, may_be_pooled, pool_experiment, Pooled }
 import ./options { BitsQuery, LimitQuery, TermsQuery }
 import ./pool { Pool }
 import ./probabilities { OutcomeSums }
@@ -78,40 +76,8 @@ fn raw_results(state: State, experiment: Str, chosen: Selection) -> RawResults {
   RawResults { batches: keys.size, repetitions: totals.repetitions, outcomes }
 }
 
-// Puts each value under the text of its outcome.
-fn by_outcome<T: Copy + Owned>(bits: Width, values: [T]) -> Map<Text, T> {
-  require values.size == counts.outcome_count(bits)
-
-  claim lists_every_outcome(result, bits)
-  claim identical(result.entry_list().map(entry => entry.value), values)
-
-  var labeled = Map<Text, T>()
-  for outcome, value in values {
-    invariant identical(labeled.entry_list().map(entry => entry.value), values[..outcome])
-    invariant every at, entry in labeled.entry_list() {
-      is_outcome(entry.key, bits) and number_of(entry.key) == at
-    }
-
-    labeled[counts.outcome_text(outcome, bits)] = value
-  }
-
-  labeled
-}
-
-spec fn lists_every_outcome<T: Copy + Owned>(outcomes: Map<Text, T>, bits: Width) -> Bool {
-  outcomes.size == 1 << bits and every at, entry in outcomes.entry_list() {
-    is_outcome(entry.key, bits) and number_of(entry.key) == at
-  }
-}
-
-// `left_out` is by reason. `outcomes` has every possible outcome, unless no batch is included.
-data CorrectedResults is Json {
-  limit: Limit,
-  max_age_hours: Int,
-  included: Amount,
-  left_out: Map<Text, Amount>,
-  outcomes: Map<Text, Estimate>,
-}
+// `outcomes` has every possible outcome, unless no batch is included.
+data CorrectedResults is Json { inclusion: Flat<Inclusion>, outcomes: Map<Text, Estimate> }
 
 fn show_corrected(
   _: Reader,
@@ -136,24 +102,12 @@ fn corrected_results(
 ) -> CorrectedResults {
   proved require limit <= state.drift_limit
 
-  // Whatever is pooled is a stored batch, with the calibrations that really were around it.
-  claim before Pool.add(_, detector, added, around) {
-    is_stored_with(state, limit, detector, added, around)
-  }
-
-  // Whatever limit the read has, no batch is corrected across more drift than the lab allows.
-  claim before Pool.add(_, _, _, around) {
-    bracket.agree(around.before, around.after, state.drift_limit)
-  }
-
-  // No batch is corrected with rates that were measured too long before or after it.
-  claim before Pool.add(_, _, _, around) {
-    (around.before.taken_at - around.batch_time).abs() <= 1h * state.max_age_hours
-      and (around.after.taken_at - around.batch_time).abs() <= 1h * state.max_age_hours
-  }
-
-  // The batches that have no reason to be left out are each pooled once, and no others are.
   spec own = state.batches_of(experiment)
+  claim result.inclusion.value.accounts_for(state, limit, own)
+  claim before Pool.add(_, detector, added, around) {
+    may_be_pooled(state, limit, detector, added, around)
+  }
+
   claim before Pool<OutcomeSums>.finish(pooled) {
     has_pooled(pooled, state, limit, own) and pooled.chosen == chosen
   }
@@ -162,38 +116,18 @@ fn corrected_results(
     identical(result.outcomes.entry_list().map(entry => entry.value), estimates else [])
   }
 
-  claim if result.included.repetitions > 0 { lists_every_outcome(result.outcomes, chosen.width()) }
-
-  // None of this depends on which bits were chosen.
-  claim result.limit == limit
-    and result.max_age_hours == state.max_age_hours
-    and result.included.is_of(state, with_reason(state, limit, own, none))
-    and has_left_out(result.left_out, state, limit, own)
-
-  // Together, what's included and what's left out come to the totals that `raw_results` gives.
-  claim result.included.batches + batches_left_out(result.left_out) == own.size
-    and result.included.repetitions + repetitions_left_out(result.left_out)
-      == repetitions_in(state, own)
+  claim if result.inclusion.value.included.repetitions > 0 {
+    lists_every_outcome(result.outcomes, chosen.width())
+  }
 
   bits = chosen.width()
-  keys = in_pooling_order(state, state.batch_keys(experiment))
-  (pooled, left_out) = pool_batches(state, limit, keys, chosen, OutcomeSums.new(bits))
-  proof order_is_ignored(state, limit, keys, own, pooled, left_out)
-
-  included = Amount { batches: pooled.batches, repetitions: pooled.repetitions }
-  outcomes =
-    pooled.finish().map(estimates => by_outcome(bits, estimates)) else Map<Text, Estimate>()
-  CorrectedResults { limit, max_age_hours: state.max_age_hours, included, left_out, outcomes }
+  Pooled { pool, inclusion, .. } =
+    take pool_experiment(state, experiment, limit, chosen, OutcomeSums.new(bits))
+  outcomes = pool.finish().map(estimates => by_outcome(bits, estimates)) else Map<Text, Estimate>()
+  CorrectedResults { inclusion: Flat(inclusion), outcomes }
 }
 
-data ExpectationResults is Json {
-  limit: Limit,
-  max_age_hours: Int,
-  included: Amount,
-  left_out: Map<Text, Amount>,
-  raw: Mean?,
-  corrected: Mean?,
-}
+data ExpectationResults is Json { inclusion: Flat<Inclusion>, raw: Mean?, corrected: Mean? }
 
 fn show_expectation(
   _: Reader,
@@ -219,6 +153,16 @@ fn expectation_results(
   proved require limit <= state.drift_limit
 
   spec own = state.batches_of(experiment)
+  claim result.inclusion.value.accounts_for(state, limit, own)
+  claim before Pool.add(_, detector, added, around) {
+    may_be_pooled(state, limit, detector, added, around)
+  }
+
+  claim before Pool<ScoreSums>.finish(pooled) { has_pooled(pooled, state, limit, own) }
+  claim any Pool<ScoreSums>.finish(_) returned mean { identical(result.corrected, mean) }
+  claim (result.corrected is none) == (result.inclusion.value.included.repetitions == 0)
+  claim if result.corrected is some(mean) { is_in_range(mean, scores) }
+
   claim before expectation.raw_mean(_, totals) {
     every outcome, count in totals.counts { count == count_in(state, own, outcome) }
   }
@@ -226,37 +170,39 @@ fn expectation_results(
   claim (result.raw is none) == (repetitions_in(state, own) == 0)
   claim if result.raw is some(mean) { is_in_range(mean, scores) }
 
-  // Whatever the terms are, the batches and their calibrations are those of `corrected_results`.
-  claim before Pool.add(_, detector, added, around) {
-    is_stored_with(state, limit, detector, added, around)
-  }
-
-  claim before Pool.add(_, _, _, around) {
-    bracket.agree(around.before, around.after, state.drift_limit)
-  }
-
-  claim before Pool<ScoreSums>.finish(pooled) { has_pooled(pooled, state, limit, own) }
-  claim result.limit == limit
-    and result.max_age_hours == state.max_age_hours
-    and result.included.is_of(state, with_reason(state, limit, own, none))
-    and has_left_out(result.left_out, state, limit, own)
-
-  claim any Pool<ScoreSums>.finish(_) returned mean { identical(result.corrected, mean) }
-  claim (result.corrected is none) == (result.included.repetitions == 0)
-  claim if result.corrected is some(mean) { is_in_range(mean, scores) }
-
-  keys = in_pooling_order(state, state.batch_keys(experiment))
-  (pooled, left_out) =
-    pool_batches(state, limit, keys, Selection.whole(scores.bits), ScoreSums.new(scores))
-  proof order_is_ignored(state, limit, keys, own, pooled, left_out)
-  prove pooled.sums.scores == scores
+  all_bits = Selection.whole(scores.bits)
+  Pooled { keys, pool, inclusion } =
+    take pool_experiment(state, experiment, limit, all_bits, ScoreSums.new(scores))
 
   ExpectationResults {
-    limit,
-    max_age_hours: state.max_age_hours,
-    included: Amount { batches: pooled.batches, repetitions: pooled.repetitions },
-    left_out,
+    inclusion: Flat(inclusion),
     raw: expectation.raw_mean(scores, totals_of(state, keys, scores.bits)),
-    corrected: expectation.corrected_mean(pooled),
+    corrected: pool.finish(),
+  }
+}
+
+// Puts each value under the text of its outcome.
+fn by_outcome<T: Copy + Owned>(bits: Width, values: [T]) -> Map<Text, T> {
+  require values.size == counts.outcome_count(bits)
+
+  claim lists_every_outcome(result, bits)
+  claim identical(result.entry_list().map(entry => entry.value), values)
+
+  var labeled = Map<Text, T>()
+  for outcome, value in values {
+    invariant identical(labeled.entry_list().map(entry => entry.value), values[..outcome])
+    invariant every at, entry in labeled.entry_list() {
+      is_outcome(entry.key, bits) and number_of(entry.key) == at
+    }
+
+    labeled[counts.outcome_text(outcome, bits)] = value
+  }
+
+  labeled
+}
+
+spec fn lists_every_outcome<T: Copy + Owned>(outcomes: Map<Text, T>, bits: Width) -> Bool {
+  outcomes.size == 1 << bits and every at, entry in outcomes.entry_list() {
+    is_outcome(entry.key, bits) and number_of(entry.key) == at
   }
 }

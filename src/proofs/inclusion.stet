@@ -1,7 +1,7 @@
 // Lemmas which show that the order of an experiment's batches makes no difference to its claims.
 part of inclusion
 
-pub proof fn order_is_ignored<T: Sums>(
+proof fn order_is_ignored<T: Sums>(
   state: State,
   limit: Limit,
   a: [BatchKey],
