@@ -10,11 +10,14 @@
 import ./bracket { Limit, Snapshot }
 import ./rates { Rate }
 
-// The allowances for one bit's zero_as_one and one_as_zero.
-pub data Bias { of_zeros: F64 = 0.0, of_ones: F64 = 0.0 }
+// The allowances for one bit's two rates.
+pub data Bias { zero_as_one: F64 = 0.0, one_as_zero: F64 = 0.0 }
 
 pub fn Bias.larger(self, other: Bias) -> Bias {
-  Bias { of_zeros: max(@of_zeros, other.of_zeros), of_ones: max(@of_ones, other.of_ones) }
+  Bias {
+    zero_as_one: max(@zero_as_one, other.zero_as_one),
+    one_as_zero: max(@one_as_zero, other.one_as_zero),
+  }
 }
 
 // Each bit's allowances for `own`, when it and `other` let a batch in.
@@ -26,8 +29,8 @@ pub fn allowances(own: Snapshot, other: Snapshot, limit: Limit) -> List<Bias> {
     (errors, others) = (own.bits[bit], other.bits[bit])
     (contrast, is_near) = (errors.contrast(), near_cutoff[bit])
     Bias {
-      of_zeros: allowance(errors.zero_as_one, others.zero_as_one, limit, contrast, is_near),
-      of_ones: allowance(errors.one_as_zero, others.one_as_zero, limit, contrast, is_near),
+      zero_as_one: allowance(errors.zero_as_one, others.zero_as_one, limit, contrast, is_near),
+      one_as_zero: allowance(errors.one_as_zero, others.one_as_zero, limit, contrast, is_near),
     }
   })
 }

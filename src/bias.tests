@@ -17,7 +17,7 @@ test "at any width, size and limit, the allowances for bias are the model's" {
 
     limit = limits[rng.below(limits.size)]
     found = allowances(snapshot_of(own), snapshot_of(other), limit)
-    for at, allowance in found.flat_map(bit => [bit.of_zeros, bit.of_ones]) {
+    for at, allowance in found.flat_map(bit => [bit.zero_as_one, bit.one_as_zero]) {
       expect (allowance - own.bias(at, [own, other], F64(limit.units) / 1e6)).abs() < 1e-12
     }
   }

@@ -5,8 +5,9 @@
 import ./correction { Matrix }
 import ./counts { Totals }
 import ./estimate { Mean, z }
-import ./pool { CorrectedBatch, Sensitivity }
+import ./pool { CorrectedBatch }
 import ./scores { Score, Scores }
+import ./uncertainty { RateEffect, Sensitivity }
 
 const billion = 1e9
 
@@ -36,8 +37,7 @@ pub type ScoreSums {
   scores: Scores,
   heights: List<F64>,
   sample: Sample = Sample {},
-  calibration_variance: F64 = 0.0,
-  calibration_bias: F64 = 0.0,
+  from_rates: RateEffect = RateEffect.zero(),
 }
 
 pub fn ScoreSums.new(scores: Scores) -> ScoreSums {
@@ -55,20 +55,17 @@ pub ScoreSums is pool.Sums {
     @sample.add(batch.seen, correction.transform(@heights, batch.inverses.map(transposed)))
   }
 
-  fn add_rate_noise(edit self, bit: Sensitivity) {
-    var by_zeros = 0.0, by_ones = 0.0
+  fn add_rate_uncertainty(edit self, bit: Sensitivity) {
+    var by_zero_as_one = 0.0, by_one_as_zero = 0.0
     for outcome, slope in bit.slopes {
       change = slope * (@heights[outcome] - @heights[outcome ^ bit.mask])
-      if (outcome & bit.mask) == 0 { by_zeros += change } else { by_ones += change }
+      if (outcome & bit.mask) == 0 { by_zero_as_one += change } else { by_one_as_zero += change }
     }
 
-    @calibration_variance += bit.of_zeros * by_zeros.powi(2) + bit.of_ones * by_ones.powi(2)
-    @calibration_bias += bit.bias.of_zeros * by_zeros.abs() + bit.bias.of_ones * by_ones.abs()
+    @from_rates.add(bit.effect(by_zero_as_one, by_one_as_zero))
   }
 
-  fn answer(self, _repetitions: Int) -> Mean {
-    @sample.mean_score(@scores, @calibration_variance + @calibration_bias.powi(2))
-  }
+  fn answer(self, _repetitions: Int) -> Mean { @sample.mean_score(@scores, @from_rates.squared()) }
 }
 
 fn transposed(matrix: Matrix) -> Matrix {
@@ -108,7 +105,7 @@ fn Sample.add(edit self, seen: [F64], heights: [F64]) {
   @repetitions += repetitions
 }
 
-// `other_variance` is what the total has besides its counting noise.
+// `other_variance` is what the total has besides the counting noise of these repetitions.
 fn Sample.mean_score(self, scores: Scores, other_variance: F64) -> Mean {
   claim is_in_range(result, scores)
 

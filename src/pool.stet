@@ -4,15 +4,17 @@
 // be negative until the end, since raising each batch's to 0 would inflate rare outcomes however
 // many batches there were.
 //
-// The uncertainty has three parts: the counting noise of the batches, that of the calibrations, and
-// the calibrations' bias. A calibration's noise is shared by all the batches that use it, so it
-// doesn't average out among them. Its effect on those batches is added up first, and only then
-// squared. Bias doesn't average out at all, so all of it is added up before it's squared.
+// The uncertainty has the three parts that README.md lists:
+// - Counting noise, of the batches and of the calibrations. A calibration's is shared by all the
+//   batches that use it, so its effect on those is added up first, and only then squared.
+// - What wasn't seen, which each kind of Sums allows for in its answer.
+// - Bias in the rates. It doesn't average out at all, so all of it is added up before it's squared.
 import ./bias { Bias }
 import ./bracket { Bracket, Snapshot }
 import ./correction { Confusion, Matrix }
 import ./counts { Counts, Width }
 import ./selection { Selection }
+import ./uncertainty { RateUncertainty, Sensitivity }
 
 // A batch that was pooled, as a proof remembers it.
 pub data Source { detector: Text, taken_at: Moment, counts: Counts }
@@ -26,7 +28,7 @@ pub trait Sums: Owned {
   spec question(self) -> Self.Question
 
   add_batch(edit self, batch: CorrectedBatch)
-  add_rate_noise(edit self, bit: Sensitivity)
+  add_rate_uncertainty(edit self, bit: Sensitivity)
   answer(self, repetitions: Int) -> Self.Answer
 }
 
@@ -44,20 +46,14 @@ pub type Pool<T: Sums> {
   latest: (Text, Moment)? = none,  // the last batch's detector and time
 }
 
-// How the pooled counts depend on one calibration's rates.
-//
-// Take two outcomes that differ in one bit. Raising that bit's zero_as_one by a small amount moves
-// that amount times `slopes[bit][the outcome with the 0]` from one of them to the other. The same
-// goes for one_as_zero and the outcome with the 1.
+// How the pooled counts depend on one calibration's rates. The lists have an entry for each bit,
+// which becomes its Sensitivity once the calibration's batches have all been added.
 type Influence {
   detector: Text,
   calibration: Snapshot,
   slopes: List<List<F64>>,
   biases: List<Bias>,
 }
-
-// One bit's part of an Influence. `of_zeros` and `of_ones` are the variances of its two rates.
-pub data Sensitivity { mask: Int, slopes: [F64], of_zeros: F64, of_ones: F64, bias: Bias }
 
 pub fn Pool.new(chosen: Selection, take sums: T) -> Pool<T> {
   claim result.chosen == chosen
@@ -155,12 +151,17 @@ fn Influence.add(
 
 fn Influence.settle(self, edit sums: any Sums) {
   for bit, errors in @calibration.bits {
-    sums.add_rate_noise(Sensitivity {
+    sums.add_rate_uncertainty(Sensitivity {
       mask: counts.mask_of(bit, @calibration.bits.size),
       slopes: @slopes[bit],
-      of_zeros: errors.zero_as_one.variance(),
-      of_ones: errors.one_as_zero.variance(),
-      bias: @biases[bit],
+      zero_as_one: RateUncertainty {
+        variance: errors.zero_as_one.variance(),
+        bias: @biases[bit].zero_as_one,
+      },
+      one_as_zero: RateUncertainty {
+        variance: errors.one_as_zero.variance(),
+        bias: @biases[bit].one_as_zero,
+      },
     })
   }
 }

@@ -2,23 +2,22 @@
 import ./correction { Matrix }
 import ./counts { Width }
 import ./estimate { Estimate, z }
-import ./pool { add_scaled, CorrectedBatch, Sensitivity, zeros }
+import ./pool { add_scaled, CorrectedBatch, zeros }
+import ./uncertainty { RateEffect, Sensitivity }
 
 // The lists have an entry for each outcome.
 pub type OutcomeSums {
   corrected: List<F64>,  // the sum of what each repetition adds to the outcome
   squares: List<F64>,    // the sum of the squares of the same
   gain: F64 = 0.0,       // the most that one repetition of any batch could add to any outcome
-  calibration_variance: List<F64>,
-  calibration_bias: List<F64>,
+  from_rates: List<RateEffect>,
 }
 
 pub fn OutcomeSums.new(bits: Width) -> OutcomeSums {
   OutcomeSums {
     corrected: zeros(bits),
     squares: zeros(bits),
-    calibration_variance: zeros(bits),
-    calibration_bias: zeros(bits),
+    from_rates: List.filled(counts.outcome_count(bits), RateEffect.zero()),
   }
 }
 
@@ -34,19 +33,15 @@ pub OutcomeSums is pool.Sums {
     @gain = max(@gain, largest_entry(batch.inverses))
   }
 
-  fn add_rate_noise(edit self, bit: Sensitivity) {
-    Sensitivity { mask, slopes, of_zeros, of_ones, bias } = bit
+  fn add_rate_uncertainty(edit self, bit: Sensitivity) {
+    Sensitivity { mask, slopes, .. } = bit
 
     // Two outcomes that differ only in this bit are moved by the same amount.
     for start in 0..slopes.size by 2 * mask {
       for at in start..start + mask {
-        (by_zeros, by_ones) = (slopes[at], slopes[at + mask])
-        variance = of_zeros * by_zeros.powi(2) + of_ones * by_ones.powi(2)
-        shift = bias.of_zeros * by_zeros.abs() + bias.of_ones * by_ones.abs()
-        for outcome in [at, at + mask] {
-          @calibration_variance[outcome] += variance
-          @calibration_bias[outcome] += shift
-        }
+        effect = bit.effect(slopes[at], slopes[at + mask])
+        @from_rates[at].add(effect)
+        @from_rates[at + mask].add(effect)
       }
     }
   }
@@ -64,8 +59,7 @@ pub OutcomeSums is pool.Sums {
     List.filled_by(shares.size, outcome => {
       // Only rounding can take this below 0.
       counting = max(@squares[outcome] - n * shares[outcome].powi(2), 0.0)
-      from_calibrations = @calibration_variance[outcome] + @calibration_bias[outcome].powi(2)
-      noise = (counting + unseen + from_calibrations).sqrt() / n
+      noise = (counting + unseen + @from_rates[outcome].squared()).sqrt() / n
       Estimate.new(probabilities[outcome], shares[outcome].clamp(0.0, 1.0), noise)
     })
   }
