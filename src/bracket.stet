@@ -86,38 +86,31 @@ pub fn differ_beyond(a: Rate, b: Rate, limit: Limit) -> Bool {
   max(gap, -gap) * 1_000_000 > i128(limit.units) * a.trials * b.trials
 }
 
-// Undoing a bit's errors divides by 1 less the sum of its two rates, so that sum can be at most
-// 0.9. Undoing all the bits divides by the product of those, so that has a cutoff too.
+// Undoing a bit's errors divides by its contrast, so that has a cutoff. It's in percent so that
+// rates can be compared with it exactly.
+const least_bit_percent = 10
+pub const least_bit_contrast = F64(least_bit_percent) / 100.0
+
+// Undoing all the bits divides by the product of their contrasts, so that has a cutoff too. It's a
+// hair under 0.001, so that rounding doesn't refuse exactly that.
+pub const least_joint_contrast = 0.001 - 1e-15
+
 pub fn Snapshot.is_readable(self) -> Bool {
   claim result == can_undo(self)
 
   @bits.all(errors => {
     (a, b) = (errors.zero_as_one, errors.one_as_zero)
-    (i128(a.misread) * b.trials + i128(b.misread) * a.trials) * 10 <= i128(a.trials) * b.trials * 9
-  }) and @contrast() >= least_contrast
+    whole = i128(a.trials) * b.trials
+    contrast = whole - i128(a.misread) * b.trials - i128(b.misread) * a.trials
+    contrast * 100 >= whole * least_bit_percent
+  }) and @contrast() >= least_joint_contrast
 }
-
-// It's a hair under 0.001, so that rounding doesn't refuse exactly that.
-const least_contrast = 0.001 - 1e-15
 
 // This is 1 for a perfect detector, and 0 if any bit is a coin toss.
 fn Snapshot.contrast(self) -> F64 {
   var product = 1.0
   for errors in @bits { product *= errors.contrast() }
   product
-}
-
-// For each bit, whether a cutoff that it counts toward would be missed if every rate were one
-// standard error higher.
-pub fn Snapshot.bits_near_cutoff(self) -> List<Bool> {
-  lowered = @bits.map(errors => {
-    errors.contrast() - errors.zero_as_one.variance().sqrt() - errors.one_as_zero.variance().sqrt()
-  })
-
-  // One bit that's below its own cutoff doesn't put the others in doubt.
-  var product = 1.0
-  for contrast in lowered { product *= max(contrast, 0.1) }
-  lowered.map(contrast => contrast < 0.1 or product < least_contrast)
 }
 
 pub spec fn agree(a: Snapshot, b: Snapshot, limit: Limit) -> Bool {
@@ -138,7 +131,7 @@ pub spec fn rises_at_most(from: Rate, to: Rate, limit: Limit) -> Bool {
 // For each bit, a true 0 reads as 0 more often than a true 1 does, by at least a tenth. The bits
 // together have enough contrast too, which is taken from the code and so is only tested.
 pub spec fn can_undo(snapshot: Snapshot) -> Bool {
-  snapshot.contrast() >= least_contrast and every errors in snapshot.bits {
+  snapshot.contrast() >= least_joint_contrast and every errors in snapshot.bits {
     10 * (errors.zero_as_one.trials - errors.zero_as_one.misread) * errors.one_as_zero.trials
       >= (10 * errors.one_as_zero.misread + errors.one_as_zero.trials) * errors.zero_as_one.trials
   }
